@@ -1,0 +1,157 @@
+// What one cell of a grid can hold, and the arithmetic on cells.
+
+// A cell is stored in 32 bits, and two of their patterns mark the cells that aren't numbers.
+pub const max_value = 2_147_483_646
+
+pub type Value = Int where -max_value <= it <= max_value
+
+// An overflow is carried along like a value, and only fails a run if it reaches the output. Failing
+// at once would make the outcome depend on which cells a schedule happens to compute.
+pub type Cell = number(Value) | missing | overflow
+
+pub fn of_int(exact: Int) -> Cell {
+  if Value.of(exact) is some(value) { :number(value) } else { :overflow }
+}
+
+fn of_bool(holds: Bool) -> Cell { :number(Int(holds)) }
+
+pub type Unary = negate | abs | invert | is_missing
+
+pub fn Unary.apply(self, operand: Cell) -> Cell {
+  match operand {
+    :overflow => :overflow
+    :missing => if self is :is_missing { of_bool(true) } else { :missing }
+    :number(value) => match self {
+      :negate => :number(-value)
+      :abs => :number(value.abs())
+      :invert => of_bool(value == 0)
+      :is_missing => of_bool(false)
+    }
+  }
+}
+
+pub type Binary =
+  | add
+  | subtract
+  | multiply
+  | divide
+  | least
+  | greatest
+  | equal
+  | unequal
+  | less
+  | at_most
+  | greater
+  | at_least
+  | both
+  | either
+
+pub fn Binary.apply(self, left: Cell, right: Cell) -> Cell {
+  // A masked cell never turns into a measurement, and nor does an overflow.
+  claim if left is :missing or right is :missing { result is :missing }
+  claim if result is :number(_) { left is :number(_) and right is :number(_) }
+
+  // Only a division by zero makes a new missing cell, so an overflow isn't passed off as one.
+  claim if result is :missing {
+    left is :missing or right is :missing or (self is :divide and right == :number(0))
+  }
+
+  // A sum, a difference or a product is exact, or else an overflow.
+  claim if left is :number(a) and right is :number(b) {
+    (if self is :add { is_exactly(result, a + b) })
+      and (if self is :subtract { is_exactly(result, a - b) })
+      and (if self is :multiply { is_exactly(result, a * b) })
+  }
+
+  if left is :missing or right is :missing { return :missing }
+  :number(a) = left else return :overflow
+  :number(b) = right else return :overflow
+  match self {
+    :add => of_int(a + b)
+    :subtract => of_int(a - b)
+    :multiply => of_int(a * b)
+    :divide => if b == 0 { :missing } else { of_int(a / b) }
+    :least => :number(min(a, b))
+    :greatest => :number(max(a, b))
+    :equal => of_bool(a == b)
+    :unequal => of_bool(a != b)
+    :less => of_bool(a < b)
+    :at_most => of_bool(a <= b)
+    :greater => of_bool(a > b)
+    :at_least => of_bool(a >= b)
+    :both => of_bool(a != 0 and b != 0)
+    :either => of_bool(a != 0 or b != 0)
+  }
+}
+
+spec fn is_exactly(cell: Cell, exact: Int) -> Bool {
+  if -max_value <= exact <= max_value {
+    cell is :number(value) and value == exact
+  } else {
+    cell is :overflow
+  }
+}
+
+// The value of `if condition then yes else no`.
+pub fn choose(condition: Cell, yes: Cell, no: Cell) -> Cell {
+  match condition {
+    :number(value) => if value != 0 { yes } else { no }
+    :missing | :overflow => condition
+  }
+}
+
+// The value of `fill(cell, fallback)`.
+pub fn fill(cell: Cell, fallback: Cell) -> Cell {
+  if cell is :missing { fallback } else { cell }
+}
+
+pub type Reducer = mean | sum | min | max | count
+
+// What's known of the cells of a window so far. A window has few enough cells that `total` can't
+// overflow.
+pub data Tally {
+  count: Size = 0,
+  total: Int = 0,
+  least: Value = max_value,
+  greatest: Value = -max_value,
+  has_overflow: Bool = false,
+}
+
+pub fn Tally.including(self, cell: Cell) -> Tally {
+  // A masked cell has no effect on a window.
+  claim if cell is :missing { result == self }
+
+  match cell {
+    :missing => self
+    :overflow => Tally { ..self, has_overflow: true }
+    :number(value) => Tally {
+      ..self,
+      count: @count + 1,
+      total: @total + value,
+      least: min(@least, value),
+      greatest: max(@greatest, value),
+    }
+  }
+}
+
+pub fn Tally.reduce(self, reducer: Reducer) -> Cell {
+  claim if @has_overflow { result is :overflow }
+  claim (result is :missing) == (@count == 0 and not @has_overflow and reducer is not :count)
+
+  if @has_overflow { return :overflow }
+  if @count == 0 and reducer is not :count { return :missing }
+  match reducer {
+    :mean => of_int(rounded_quotient(@total, @count))
+    :sum => of_int(@total)
+    :min => :number(@least)
+    :max => :number(@greatest)
+    :count => of_int(@count)
+  }
+}
+
+// Rounds halves away from zero, so that smoothing favors neither uplift nor subsidence.
+fn rounded_quotient(total: Int, count: Size) -> Int {
+  require count > 0
+
+  total.sign() * ((total.abs() + count / 2) / count)
+}
