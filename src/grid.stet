@@ -1,0 +1,45 @@
+// The cells of one region: a whole grid, or the buffer that holds a piece of one.
+import ./cells { Cell }
+import ./geometry { Region }
+
+pub const bytes_per_cell = 4
+
+const missing_code: i32 = -cells.max_value - 2
+const overflow_code: i32 = -cells.max_value - 1
+
+pub type Grid { pub readonly region: Region, codes: List<i32> }
+  claim @codes.size == @region.area()
+
+// Every cell starts out missing.
+pub fn Grid.new(region: Region) -> Grid {
+  Grid { region, codes: List.filled(region.area(), missing_code) }
+}
+
+// Coordinates are those of the whole grid, wherever the region starts.
+pub fn Grid.at(self, x: Int, y: Int) -> Cell {
+  require @region.has(x, y)
+
+  code = @codes[index_in(@region, x, y)]
+  if code == missing_code { :missing } else { cells.of_int(code) }
+}
+
+pub fn Grid.set(edit self, x: Int, y: Int, cell: Cell) {
+  require @region.has(x, y)
+
+  @codes[index_in(@region, x, y)] = match cell {
+    :number(value) => i32(value)
+    :missing => missing_code
+    :overflow => overflow_code
+  }
+}
+
+fn index_in(region: Region, x: Int, y: Int) -> Int {
+  (y - region.rows.start) * region.columns.size() + (x - region.columns.start)
+}
+
+test "a grid keeps any cell, at its own coordinates" (cell: Cell) {
+  columns = geometry.Span { start: 5, end: 8 }
+  var grid = Grid(Region { columns, rows: geometry.Span { start: 2, end: 4 } })
+  grid.set(7, 2, cell)
+  expect grid.at(7, 2) == cell and grid.at(5, 3) == :missing and grid.at(7, 3) == :missing
+}
