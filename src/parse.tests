@@ -1,0 +1,73 @@
+fn last_stage(formulas: Str) -> Stage {
+  parsed = parse("input a, b\n{formulas}")
+  parsed.stages[parsed.output_index()]
+}
+
+fn constant(formula: Str) -> Cell {
+  :formula(:binary(_, _, :constant(cell))) = last_stage("k = {formula}\nout = a + k").body else {
+    panic("a constant is substituted")
+  }
+
+  cell
+}
+
+fn mistake(formulas: Str) -> Text {
+  _ = last_stage(formulas) catch e { return "{e.line}:{e.column}: {e.message}" }
+  "none"
+}
+
+test "operators bind as they do in arithmetic" {
+  expect constant("1 + 2 * 3 - 8 / 2 / 2") == :number(5)
+  expect constant("10 - 3 - 2") == :number(5)
+  expect constant("-(1 + 2) * -2") == :number(6)
+  expect constant("1 or 1 and 0") == :number(1)
+  expect constant("not 1 + 1 == 3 and 2 <= 2") == :number(1)
+  expect constant("if 1 > 2 then 3 else if 2 >= 2 then 4 else 5 + 6") == :number(4)
+  expect constant("least(abs(-9), greatest(2, 5)) # a comment\n  + fill(1 / 0, 2)") == :number(7)
+  expect constant("is_missing(missing) != 0") == :number(1)
+}
+
+test "cells, windows and blocks are all reads" {
+  expect last_stage("c = b + a[2, -1] + sum(a[-1..+1, 0, nearest])").reads == [
+    Read { source: 1 },
+    Read { source: 0, columns: Reach { low: 2, high: 2 }, rows: Reach { low: -1, high: -1 } },
+    Read { source: 0, columns: Reach { low: -1, high: 1 }, edge: :nearest, reducer: :sum },
+  ]
+
+  coarse = last_stage("c = mean(a by 3)\nd = min(c by 4x2)")
+  expect coarse.scale == Shape { width: 12, height: 6 }
+  expect coarse.reads[0].columns == Reach { step: 4, low: 0, high: 3 }
+  expect coarse.reads[0].rows == Reach { step: 2, low: 0, high: 1 }
+}
+
+expect last_stage("order = a\nmean = order\nnote = mean(mean by 2)").name == "note"
+
+test "each mistake is named, with its place" {
+  expect mistake("") == "2:1: the file must end with a formula that reads a grid"
+  expect mistake("c = a\nk = 1") == "3:6: the file must end with a formula that reads a grid"
+  expect mistake("c = c + 1") == "2:5: `c` isn't defined above"
+  expect mistake("a = b") == "2:1: `a` is already defined"
+  expect mistake("if = b") == "2:1: expected a name"
+  expect mistake("c a") == "2:3: expected `=`"
+  expect mistake("c = a b") == "2:7: expected an operator or a new line"
+  expect mistake("c = a +") == "2:8: expected a number, a name or `(`"
+  expect mistake("c = if a then b") == "2:16: expected `else`"
+  expect mistake("c = 0 < a < 9") == "2:11: comparisons don't chain, so join them with `and`"
+  expect mistake("c = median(a)") == "2:5: there's no function called `median`"
+  expect mistake("c = a[0..1, 0]") == "2:5: a window must be inside mean, sum, min, max or count"
+  expect mistake("c = sum(a[1..0, 0])") == "2:11: a range must go from low to high"
+  expect mistake("c = a[0, 0, wrap]") == "2:13: expected `nearest`"
+  expect mistake("k = 1\nc = sum(k by 2)") == "3:9: `k` is a constant, not a grid"
+  expect mistake("c = a - mean(a by 2)") == "2:14: the formula mixes cells of 1x1 with cells of 2x2"
+}
+
+test "each limit is enforced" {
+  expect mistake("c = a[30001, 0]") == "2:7: expected a whole number from -30,000 to 30,000"
+  expect mistake("c = sum(a by 0)") == "2:14: expected a whole number from 1 to 30,000"
+  expect mistake("c = 2147483647") == "2:5: expected a whole number from 0 to 2,147,483,646"
+  expect mistake("k = 2147483646 + 1") == "2:5: the constant is too large for a cell"
+  expect mistake("c = sum(a by 30000)\nd = sum(c by 30000)\ne = sum(d by 2)")
+    == "4:9: a cell would be wider or taller than the largest grid"
+  expect mistake("c = {"(".repeat(300)}").ends_with("the formula is nested too deeply")
+  expect mistake("c = a{"+1".repeat(10_000)}").ends_with("the file has more than 10,000 terms")
+}

@@ -1,0 +1,63 @@
+// A formula file, once it's parsed: a list of stages, each of which reads only earlier ones.
+import ./cells { Binary, Cell, Reducer, Unary }
+import ./geometry { Shape }
+
+// This keeps a window small enough that the sum of its cells fits in an Int.
+pub const max_reach = 30_000
+
+pub type Offset = Int where -max_reach <= it <= max_reach
+pub type Step = Int where 1 <= it <= max_reach
+
+// Along one axis, the cell at `at` reads from `at * step + low` to `at * step + high`, inclusive.
+// A neighborhood has a step of 1, and a block's step is its side.
+pub data Reach { step: Step = 1, low: Offset = 0, high: Offset = 0 } where low <= high
+
+// What a read finds past the edge of its source.
+pub type Edge = missing | nearest
+
+// Every use of another stage reduces a window of its cells. By default, the window is the one cell
+// at the same place, which is its own maximum.
+pub data Read {
+  source: Size,
+  columns: Reach = Reach {},
+  rows: Reach = Reach {},
+  edge: Edge = :missing,
+  reducer: Reducer = :max,
+}
+
+pub type Expr =
+  | constant(Cell)
+  | read(Size)  // A position in the stage's `reads`.
+  | unary(Unary, Expr)
+  | binary(Binary, Expr, Expr)
+  | fill(Expr, Expr)
+  | choose(Expr, Expr, Expr)
+
+pub type Body =
+  | input(Size)  // A position in the program's `inputs`.
+  | formula(Expr)
+
+// One cell of a stage covers a block of `scale` input cells.
+pub data Stage { name: Text, scale: Shape, body: Body, reads: List<Read> = [] }
+
+// The last stage is the output.
+pub data Program { inputs: List<Text>, stages: List<Stage> }
+  where stages.size > 0, is_well_formed(stages)
+
+// Each stage reads only earlier ones, at steps that lead from their scale to its own.
+pub fn is_well_formed(stages: [Stage]) -> Bool {
+  every index, stage in stages {
+    stage.reads.all(read => {
+      read.source < index
+        and stage.scale.width == stages[read.source].scale.width * read.columns.step
+        and stage.scale.height == stages[read.source].scale.height * read.rows.step
+    })
+  }
+}
+
+pub fn Program.output_index(self) -> Size { @stages.size - 1 }
+
+// The shape of a stage's whole grid, for inputs of this shape.
+pub fn Program.shape_of(self, index: Size, input_shape: Shape) -> Shape {
+  input_shape.reduced_by(@stages[index].scale)
+}
