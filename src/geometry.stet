@@ -49,6 +49,8 @@ pub data Region { columns: Span, rows: Span }
 
 pub fn Region.area(self) -> Int { @columns.size() * @rows.size() }
 
+pub fn Region.shape(self) -> Shape { Shape { width: @columns.size(), height: @rows.size() } }
+
 pub fn Region.has(self, x: Int, y: Int) -> Bool { @columns.has(x) and @rows.has(y) }
 
 expect Shape.read("640x480") == Shape { width: 640, height: 480 }

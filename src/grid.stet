@@ -1,6 +1,6 @@
 // The cells of one region: a whole grid, or the buffer that holds a piece of one.
 import ./cells { Cell }
-import ./geometry { Region }
+import ./geometry { Region, Shape }
 
 pub const bytes_per_cell = 4
 
@@ -36,6 +36,10 @@ pub fn Grid.set(edit self, x: Int, y: Int, cell: Cell) {
 fn index_in(region: Region, x: Int, y: Int) -> Int {
   (y - region.rows.start) * region.columns.size() + (x - region.columns.start)
 }
+
+// A whole grid for each of a program's inputs.
+pub data Inputs { shape: Shape, grids: List<Grid> }
+  where grids.all(grid => grid.region == shape.region())
 
 test "a grid keeps any cell, at its own coordinates" (cell: Cell) {
   columns = geometry.Span { start: 5, end: 8 }

@@ -1,6 +1,6 @@
 // A formula file, once it's parsed: a list of stages, each of which reads only earlier ones.
 import ./cells { Binary, Cell, Reducer, Unary }
-import ./geometry { Shape }
+import ./geometry { Shape, Side, Span }
 
 // This keeps a window small enough that the sum of its cells fits in an Int.
 pub const max_reach = 30_000
@@ -23,6 +23,13 @@ pub data Read {
   rows: Reach = Reach {},
   edge: Edge = :missing,
   reducer: Reducer = :max,
+}
+
+// The coordinates that the cell at `at` reads along one axis, in a source with this side. Missing
+// cells don't count in a window, so those past the edge are left out.
+pub fn Reach.span(self, at: Int, edge: Edge, side: Side) -> Span {
+  span = Span { start: at * @step + @low, end: at * @step + @high + 1 }
+  if edge is :missing { span.clipped(side) } else { span }
 }
 
 pub type Expr =

@@ -1,0 +1,45 @@
+// The answers here were worked out by hand. A semicolon ends a row.
+import ./grid_text
+import ./parse
+
+fn computed(formulas: Str, rows: Str) -> Text {
+  grid = grid_text.parse(rows.replace(";", "\n"))
+  output =
+    run(parse.parse("input a\n{formulas}"), Inputs { shape: grid.region.shape(), grids: [grid] })
+  grid_text.format(output).lines().map(line => line.words().list().join(" ")).join("; ")
+}
+
+const nine = "1 2 3; 4 . 6; 7 8 9"
+
+test "x goes right, y goes down, and a cell past the edge is missing" {
+  expect computed("b = a[1, 0]", nine) == "2 3 .; . 6 .; 8 9 ."
+  expect computed("b = a[0, -1]", nine) == ". . .; 1 2 3; 4 . 6"
+  expect computed("b = a[5, 5]", nine) == ". . .; . . .; . . ."
+}
+
+test "nearest repeats the cells at the edge" {
+  expect computed("b = a[1, -1, nearest]", nine) == "2 3 3; 2 3 3; . 6 6"
+  expect computed("b = sum(a[-2..0, 0, nearest])", "1 10 100") == "3 12 111"
+}
+
+test "a window skips missing cells and those past the edge" {
+  expect computed("b = count(a[-1..1, -1..1])", nine) == "3 5 3; 5 8 5; 3 5 3"
+  expect computed("b = mean(a[-1..1, -1..1])", nine) == "2 3 4; 4 5 6; 6 7 8"
+  expect computed("b = max(a[-30000..30000, -30000..30000])", "1 2") == "2 2"
+}
+
+test "a block at the edge may be partial" {
+  expect computed("b = sum(a by 2)", nine) == "7 9; 15 9"
+  expect computed("b = min(a by 3x1)", nine) == "1; 4; 7"
+  expect computed("b = mean(a by 2x1)", ". . 5") == ". 5"
+}
+
+test "each stage has its own edge, and isn't extended past it" {
+  expect computed("b = fill(a, 0)\nc = b[1, 0]", "1 . 3") == "0 3 ."
+  expect computed("b = a[1, 0]\nc = b[-1, 0]", "1 2 3") == ". 2 3"
+}
+
+test "an overflow only matters if it reaches the output" {
+  expect computed("b = a * a\nc = if a < 100 then b else missing", "3 50000") == "9 ."
+  expect computed("b = a * a\nc = b / a", "3 50000") fails grid_text.Overflow { x: 1, y: 0 }
+}
