@@ -29,9 +29,16 @@ fn read_text(file: cli.File) -> Text {
 
 fn read_program(file: cli.File) -> Program {
   text = read_text(file)
-  parse.parse(text) catch e {
+  program = parse.parse(text) catch e {
     fail Failure { problem: :bad_input, message: "{file.text()}:{e.line}:{e.column}: {e.message}" }
   }
+
+  // A mask that nothing reads is likely to be a slip.
+  for name in program.unused {
+    io.print_error("tiles: warning: the output doesn't use `{name}`")
+  }
+
+  program
 }
 
 fn read_inputs(program: Program, files: [cli.File]) -> Inputs {

@@ -27,6 +27,14 @@ test "whole prints the last stage" with scenarios {
   })
 }
 
+test "a stage that the output doesn't use gets a warning" with scenarios {
+  with_tool(() => {
+    write_file("g", "input a\ngood = if a < 50 then a else missing\ntop = max(a by 3)\n")
+    expect run_command("whole g b")
+      == CommandResult { stdout: "99\n", stderr: "tiles: warning: the output doesn't use `good`\n" }
+  })
+}
+
 test "a mistake in a file exits with 1" with scenarios {
   with_tool(() => {
     write_file("small", "1 50000\n")

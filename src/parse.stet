@@ -2,6 +2,7 @@
 import scan
 import ./cells { Binary, Cell, Reducer, Unary, Value }
 import ./geometry { Shape, Side }
+import ./order
 import ./program { Edge, Expr, Offset, Program, Reach, Read, Stage, Step }
 import ./syntax { Infix }
 
@@ -37,7 +38,7 @@ pub fn parse(text: Str) -> Program {
     fail parser.scanner.error("the file must end with a formula that reads a grid")
   }
 
-  Program { inputs: parser.inputs, stages: parser.stages }
+  order.arrange(parser.inputs, parser.stages)
 }
 
 // Returns whether the statement could be the output.

@@ -28,10 +28,10 @@ test "operators bind as they do in arithmetic" {
 }
 
 test "cells, windows and blocks are all reads" {
-  expect last_stage("c = b + a[2, -1] + sum(a[-1..+1, 0, nearest])").reads == [
-    Read { source: 1 },
-    Read { source: 0, columns: Reach { low: 2, high: 2 }, rows: Reach { low: -1, high: -1 } },
-    Read { source: 0, columns: Reach { low: -1, high: 1 }, edge: :nearest, reducer: :sum },
+  expect last_stage("c = a + b[2, -1] + sum(b[-1..+1, 0, nearest])").reads == [
+    Read { source: 0 },
+    Read { source: 1, columns: Reach { low: 2, high: 2 }, rows: Reach { low: -1, high: -1 } },
+    Read { source: 1, columns: Reach { low: -1, high: 1 }, edge: :nearest, reducer: :sum },
   ]
 
   coarse = last_stage("c = mean(a by 3)\nd = min(c by 4x2)")

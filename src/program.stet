@@ -47,8 +47,9 @@ pub type Body =
 // One cell of a stage covers a block of `scale` input cells.
 pub data Stage { name: Text, scale: Shape, body: Body, reads: List<Read> = [] }
 
-// The last stage is the output.
-pub data Program { inputs: List<Text>, stages: List<Stage> }
+// The last stage is the output, and it depends on all the others. `unused` names the file's inputs
+// and formulas that aren't among them.
+pub data Program { inputs: List<Text>, stages: List<Stage>, unused: List<Text> }
   where stages.size > 0, is_well_formed(stages)
 
 // Each stage reads only earlier ones, at steps that lead from their scale to its own.
