@@ -25,6 +25,12 @@ pub data Read {
   reducer: Reducer = :max,
 }
 
+// Whether the read just gives one cell of a source that has the reader's own scale.
+pub fn Read.is_one_cell(self) -> Bool {
+  @reducer is not :count
+    and [@columns, @rows].all(reach => reach.step == 1 and reach.low == reach.high)
+}
+
 // The coordinates that the cell at `at` reads along one axis, in a source with this side. Missing
 // cells don't count in a window, so those past the edge are left out.
 pub fn Reach.span(self, at: Int, edge: Edge, side: Side) -> Span {

@@ -1,0 +1,107 @@
+// Decides which stages are inlined into their readers, and how long the others keep a buffer.
+import ./program { Program, Read, Stage }
+
+pub table Placement | is_buffered: Bool | reason: Str {
+  input             | true              | "it's an input"
+  output            | true              | "it's the output"
+  chosen_buffer     | true              | "--buffer asks for it"
+  chosen_inline     | false             | "--inline asks for it"
+  reduction         | true              | "it's smaller than what it reads"
+  plain_copy        | false             | "it only copies a cell"
+  reread            | true              | "its cells are read more than once"
+  read_once         | false             | "its cells are read only once"
+}
+
+// The stages that the user has placed, by name.
+pub data Overrides { inlined: List<Text> = [], buffered: List<Text> = [] }
+
+pub type BadOverride = unknown(Text) | contradicted(Text) | needs_buffer(Text)
+
+pub BadOverride is Shown {
+  fn text(self) -> Text {
+    match self {
+      :unknown(name) => "the output uses no stage called `{name}`"
+      :contradicted(name) => "`{name}` can't be both inlined and buffered"
+      :needs_buffer(name) => "`{name}` is an input or the output, so it can't be inlined"
+    }
+  }
+}
+
+// A tile's buffers are filled one at a time, in the order of their stages. `last_use` is the last
+// stage whose loop reads this one, directly or through inlined stages.
+pub data Slot { placement: Placement, last_use: Size }
+
+// Returns a Slot for each stage.
+pub fn decide(program: Program, overrides: Overrides) -> List<Slot> {
+  validate(program, overrides)
+  slots(program, placements(program, overrides))
+}
+
+fn validate(program: Program, overrides: Overrides) {
+  for name in overrides.inlined + overrides.buffered {
+    index =
+      program.stages.find_where(stage => stage.name == name) else fail BadOverride.unknown(name)
+    if not overrides.inlined.has(name) { continue }
+    if overrides.buffered.has(name) { fail BadOverride.contradicted(name) }
+    if index == program.output_index() or program.stages[index].body is :input(_) {
+      fail BadOverride.needs_buffer(name)
+    }
+  }
+}
+
+// How often one tile may read the same cell of a stage.
+type Reuse = unread | once | repeated
+
+fn placements(program: Program, overrides: Overrides) -> List<Placement> {
+  var placed = List.filled(program.stages.size, Placement.output)
+  var reuse = List.filled(program.stages.size, Reuse.unread)
+  for index, stage in reverse program.stages {
+    if index != program.output_index() { placed[index] = place(stage, reuse[index], overrides) }
+    is_recomputed = not placed[index].is_buffered and reuse[index] is :repeated
+    for read in stage.reads {
+      is_repeated = is_recomputed or rereads(read) or reuse[read.source] is not :unread
+      reuse[read.source] = if is_repeated { :repeated } else { :once }
+    }
+  }
+
+  placed
+}
+
+// Inlining saves a buffer, so it's chosen wherever it adds no arithmetic. The exception is a stage
+// that reduces resolution, whose small buffer lets the larger ones before it be freed.
+fn place(stage: Stage, reuse: Reuse, overrides: Overrides) -> Placement {
+  if stage.body is :input(_) { return :input }
+  if overrides.buffered.has(stage.name) { return :chosen_buffer }
+  if overrides.inlined.has(stage.name) { return :chosen_inline }
+  if stage.reads.any(read => read.columns.step > 1 or read.rows.step > 1) { return :reduction }
+  if stage.body is :formula(:read(position)) and stage.reads[position].is_one_cell() {
+    return :plain_copy
+  }
+
+  if reuse is :repeated { :reread } else { :read_once }
+}
+
+// Whether two cells of the reader can read the same cell.
+fn rereads(read: Read) -> Bool {
+  [read.columns, read.rows].any(reach => {
+    reach.high - reach.low >= reach.step or (read.edge is :nearest and reach.low != 0)
+  })
+}
+
+fn slots(program: Program, placed: [Placement]) -> List<Slot> {
+  var slots =
+    List.filled_by(placed.size, index => Slot { placement: placed[index], last_use: index })
+  for index, stage in reverse program.stages {
+    last_run = slots[index].last_run(index)
+    for read in stage.reads {
+      slots[read.source].last_use = max(slots[read.source].last_use, last_run)
+    }
+  }
+
+  slots
+}
+
+// The last stage whose loop evaluates the formula of the stage at `index`, which has this slot.
+pub fn Slot.last_run(self, index: Size) -> Size {
+  if @placement.is_buffered { index } else { @last_use }
+}
