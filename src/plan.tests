@@ -1,0 +1,54 @@
+import ./parse
+
+fn shape(width: Int, height: Int) -> Shape { Shape { width, height } }
+
+fn layout_of(formulas: Str, input_shape: Shape = shape(100, 60)) -> Layout {
+  Layout(parse.parse("input a\n{formulas}"), input_shape, Overrides {})
+}
+
+// A 10x10 tile has 14x14 cells of a, 12x12 of b and 10x10 of c, but never all three at once.
+const two_blurs = "b = sum(a[-1..1, -1..1])\nc = sum(b[-1..1, -1..1])"
+
+test "the estimate counts the buffers that are held together" {
+  layout = layout_of(two_blurs)
+  expect [0, 1, 2].map(step => layout.held_bytes(step, shape(10, 10))) == [784, 1360, 976]
+  expect layout.peak_bytes(shape(10, 10)) == 1360
+}
+
+expect layout_of("b = a + 1\nc = b * 2").peak_bytes(shape(10, 10)) == 800
+
+test "a tile is accepted with exactly enough memory, and refused with a byte less" {
+  expect Plan(layout_of(two_blurs), shape(10, 10), 1360).tile == shape(10, 10)
+  expect Plan(layout_of(two_blurs), shape(10, 10), 1359) fails OverBudget {
+    tile: Shape { width: 10, height: 10 },
+    bytes: 1360,
+    largest_tile: some(Shape { width: 9, height: 9 }),
+  }
+}
+
+test "a tile is no larger than the output" {
+  expect Plan(layout_of(two_blurs), shape(500, 7), 1 << 30).tile == shape(100, 7)
+  expect Plan(layout_of(two_blurs), none, 1 << 30).tile == shape(100, 60)
+}
+
+test "the chosen tile is the largest square that fits" (budget: u16) {
+  layout = layout_of(two_blurs)
+  var expected: Shape? = none
+  for side in 1..=100 {
+    tile = shape(side, min(side, 60))
+    if layout.peak_bytes(tile) <= budget { expected = tile }
+  }
+
+  if expected is some(tile) {
+    expect Plan(layout, none, budget).tile == tile
+  } else {
+    expect Plan(layout, none, budget) fails OverBudget { bytes: 136, largest_tile: none, .. }
+  }
+}
+
+test "an estimate that's too large for an Int is still exact" {
+  largest = shape(geometry.max_side, geometry.max_side)
+  layout = layout_of("b = a * a\nc = b * b + a", largest)
+  expect layout.peak_bytes(largest) == 12_000_000_000_000_000_000
+  expect Plan(layout, largest, Int.max_value()) fails OverBudget { .. }
+}
