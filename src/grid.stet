@@ -33,6 +33,14 @@ pub fn Grid.set(edit self, x: Int, y: Int, cell: Cell) {
   }
 }
 
+// Copies in a piece that lies within this grid.
+pub fn Grid.paste(edit self, piece: Grid) {
+  Region { columns, rows } = piece.region
+  for y in rows.start..rows.end {
+    for x in columns.start..columns.end { @set(x, y, piece.at(x, y)) }
+  }
+}
+
 fn index_in(region: Region, x: Int, y: Int) -> Int {
   (y - region.rows.start) * region.columns.size() + (x - region.columns.start)
 }

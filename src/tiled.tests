@@ -1,0 +1,106 @@
+import sim
+import ./grid_text
+import ./parse
+import ./schedule { Overrides }
+import ./whole
+
+fn expect_same_as_whole(formulas: Str, inputs: Inputs, tile: Shape, overrides: Overrides) {
+  program = parse.parse(formulas)
+  tiled = run(Plan(Layout(program, inputs.shape, overrides), tile, 1 << 30), inputs)
+  expected = whole.run(program, inputs)
+  expect tiled.region == expected.region
+  for y in 0..tiled.region.rows.end {
+    for x in 0..tiled.region.columns.end { expect tiled.at(x, y) == expected.at(x, y) }
+  }
+}
+
+test "every tile size and every placement gives the whole grid's answer" {
+  formulas = """
+    input a
+    b = if a > 1 then a * 3 - a[1, -1, nearest] else missing
+    c = mean(b[-1..1, -1..2])
+    d = sum(c by 2x1) + count(b by 2x1)
+    e = fill(d[-2, 1], 1000) - max(d[0..1, -1..1, nearest])
+    """
+
+  grid =
+    grid_text.parse("5 8 . 1 9 2 7\n3 . . 6 4 0 8\n9 2 7 . 3 5 1\n4 6 1 8 . 9 3\n7 3 5 2 6 . 4")
+  var overrides = Overrides {}
+  for name in ["b", "c", "d"] {
+    if each(true, false) { overrides.inlined.push(name) } else { overrides.buffered.push(name) }
+  }
+
+  for width in 1..=4 {
+    for height in 1..=5 {
+      inputs = Inputs { shape: grid.region.shape(), grids: [grid] }
+      expect_same_as_whole(formulas, inputs, Shape { width, height }, overrides)
+    }
+  }
+}
+
+fn any_offsets(width: Int) -> Text {
+  low = if Sim.below(8) == 0 { Sim.below(25) - 12 } else { Sim.below(5) - 2 }
+  "{low}..{low + Sim.below(width)}"
+}
+
+fn any_read(names: [Text]) -> Text {
+  name = sim.one_of(names)
+  edge = sim.one_of(["", ", nearest"])
+  match Sim.below(3) {
+    0 => name
+    1 => "{name}[{any_offsets(1)}, {any_offsets(1)}{edge}]"
+    else => "{sim.one_of(cells.Reducer.all).name}({name}[{any_offsets(3)}, {any_offsets(3)}{edge}])"
+  }
+}
+
+fn any_formula(names: [Text]) -> Text {
+  (a, b) = (any_read(names), any_read(names))
+  sim.one_of([a, "{a} - {b}", "{a} * {b}", "fill({a}, {b})", "if {a} > 0 then {b} else -1"])
+}
+
+// Each formula reads the stages since the last change of scale.
+fn any_formulas() -> Text {
+  var formulas = "input a, b\n", names: List<Text> = ["a", "b"]
+  for index in 0..=Sim.below(6) {
+    if Sim.below(4) == 0 {
+      block = "by {1 + Sim.below(3)}x{1 + Sim.below(3)}"
+      formulas.add("s{index} = sum({names[names.size - 1]} {block})")
+      formulas.add(" + count({sim.one_of(names)} {block})\n")
+      names.clear()
+    } else {
+      formulas.add("s{index} = {any_formula(names)}\n")
+    }
+
+    names.push("s{index}")
+  }
+
+  formulas
+}
+
+fn any_grid(shape: Shape) -> Grid {
+  var grid = Grid(shape.region())
+  for y in 0..shape.height {
+    for x in 0..shape.width {
+      if Sim.below(6) > 0 { grid.set(x, y, cells.of_int(Sim.below(1000) - 500)) }
+    }
+  }
+
+  grid
+}
+
+test "random programs give the whole grid's answer" (_seed: u32) {
+  formulas = any_formulas()
+  shape = Shape { width: 1 + Sim.below(9), height: 1 + Sim.below(9) }
+  tile = Shape { width: 1 + Sim.below(4), height: 1 + Sim.below(4) }
+  stages = parse.parse(formulas).stages
+  var overrides = Overrides {}
+  for stage in stages[..stages.size - 1] {
+    choice = Sim.below(4)
+    if choice == 0 { overrides.buffered.push(stage.name) }
+    if choice == 1 and stage.body is :formula(_) { overrides.inlined.push(stage.name) }
+  }
+
+  trace(formulas)
+  inputs = Inputs { shape, grids: [any_grid(shape), any_grid(shape)] }
+  expect_same_as_whole(formulas, inputs, tile, overrides)
+}
