@@ -1,24 +1,61 @@
 // The command line, the files and the exit codes. No other module uses a port.
 import cli
 import io
+import settings
 import system
 import ./cells
+import ./geometry { Shape }
 import ./grid { Grid, Inputs }
 import ./grid_text
 import ./parse
+import ./plan { Layout, OverBudget, Plan }
 import ./program { Program }
+import ./schedule { Overrides }
+import ./tiled
 import ./whole
 
 // Compiles neighborhood formulas over large grids into tiled loops.
 type Command =
-  | whole(formulas: cli.File, grids: List<cli.File>)  // run without tiles, on a grid for each input
+  // run in tiles, on a grid for each input
+  | run(formulas: cli.File, grids: List<cli.File>, Tiling)
+  | whole(formulas: cli.File, grids: List<cli.File>)  // run without tiles, to compare
+
+data Tiling {
+  budget: Budget,        // the memory for one tile's buffers, such as 64MiB
+  tile: Shape?,          // a tile's size in output cells (default: the largest square that fits)
+  inlined: List<Text>,   // inline this stage into its readers
+  buffered: List<Text>,  // give this stage a buffer
+}
 
 Command is cli.Cli
+
+Tiling is cli.Cli {
+  budget as "--budget BYTES",
+  tile as "--tile WxH",
+  inlined as "--inline STAGE",
+  buffered as "--buffer STAGE"
+}
+
+data Budget { bytes: Int }
+
+Budget is Shown {
+  fn text(self) -> Text { "{@bytes}" }
+}
+
+Budget is FromText {
+  misfit = "must be an amount of memory such as 4096, 500KB or 64MiB"
+
+  // MB is read as the smaller of its two meanings, so that the budget is kept under either.
+  fn read(text: Str) -> Budget? {
+    Budget { bytes: try settings.SizeBase.decimal.parse_size(text) }
+  }
+}
 
 table Problem | exit_code: u8 {
   bad_input   | 1
   bad_command | 2
   file        | 2
+  over_budget | 3
 }
 
 data Failure { problem: Problem, message: Text }
@@ -67,6 +104,27 @@ fn read_grid(file: cli.File) -> Grid {
   }
 }
 
+fn make_plan(take program: Program, input_shape: Shape, tiling: Tiling) -> Plan {
+  overrides = Overrides { inlined: tiling.inlined, buffered: tiling.buffered }
+  layout = Layout(program, input_shape, overrides) catch e {
+    fail Failure { problem: :bad_command, message: "{e}" }
+  }
+
+  Plan(layout, tiling.tile, tiling.budget.bytes) catch e {
+    fail Failure { problem: :over_budget, message: over_budget_message(e, tiling.budget) }
+  }
+}
+
+fn over_budget_message(refusal: OverBudget, budget: Budget) -> Text {
+  advice = match refusal.largest_tile {
+    some(tile) => "a tile of {tile} would fit"
+    none => "no tile fits"
+  }
+
+  (needed, allowed) = ("{refusal.bytes}".with_commas(), budget.bytes.with_commas())
+  "a tile of {refusal.tile} needs {needed} bytes, but the budget is {allowed}; {advice}"
+}
+
 fn output_text(output: Grid) -> Text {
   grid_text.format(output) catch e {
     limit = cells.max_value.with_commas()
@@ -78,6 +136,11 @@ fn output_text(output: Grid) -> Text {
 // Returns all that the command prints, so that one that fails prints none of it.
 fn execute(command: Command) -> Text {
   match command {
+    :run(formulas, grids, tiling) => {
+      program = read_program(formulas)
+      inputs = read_inputs(program, grids)
+      output_text(tiled.run(make_plan(program, inputs.shape, tiling), inputs))
+    }
     :whole(formulas, grids) => {
       program = read_program(formulas)
       output_text(whole.run(program, read_inputs(program, grids)))

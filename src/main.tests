@@ -27,6 +27,26 @@ test "whole prints the last stage" with scenarios {
   })
 }
 
+test "run prints the same, however it's tiled" with scenarios {
+  options = each("", "--tile 1", "--tile 2x1 --inline good --buffer change --buffer smooth")
+  with_tool(() => {
+    expect run_command("run f a b --budget 1KB {options}") == CommandResult { stdout: "3 5\n3 3\n" }
+  })
+}
+
+test "a tile that's over the budget exits with 3" with scenarios {
+  with_tool(() => {
+    expect run_command("run f a b --budget 108 --tile 2").exit_code == 0
+    expect run_command("run f a b --budget 107 --tile 2")
+      == refusal(3, "a tile of 2x2 needs 108 bytes, but the budget is 107; a tile of 1x1 would fit")
+    expect run_command("run f a b --budget 71")
+      == refusal(3, "a tile of 1x1 needs 72 bytes, but the budget is 71; no tile fits")
+  })
+}
+
+expect Budget.read("2MB") == Budget { bytes: 2_000_000 }
+expect Budget.read("2MiB") == Budget { bytes: 2 << 20 }
+
 test "a stage that the output doesn't use gets a warning" with scenarios {
   with_tool(() => {
     write_file("g", "input a\ngood = if a < 50 then a else missing\ntop = max(a by 3)\n")
@@ -55,6 +75,11 @@ test "a wrong command line exits with 2" with scenarios {
     expect run_command("whole f a x") == refusal(2, "x: no such file or folder")
     expect run_command("whole f a")
       == refusal(2, "expected a grid for each input (before, after), but got 1")
+    expect run_command("run f a b --budget 1KB --inline god")
+      == refusal(2, "the output uses no stage called `god`")
+    for options in ["", "--budget lots", "--budget -1", "--budget 1KB --tile 0x4"] {
+      expect run_command("run f a b {options}").exit_code == 2
+    }
   })
 }
 

@@ -23,6 +23,11 @@ printf '1 2 3\n4 . 6\n' > grid
 printf '7 9\n' > expected
 expect_exit 0 "$PROGRAM" whole formulas grid
 diff expected out
+expect_exit 0 "$PROGRAM" run formulas grid --budget 20
+diff expected out
+
+expect_exit 3 "$PROGRAM" run formulas grid --budget 19
+expect_text err 'no tile fits'
 
 expect_exit 2 "$PROGRAM" whole formulas missing
 expect_text err 'no such file or folder'
