@@ -10,12 +10,14 @@ import ./grid_text
 import ./parse
 import ./plan { Layout, OverBudget, Plan }
 import ./program { Program }
+import ./report
 import ./schedule { Overrides }
 import ./tiled
 import ./whole
 
 // Compiles neighborhood formulas over large grids into tiled loops.
 type Command =
+  | plan(formulas: cli.File, input_size: Shape, Tiling)  // print the plan for inputs of WxH cells
   // run in tiles, on a grid for each input
   | run(formulas: cli.File, grids: List<cli.File>, Tiling)
   | whole(formulas: cli.File, grids: List<cli.File>)  // run without tiles, to compare
@@ -136,6 +138,10 @@ fn output_text(output: Grid) -> Text {
 // Returns all that the command prints, so that one that fails prints none of it.
 fn execute(command: Command) -> Text {
   match command {
+    :plan(formulas, input_shape, tiling) => {
+      plan = make_plan(read_program(formulas), input_shape, tiling)
+      report.describe(plan)
+    }
     :run(formulas, grids, tiling) => {
       program = read_program(formulas)
       inputs = read_inputs(program, grids)

@@ -34,6 +34,15 @@ test "run prints the same, however it's tiled" with scenarios {
   })
 }
 
+test "plan needs no grids, and chooses a tile for the budget" with scenarios {
+  with_tool(() => {
+    printed = run_command("plan f 40000x30000 --budget 1MB").stdout
+    expect printed.contains("an output of 20000x15000, in 14,700 tiles of 143x143.")
+    expect printed.contains("Memory: at most 988,416 bytes, of a budget of 1,000,000.")
+    expect run_command("plan f 40000x30000 --budget 1MB --tile 144").exit_code == 3
+  })
+}
+
 test "a tile that's over the budget exits with 3" with scenarios {
   with_tool(() => {
     expect run_command("run f a b --budget 108 --tile 2").exit_code == 0

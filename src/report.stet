@@ -1,0 +1,57 @@
+// Describes a plan: each stage's border and placement, and the memory that a tile takes.
+import unicode
+import ./plan { Plan }
+
+pub fn describe(plan: Plan) -> Text { "{overview(plan)}\n{stage_table(plan)}\n{memory(plan)}" }
+
+fn overview(plan: Plan) -> Text {
+  output = plan.layout.output_shape()
+  tiles = output.reduced_by(plan.tile)
+  count = (tiles.width * tiles.height).with_noun("tile", "tiles")
+  "Inputs of {plan.layout.input_shape} give an output of {output}, in {count} of {plan.tile}.\n"
+}
+
+fn stage_table(plan: Plan) -> Text {
+  var rows: List<List<Text>> = [
+    ["Stage", "Grid", "Left", "Right", "Top", "Bottom", "Buffer", "Bytes", "Because"],
+  ]
+
+  for index in 0..plan.layout.slots.size { rows.push(stage_row(plan, index)) }
+  unicode.format_table(rows, [:left, :left, :right, :right, :right, :right, :left, :right])
+}
+
+fn stage_row(plan: Plan, index: Size) -> List<Text> {
+  need = plan.layout.needs[index]
+  placement = plan.layout.slots[index].placement
+  [
+    plan.layout.program.stages[index].name,
+    "{need.shape}",
+    "{need.columns.before()}",
+    "{need.columns.after()}",
+    "{need.rows.before()}",
+    "{need.rows.after()}",
+    if placement.is_buffered { "{need.capacity(plan.tile)}" } else { "inlined" },
+    if placement.is_buffered {
+      plan.layout.buffer_bytes(index, plan.tile).with_commas()
+    } else {
+      ""
+    },
+    placement.reason,
+  ]
+}
+
+fn memory(plan: Plan) -> Text {
+  layout = plan.layout
+  peak = layout.peak_bytes(plan.tile)
+  var step = 0, names = List<Str>()
+  while layout.held_bytes(step, plan.tile) < peak { step += 1 }
+  for index, stage in layout.program.stages {
+    if layout.is_held(index, step) { names.push(stage.name) }
+  }
+
+  """
+    Memory: at most {"{peak}".with_commas()} bytes, of a budget of {plan.budget.with_commas()}.
+    The peak is when a tile holds {names.join(", ")}.
+
+    """
+}
