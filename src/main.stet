@@ -7,6 +7,7 @@ import ./cells
 import ./geometry { Shape }
 import ./grid { Grid, Inputs }
 import ./grid_text
+import ./loops
 import ./parse
 import ./plan { Layout, OverBudget, Plan }
 import ./program { Program }
@@ -140,7 +141,7 @@ fn execute(command: Command) -> Text {
   match command {
     :plan(formulas, input_shape, tiling) => {
       plan = make_plan(read_program(formulas), input_shape, tiling)
-      report.describe(plan)
+      "{report.describe(plan)}\n{loops.print(plan)}"
     }
     :run(formulas, grids, tiling) => {
       program = read_program(formulas)

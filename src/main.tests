@@ -39,6 +39,7 @@ test "plan needs no grids, and chooses a tile for the budget" with scenarios {
     printed = run_command("plan f 40000x30000 --budget 1MB").stdout
     expect printed.contains("an output of 20000x15000, in 14,700 tiles of 143x143.")
     expect printed.contains("Memory: at most 988,416 bytes, of a budget of 1,000,000.")
+    expect printed.contains("\nfor y0, y1 in tiles(15000, 143):\n")
     expect run_command("plan f 40000x30000 --budget 1MB --tile 144").exit_code == 3
   })
 }

@@ -1,0 +1,186 @@
+// Prints a plan's loops, as pseudocode in Python's syntax. README.md explains its few helpers.
+import ./borders { Footprint }
+import ./cells { Binary, Cell }
+import ./geometry { Side }
+import ./plan { Layout, Plan }
+import ./program { Edge, Expr, Reach, Read }
+import ./syntax { Infix }
+
+pub fn print(plan: Plan) -> Text {
+  layout = plan.layout
+  var text = ""
+  for index, slot in layout.slots {
+    if not slot.placement.is_buffered {
+      text.add(
+        "def {name_of(layout, index)}(x, y): return {stage_code(layout, index)}  # inlined\n"
+      )
+    }
+  }
+
+  if not text.is_empty() { text.add("\n") }
+  output = layout.output_shape()
+  text.add("for y0, y1 in tiles({output.height}, {plan.tile.height}):\n")
+  text.add("  for x0, x1 in tiles({output.width}, {plan.tile.width}):\n")
+  for index, slot in layout.slots {
+    if slot.placement.is_buffered { text.add(buffer_loop(plan, index)) }
+  }
+
+  name = name_of(layout, layout.program.output_index())
+  text + "    store({name})\n    del {name}\n"
+}
+
+// The lines that fill one stage's buffer, and then free those that it was the last to read.
+fn buffer_loop(plan: Plan, step: Size) -> Text {
+  layout = plan.layout
+  name = name_of(layout, step)
+  need = layout.needs[step]
+  capacity = need.capacity(plan.tile)
+  var text = "    {name} = buffer({capacity.width}, {capacity.height})\n"
+  text.add("    for y in {footprint_range("y", need.rows, need.shape.height)}:\n")
+  text.add("      for x in {footprint_range("x", need.columns, need.shape.width)}:\n")
+  text.add("        {name}[x, y] = {stage_code(layout, step)}\n")
+
+  var freed = List<Text>()
+  for index in 0..step {
+    if layout.is_held(index, step) and not layout.is_held(index, step + 1) {
+      freed.push(name_of(layout, index))
+    }
+  }
+
+  if not freed.is_empty() { text.add("    del {freed.join(", ")}\n") }
+  text
+}
+
+fn footprint_range(axis: Str, footprint: Footprint, side: Side) -> Text {
+  start = linear(footprint.step, "{axis}0", -footprint.before())
+  end = linear(footprint.step, "{axis}1", footprint.after())
+  "clip({start}, {end}, {side})"
+}
+
+fn linear(factor: Int, variable: Str, offset: Int) -> Text {
+  product = if factor == 1 { "{variable}" } else { "{factor}*{variable}" }
+  if offset == 0 { return product }
+  "{product} {if offset < 0 { "-" } else { "+" }} {offset.abs()}"
+}
+
+fn stage_code(layout: Layout, index: Size) -> Text {
+  stage = layout.program.stages[index]
+  match stage.body {
+    :input(_) => "load(\"{stage.name}\", x, y)"
+    :formula(formula) => expression(stage.reads.map(read => read_code(layout, read)), formula).text
+  }
+}
+
+// An expression's text, and how tightly its outermost operator binds.
+data Code { text: Text, level: Int = syntax.call_level }
+
+// The text, in parentheses if it binds less tightly than `level`.
+fn Code.within(self, level: Int) -> Text {
+  if @level < level { "({@text})" } else { @text }
+}
+
+fn call(function: Str, arguments: [Code]) -> Code {
+  Code { text: "{function}({arguments.map(argument => argument.text).join(", ")})" }
+}
+
+fn prefixed(symbol: Str, level: Int, operand: Code) -> Code {
+  Code { text: "{symbol}{operand.within(level)}", level }
+}
+
+fn conditional(condition: Code, yes: Code, no: Code) -> Code {
+  inner = syntax.if_level + 1
+  text = "{yes.within(inner)} if {condition.within(inner)} else {no.text}"
+  Code { text, level: syntax.if_level }
+}
+
+// `reads` has the code of each of the stage's reads.
+fn expression(reads: [Code], formula: Expr) -> Code {
+  match formula {
+    :constant(cell) => constant(cell)
+    :read(position) => reads[position]
+    :unary(:negate, operand) => prefixed("-", syntax.minus_level, expression(reads, operand))
+    :unary(:invert, operand) => prefixed("not ", syntax.not_level, expression(reads, operand))
+    :unary(function, operand) => call(function.name, [expression(reads, operand)])
+    :binary(operator, left, right) =>
+      binary(operator, expression(reads, left), expression(reads, right))
+    :fill(cell, fallback) => call("fill", [expression(reads, cell), expression(reads, fallback)])
+    :choose(condition, yes, no) =>
+      conditional(expression(reads, condition), expression(reads, yes), expression(reads, no))
+  }
+}
+
+fn constant(cell: Cell) -> Code {
+  match cell {
+    :number(value) => Code { text: "{value}", level: syntax.minus_level }
+    :missing => Code { text: "missing" }
+    :overflow => panic("the parser refuses a constant that overflows")
+  }
+}
+
+fn binary(operator: Binary, left: Code, right: Code) -> Code {
+  infix = Infix.all.first_where(infix => infix.operator == operator)
+    else return call(operator.name, [left, right])
+
+  left_level = if infix.level == syntax.comparison_level { infix.level + 1 } else { infix.level }
+  text = "{left.within(left_level)} {infix.symbol} {right.within(infix.level + 1)}"
+  Code { text, level: infix.level }
+}
+
+fn read_code(layout: Layout, read: Read) -> Code {
+  if read.is_one_cell() { one_cell_code(layout, read) } else { window_code(layout, read) }
+}
+
+fn one_cell_code(layout: Layout, read: Read) -> Code {
+  shape = layout.needs[read.source].shape
+  var coordinates = List<Text>(), tests = List<Text>()
+  for (axis, offset, side) in [
+    ("x", read.columns.low, shape.width),
+    ("y", read.rows.low, shape.height),
+  ] {
+    at = linear(1, axis, offset)
+    coordinates.push(if offset == 0 { at } else { kept_on_grid(at, read.edge, side) })
+    if read.edge is :missing and offset < 0 { tests.push("{at} >= 0") }
+    if read.edge is :missing and offset > 0 { tests.push("{at} < {side}") }
+  }
+
+  cell = Code { text: cell_code(layout, read.source, coordinates[0], coordinates[1]) }
+  if tests.is_empty() { return cell }
+  conditional(Code { text: tests.join(" and ") }, cell, constant(:missing))
+}
+
+fn window_code(layout: Layout, read: Read) -> Code {
+  shape = layout.needs[read.source].shape
+  (u, v) = (kept_on_grid("u", read.edge, shape.width), kept_on_grid("v", read.edge, shape.height))
+  rows = window_range("y", read.rows, read.edge, shape.height)
+  columns = window_range("x", read.columns, read.edge, shape.width)
+  cell = cell_code(layout, read.source, u, v)
+  Code { text: "{read.reducer.name}({cell} for v in {rows} for u in {columns})" }
+}
+
+fn window_range(axis: Str, reach: Reach, edge: Edge, side: Side) -> Text {
+  bounds = "{linear(reach.step, axis, reach.low)}, {linear(reach.step, axis, reach.high + 1)}"
+  match edge {
+    :missing => "clip({bounds}, {side})"
+    :nearest => "range({bounds})"
+  }
+}
+
+fn kept_on_grid(coordinate: Str, edge: Edge, side: Side) -> Text {
+  if edge is :nearest { "nearest({coordinate}, {side})" } else { coordinate }
+}
+
+fn cell_code(layout: Layout, index: Size, x: Str, y: Str) -> Text {
+  name = name_of(layout, index)
+  if layout.slots[index].placement.is_buffered { "{name}[{x}, {y}]" } else { "{name}({x}, {y})" }
+}
+
+const own_words = """
+  x y u v x0 x1 y0 y1 def return for in del tiles buffer clip range nearest load store
+  mean sum min max count abs is_missing fill least greatest
+  """
+
+// A stage whose name the loops use for something else gets an underscore after it.
+fn name_of(layout: Layout, index: Size) -> Text {
+  name = layout.program.stages[index].name
+  if own_words.words().has(name.trim_chars("_")) { "{name}_" } else { name }
+}

@@ -1,0 +1,55 @@
+import ./geometry { Shape }
+import ./parse
+import ./schedule { Overrides }
+
+fn layout_of(formulas: Str) -> Layout {
+  Layout(parse.parse("input a\n{formulas}"), Shape { width: 100, height: 40 }, Overrides {})
+}
+
+fn code_of(formula: Str) -> Text { stage_code(layout_of("k = -2\nb = {formula}"), 1) }
+
+test "each buffer is filled over its region, and freed after its last reader" {
+  layout = layout_of("b = a * 2\nc = sum(b by 2)\nd = c[-1, 0] - c")
+  expect print(Plan(layout, Shape { width: 10, height: 8 }, 3000)) == """
+    def b(x, y): return a[x, y] * 2  # inlined
+
+    for y0, y1 in tiles(20, 8):
+      for x0, x1 in tiles(50, 10):
+        a = buffer(22, 16)
+        for y in clip(2*y0, 2*y1, 40):
+          for x in clip(2*x0 - 2, 2*x1, 100):
+            a[x, y] = load("a", x, y)
+        c = buffer(11, 8)
+        for y in clip(y0, y1, 20):
+          for x in clip(x0 - 1, x1, 50):
+            c[x, y] = sum(b(u, v) for v in clip(2*y, 2*y + 2, 40) for u in clip(2*x, 2*x + 2, 100))
+        del a
+        d = buffer(10, 8)
+        for y in clip(y0, y1, 20):
+          for x in clip(x0, x1, 50):
+            d[x, y] = (c[x - 1, y] if x - 1 >= 0 else missing) - c[x, y]
+        del c
+        store(d)
+        del d
+
+    """
+}
+
+test "a read says what it does at the edge" {
+  expect code_of("a[2, -1]") == "a[x + 2, y - 1] if x + 2 < 100 and y - 1 >= 0 else missing"
+  expect code_of("a[0, 3, nearest]") == "a[x, nearest(y + 3, 40)]"
+  expect code_of("min(a[-1..1, 0, nearest])")
+    == "min(a[nearest(u, 100), nearest(v, 40)] for v in range(y, y + 1) for u in range(x - 1, x + 2))"
+}
+
+test "parentheses are kept where they matter" {
+  expect code_of("((a + 1)) * k - (3 - 4) + (5 * 6)") == "(a[x, y] + 1) * -2 - (3 - 4) + 5 * 6"
+  expect code_of("(a < 1) == (not 2 or 3)") == "(a[x, y] < 1) == (not 2 or 3)"
+  expect code_of("-(a + 1) + least(abs(1), fill(2, 3))")
+    == "-(a[x, y] + 1) + least(abs(1), fill(2, 3))"
+  expect code_of("if a then (if 1 then 2 else 3) else 4") == "(2 if 1 else 3) if a[x, y] else 4"
+}
+
+test "a stage's name can't be mistaken for a coordinate or for another stage" {
+  expect stage_code(layout_of("x = a + 1\nx_ = a + 2\nb = x - x_"), 3) == "x_(x, y) - x__(x, y)"
+}
