@@ -1,0 +1,261 @@
+#!/usr/bin/env python3
+"""Checks the built program, $PROGRAM, against a model that's written from README.md.
+
+For each random formula file, `whole` and `run` have to print the model's answer. So do the loops
+that `plan` prints, which are run here with buffers that refuse a read of a cell that wasn't
+computed, a write past their size, and any more memory than the estimate.
+"""
+import ast
+import operator
+import os
+import random
+import re
+import subprocess
+from fractions import Fraction
+
+LIMIT = 2_147_483_646
+MISSING, OVERFLOW = "missing", "overflow"
+
+
+def checked(number):
+    return number if abs(number) <= LIMIT else OVERFLOW
+
+
+def strict(function):
+    def apply(*cells):
+        for special in (MISSING, OVERFLOW):
+            if special in cells:
+                return special
+        result = function(*cells)
+        return result if result == MISSING else checked(int(result))
+
+    return apply
+
+
+def reducer(function, if_empty=MISSING):
+    def apply(window):
+        cells = [cell for cell in window if cell != MISSING]
+        if OVERFLOW in cells:
+            return OVERFLOW
+        return checked(function(cells)) if cells else if_empty
+
+    return apply
+
+
+def mean(cells):
+    exact = Fraction(sum(cells), len(cells))
+    return int(exact + Fraction(1 if exact > 0 else -1, 2))
+
+
+# Each operator's symbol, the name of its node in Python's syntax tree, and its meaning.
+INFIX = [
+    ("+", "Add", operator.add),
+    ("-", "Sub", operator.sub),
+    ("*", "Mult", operator.mul),
+    ("/", "Div", lambda a, b: Fraction(a, b) if b else MISSING),
+    ("==", "Eq", operator.eq),
+    ("!=", "NotEq", operator.ne),
+    ("<", "Lt", operator.lt),
+    ("<=", "LtE", operator.le),
+    (">", "Gt", operator.gt),
+    (">=", "GtE", operator.ge),
+    ("and", "And", lambda a, b: a != 0 and b != 0),
+    ("or", "Or", lambda a, b: a != 0 or b != 0),
+]
+REDUCERS = {
+    "mean": reducer(mean),
+    "sum": reducer(sum),
+    "min": reducer(min),
+    "max": reducer(max),
+    "count": reducer(len, if_empty=0),
+}
+FUNCTIONS = {name: strict(function) for _, name, function in INFIX} | {
+    "USub": strict(operator.neg),
+    "Not": strict(operator.not_),
+    "abs": strict(abs),
+    "least": strict(min),
+    "greatest": strict(max),
+    "is_missing": lambda cell: OVERFLOW if cell == OVERFLOW else int(cell == MISSING),
+    "fill": lambda cell, fallback: fallback if cell == MISSING else cell,
+    "choose": lambda test, yes, no: test if test in (MISSING, OVERFLOW) else (yes if test else no)(),
+}
+FORMS = [(f"({{}} {symbol} {{}})", name) for symbol, name, _ in INFIX + INFIX[:4] * 2] + [
+    ("(-{})", "USub"),
+    ("(not {})", "Not"),
+    ("abs({})", "abs"),
+    ("is_missing({})", "is_missing"),
+    ("least({}, {})", "least"),
+    ("greatest({}, {})", "greatest"),
+    ("fill({}, {})", "fill"),
+]
+
+
+def nearest(at, side):
+    return min(max(at, 0), side - 1)
+
+
+def cell_of(grid, x, y, is_nearest=False):
+    if is_nearest:
+        return grid[nearest(y, len(grid))][nearest(x, len(grid[0]))]
+    return grid[y][x] if 0 <= y < len(grid) and 0 <= x < len(grid[0]) else MISSING
+
+
+# These return a formula's text, and a function that gives its value at a cell.
+def any_read(grids):
+    name, grid = random.choice(list(grids.items()))
+    if random.random() < 0.3:
+        return name, lambda x, y: grid[y][x]
+    left, top = (random.choice([-9, -2, -1, -1, -1, 0, 0, 0, 0, 1, 1, 2, 7]) for _ in "xy")
+    edge = random.choice(["", ", nearest"])
+    if random.random() < 0.4:
+        return f"{name}[{left}, {top}{edge}]", lambda x, y: cell_of(grid, x + left, y + top, edge)
+    right, bottom = left + random.randrange(4), top + random.randrange(3)
+    offsets = [(u, v) for u in range(left, right + 1) for v in range(top, bottom + 1)]
+    function = random.choice(list(REDUCERS))
+    text = f"{function}({name}[{left}..{right}, {top}..{bottom}{edge}])"
+    return text, lambda x, y: REDUCERS[function](cell_of(grid, x + u, y + v, edge) for u, v in offsets)
+
+
+def any_block(grids, width, height):
+    name, grid = random.choice(list(grids.items()))
+    function = random.choice(list(REDUCERS))
+    offsets = [(u, v) for u in range(width) for v in range(height)]
+    return f"{function}({name} by {width}x{height})", lambda x, y: REDUCERS[function](
+        cell_of(grid, x * width + u, y * height + v) for u, v in offsets
+    )
+
+
+def any_formula(read, depth, may_be_constant=False):
+    if may_be_constant and random.random() < 0.3:
+        constant = random.choice([0, 1, -3, 40, 30_000_000, MISSING])
+        return str(constant), lambda x, y: constant
+    if depth == 0 or random.random() < 0.25:
+        return read()
+    (a, first), (b, second), (c, third) = (any_formula(read, depth - 1, i > 0) for i in range(3))
+    if random.random() < 0.15:
+        return f"(if {a} then {b} else {c})", lambda x, y: FUNCTIONS["choose"](
+            first(x, y), lambda: second(x, y), lambda: third(x, y)
+        )
+    form, name = random.choice(FORMS)
+    operands = [first, second][: form.count("{}")]
+    return form.format(a, b), lambda x, y: FUNCTIONS[name](*(f(x, y) for f in operands))
+
+
+def any_program(inputs):
+    """Returns the file's text, and its output."""
+    lines, grids = ["input " + ", ".join(inputs)], dict(inputs)
+    output = next(iter(inputs.values()))
+    for name in ["u", "mean", "c", "d", "e"][: random.randint(1, 5)]:
+        is_block = random.random() < 0.25
+        block = (random.randint(1, 3), random.randint(1, 3)) if is_block else (1, 1)
+        read = (lambda: any_block(grids, *block)) if is_block else (lambda: any_read(grids))
+        text, value = any_formula(read, 2)
+        width, height = -(-len(output[0]) // block[0]), -(-len(output) // block[1])
+        output = [[value(x, y) for x in range(width)] for y in range(height)]
+        lines.append(f"{name} = {text}")
+        grids = {name: output} if is_block else dict(list(grids.items())[-2:]) | {name: output}
+    return "\n".join(lines), output
+
+
+class CellArithmetic(ast.NodeTransformer):
+    """Turns the operators of the printed loops into calls of FUNCTIONS."""
+
+    def call(self, name, *operands):
+        return ast.Call(ast.Name(name, ast.Load()), list(operands), [])
+
+    def visit(self, node):
+        self.generic_visit(node)
+        if isinstance(node, ast.BinOp):
+            return self.call(type(node.op).__name__, node.left, node.right)
+        if isinstance(node, ast.UnaryOp):
+            return self.call(type(node.op).__name__, node.operand)
+        if isinstance(node, ast.Compare):
+            return self.call(type(node.ops[0]).__name__, node.left, *node.comparators)
+        if isinstance(node, ast.BoolOp):
+            result = node.values[0]
+            for operand in node.values[1:]:
+                result = self.call(type(node.op).__name__, result, operand)
+            return result
+        if isinstance(node, ast.IfExp):
+            no_arguments = ast.arguments([], [], None, [], [], None, [])
+            branches = (ast.Lambda(no_arguments, branch) for branch in (node.body, node.orelse))
+            return self.call("choose", node.test, *branches)
+        return node
+
+
+class Buffer(dict):
+    def __init__(self, width, height):
+        self.width, self.height = width, height
+
+    def __setitem__(self, place, cell):
+        left, top = next(iter(self), place)
+        assert 0 <= place[0] - left < self.width and 0 <= place[1] - top < self.height
+        super().__setitem__(place, cell)
+
+
+def run_printed_loops(plan, inputs):
+    """Returns the output, and the most bytes that were held at once."""
+    stored, peaks = {}, []
+
+    def buffer(width, height):
+        held = [b.width * b.height for b in names.values() if isinstance(b, Buffer)]
+        peaks.append(4 * (sum(held) + width * height))
+        return Buffer(width, height)
+
+    names = FUNCTIONS | REDUCERS | {
+        "missing": MISSING,
+        "nearest": nearest,
+        "buffer": buffer,
+        "tiles": lambda side, step: [(at, min(at + step, side)) for at in range(0, side, step)],
+        "clip": lambda start, end, side: range(max(start, 0), min(end, side)),
+        "load": lambda name, x, y: inputs[name][y][x],
+        "store": stored.update,
+    }
+    code = plan[re.search(r"^(def|for) ", plan, re.M).start() :]
+    tree = ast.fix_missing_locations(CellArithmetic().visit(ast.parse(code)))
+    exec(compile(tree, "loops", "exec"), names)
+    width, height = (side + 1 for side in max(stored))
+    return [[stored[x, y] for x in range(width)] for y in range(height)], max(peaks)
+
+
+def tiles(*arguments):
+    return subprocess.run([os.environ["PROGRAM"], *arguments], capture_output=True, text=True)
+
+
+def grid_text(grid):
+    return "".join(" ".join(map(str, row)) + "\n" for row in grid).replace(MISSING, ".")
+
+
+def check(seed):
+    random.seed(seed)
+    width, height = random.randint(1, 12), random.randint(1, 12)
+    choices = [MISSING] * 20 + list(range(-99, 100))
+    inputs = {name: [random.choices(choices, k=width) for _ in range(height)] for name in "ab"}
+    formulas, expected = any_program(inputs)
+    for name, text in [("formulas", formulas), *((name, grid_text(inputs[name])) for name in "ab")]:
+        with open(name, "w") as file:
+            file.write(text)
+
+    options = ["--budget", "1MB", "--tile", f"{random.randint(1, 5)}x{random.randint(1, 5)}"]
+    plan = tiles("plan", "formulas", f"{width}x{height}", *options).stdout
+    for name in re.findall(r"^(u|mean|c|d|e) ", plan, re.M)[:-1]:
+        options += random.choices([[], ["--inline", name], ["--buffer", name]], [4, 1, 1])[0]
+    plan = tiles("plan", "formulas", f"{width}x{height}", *options).stdout
+    context = f"seed {seed}, {options}\n{formulas}\n{plan}"
+    estimate = int(re.search(r"at most ([\d,]+) bytes", plan)[1].replace(",", ""))
+    assert run_printed_loops(plan, inputs) == (expected, estimate), context
+
+    options[1] = str(estimate)
+    for result in [tiles("whole", "formulas", "a", "b"), tiles("run", "formulas", "a", "b", *options)]:
+        if any(OVERFLOW in row for row in expected):
+            assert (result.returncode, result.stdout) == (1, ""), context
+        else:
+            assert result.returncode == 0, context
+            assert grid_text(row.split() for row in result.stdout.splitlines()) == grid_text(expected), context
+
+    options[1] = str(estimate - 1)
+    assert tiles("run", "formulas", "a", "b", *options).returncode == 3, context
+
+
+for seed in range(400):
+    check(seed)
