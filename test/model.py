@@ -149,9 +149,13 @@ def any_program(inputs):
         is_block = random.random() < 0.25
         block = (random.randint(1, 3), random.randint(1, 3)) if is_block else (1, 1)
         read = (lambda: any_block(grids, *block)) if is_block else (lambda: any_read(grids))
-        text, value = any_formula(read, 2)
         width, height = -(-len(output[0]) // block[0]), -(-len(output) // block[1])
-        output = [[value(x, y) for x in range(width)] for y in range(height)]
+        # A stage whose cells are all alike would hide a read of the wrong one, so try for variety.
+        for _ in range(10):
+            text, value = any_formula(read, 2)
+            output = [[value(x, y) for x in range(width)] for y in range(height)]
+            if len({cell for row in output for cell in row}) > 3:
+                break
         lines.append(f"{name} = {text}")
         grids = {name: output} if is_block else dict(list(grids.items())[-2:]) | {name: output}
     return "\n".join(lines), output
