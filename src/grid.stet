@@ -8,16 +8,29 @@ const missing_code: i32 = -cells.max_value - 2
 const overflow_code: i32 = -cells.max_value - 1
 
 pub type Grid { pub readonly region: Region, codes: List<i32> }
-  claim @codes.size == @region.area()
+  claim @codes.size
+    == (@region.columns.end - @region.columns.start) * (@region.rows.end - @region.rows.start)
 
 // Every cell starts out missing.
 pub fn Grid.new(region: Region) -> Grid {
+  claim result.region == region
+
   Grid { region, codes: List.filled(region.area(), missing_code) }
+}
+
+// What claims call the cell at a place. It's missing outside the region.
+pub spec fn Grid.cell(self, x: Int, y: Int) -> Cell {
+  Region { columns, rows } = @region
+  if not (columns.start <= x < columns.end and rows.start <= y < rows.end) { return :missing }
+  code = @codes.get((y - rows.start) * (columns.end - columns.start) + (x - columns.start))
+    else return :missing
+  if code == missing_code { :missing } else { cells.of_int(code) }
 }
 
 // Coordinates are those of the whole grid, wherever the region starts.
 pub fn Grid.at(self, x: Int, y: Int) -> Cell {
   require @region.has(x, y)
+  claim result == @cell(x, y)
 
   code = @codes[index_in(@region, x, y)]
   if code == missing_code { :missing } else { cells.of_int(code) }
@@ -25,6 +38,12 @@ pub fn Grid.at(self, x: Int, y: Int) -> Cell {
 
 pub fn Grid.set(edit self, x: Int, y: Int, cell: Cell) {
   require @region.has(x, y)
+  claim @region == old @region
+  claim every v in @region.rows.start..@region.rows.end {
+    every u in @region.columns.start..@region.columns.end {
+      @cell(u, v) == if u == x and v == y { cell } else { (old self).cell(u, v) }
+    }
+  }
 
   @codes[index_in(@region, x, y)] = match cell {
     :number(value) => i32(value)

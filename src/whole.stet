@@ -3,26 +3,52 @@
 import ./cells { Cell, Tally }
 import ./geometry { Shape }
 import ./grid { Grid, Inputs }
+import ./meaning
 import ./program { Expr, Program, Read }
 
 pub fn run(program: Program, inputs: Inputs) -> Grid {
+  claim result.region == program.shape_of(program.output_index(), inputs.shape).region()
+  claim meaning.is_right(result, program, inputs, program.output_index())
+
   var grids = List<Grid>()
-  for index in 0..program.stages.size { grids.push(compute(program, inputs, grids, index)) }
+  for index in 0..program.stages.size {
+    invariant grids.size == index and are_right(program, inputs, grids)
+
+    grids.push(compute(program, inputs, grids, index))
+  }
+
   grids.remove(program.output_index())
+}
+
+spec fn are_right(program: Program, inputs: Inputs, grids: [Grid]) -> Bool {
+  grids.size <= program.stages.size and every index, grid in grids {
+    grid.region == program.shape_of(index, inputs.shape).region()
+      and meaning.is_right(grid, program, inputs, index)
+  }
 }
 
 // `earlier` has the grids of the stages before this one.
 fn compute(program: Program, inputs: Inputs, earlier: [Grid], index: Size) -> Grid {
+  proved require earlier.size == index and are_right(program, inputs, earlier)
+  claim result.region == program.shape_of(index, inputs.shape).region()
+  claim meaning.is_right(result, program, inputs, index)
+
   shape = program.shape_of(index, inputs.shape)
-  stage = program.stages[index]
   var grid = Grid(shape.region())
   for y in 0..shape.height {
+    invariant grid.region == shape.region()
+      and meaning.is_right_until(grid, program, inputs, index, 0, y)
+
     for x in 0..shape.width {
-      cell = match stage.body {
+      invariant grid.region == shape.region()
+        and meaning.is_right_until(grid, program, inputs, index, x, y)
+
+      cell = match program.stages[index].body {
         :input(position) => inputs.grids[position].at(x, y)
-        :formula(formula) => evaluate(formula, stage.reads, earlier, x, y)
+        :formula(formula) => evaluate(program, inputs, earlier, formula, x, y)
       }
 
+      prove cell == meaning.cell(program, inputs, index, x, y)
       grid.set(x, y, cell)
     }
   }
@@ -30,30 +56,61 @@ fn compute(program: Program, inputs: Inputs, earlier: [Grid], index: Size) -> Gr
   grid
 }
 
-fn evaluate(formula: Expr, reads: [Read], earlier: [Grid], x: Int, y: Int) -> Cell {
+// Evaluates a part of the formula of the stage that comes after `earlier`.
+fn evaluate(
+  program: Program,
+  inputs: Inputs,
+  earlier: [Grid],
+  formula: Expr,
+  x: Int,
+  y: Int,
+) -> Cell {
+  proved require are_right(program, inputs, earlier)
+  claim result == meaning.value(program, inputs, earlier.size, formula, x, y)
+
   match formula {
     :constant(cell) => cell
-    :read(position) => reduce(reads[position], earlier[reads[position].source], x, y)
-    :unary(operator, operand) => operator.apply(evaluate(operand, reads, earlier, x, y))
-    :binary(operator, left, right) =>
-      operator.apply(evaluate(left, reads, earlier, x, y), evaluate(right, reads, earlier, x, y))
-    :fill(cell, fallback) =>
-      cells.fill(evaluate(cell, reads, earlier, x, y), evaluate(fallback, reads, earlier, x, y))
+    :read(position) =>
+      reduce(program, inputs, earlier, program.stages[earlier.size].reads[position], x, y)
+    :unary(operator, operand) => operator.apply(evaluate(program, inputs, earlier, operand, x, y))
+    :binary(operator, left, right) => operator.apply(
+      evaluate(program, inputs, earlier, left, x, y),
+      evaluate(program, inputs, earlier, right, x, y),
+    )
+    :fill(cell, fallback) => cells.fill(
+      evaluate(program, inputs, earlier, cell, x, y),
+      evaluate(program, inputs, earlier, fallback, x, y),
+    )
     :choose(condition, yes, no) => cells.choose(
-      evaluate(condition, reads, earlier, x, y),
-      evaluate(yes, reads, earlier, x, y),
-      evaluate(no, reads, earlier, x, y),
+      evaluate(program, inputs, earlier, condition, x, y),
+      evaluate(program, inputs, earlier, yes, x, y),
+      evaluate(program, inputs, earlier, no, x, y),
     )
   }
 }
 
-fn reduce(read: Read, source: Grid, x: Int, y: Int) -> Cell {
-  Shape { width, height } = source.region.shape()
+fn reduce(program: Program, inputs: Inputs, earlier: [Grid], read: Read, x: Int, y: Int) -> Cell {
+  proved require are_right(program, inputs, earlier)
+  claim result == meaning.reduction(program, inputs, read, x, y)
+
+  source = earlier[read.source]
+  Shape { width, height } = program.shape_of(read.source, inputs.shape)
   columns = read.columns.span(x, read.edge, width)
   rows = read.rows.span(y, read.edge, height)
+  spec area = meaning.window(program, inputs, read, x, y)
+  prove area.width == width and area.height == height
+  prove area.left == columns.start
+    and area.right == columns.end
+    and area.top == rows.start
+    and area.bottom == rows.end
   var tally = Tally {}
   for v in rows.start..rows.end {
+    invariant tally == meaning.rows_above(program, inputs, area, v)
+
+    spec above = tally
     for u in columns.start..columns.end {
+      invariant tally == meaning.row_before(program, inputs, area, above, u, v)
+
       tally = tally.including(source.at(u.clamp(0, width - 1), v.clamp(0, height - 1)))
     }
   }

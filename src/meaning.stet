@@ -1,0 +1,153 @@
+// What a program means, cell by cell, with no grids, tiles or buffers for its stages. Only claims
+// use this. Both ways of running a program are proved to give these cells.
+import ./cells { Cell, Tally }
+import ./geometry
+import ./grid { Grid, Inputs }
+import ./program { Edge, Expr, Program, Read }
+
+// Whether each cell of a grid, or of a piece of one, is the right one for the stage at `index`.
+pub spec fn is_right(grid: Grid, program: Program, inputs: Inputs, index: Int) -> Bool {
+  every y in grid.region.rows.start..grid.region.rows.end {
+    every x in grid.region.columns.start..grid.region.columns.end {
+      grid.cell(x, y) == cell(program, inputs, index, x, y)
+    }
+  }
+}
+
+// The same, of just the cells that come before (`next_x`, `next_y`) in reading order.
+pub spec fn is_right_until(
+  grid: Grid,
+  program: Program,
+  inputs: Inputs,
+  index: Int,
+  next_x: Int,
+  next_y: Int,
+) -> Bool {
+  every y in grid.region.rows.start..grid.region.rows.end {
+    every x in grid.region.columns.start..grid.region.columns.end {
+      if y < next_y or (y == next_y and x < next_x) {
+        grid.cell(x, y) == cell(program, inputs, index, x, y)
+      }
+    }
+  }
+}
+
+pub spec fn cell(program: Program, inputs: Inputs, index: Int, x: Int, y: Int) -> Cell {
+  decreases (max(index, 0), 4, 0)
+
+  stage = program.stages.get(index) else return :missing
+  match stage.body {
+    :input(position) => inputs.grids.get(position).map(grid => grid.cell(x, y)) else :missing
+    :formula(formula) => value(program, inputs, index, formula, x, y)
+  }
+}
+
+// The value of a part of the formula of the stage at `index`.
+pub spec fn value(
+  program: Program,
+  inputs: Inputs,
+  index: Int,
+  formula: Expr,
+  x: Int,
+  y: Int,
+) -> Cell {
+  decreases (max(index, 0), 3, size_of(formula))
+
+  match formula {
+    :constant(constant) => constant
+    :read(position) => {
+      stage = program.stages.get(index) else return :missing
+      read = stage.reads.get(position) else return :missing
+      if read.source >= index { return :missing }
+      reduction(program, inputs, read, x, y)
+    }
+    :unary(operator, operand) => operator.apply(value(program, inputs, index, operand, x, y))
+    :binary(operator, left, right) => operator.apply(
+      value(program, inputs, index, left, x, y),
+      value(program, inputs, index, right, x, y),
+    )
+    :fill(first, fallback) => cells.fill(
+      value(program, inputs, index, first, x, y),
+      value(program, inputs, index, fallback, x, y),
+    )
+    :choose(condition, yes, no) => cells.choose(
+      value(program, inputs, index, condition, x, y),
+      value(program, inputs, index, yes, x, y),
+      value(program, inputs, index, no, x, y),
+    )
+  }
+}
+
+spec fn size_of(formula: Expr) -> Int {
+  claim result > 0
+
+  match formula {
+    :constant(_) | :read(_) => 1
+    :unary(_, operand) => 1 + size_of(operand)
+    :binary(_, left, right) | :fill(left, right) => 1 + size_of(left) + size_of(right)
+    :choose(condition, yes, no) => 1 + size_of(condition) + size_of(yes) + size_of(no)
+  }
+}
+
+// A source's cells in a rectangle. The rectangle may go past the edges, for `nearest`.
+pub spec data Window {
+  source: Int,
+  width: Int,
+  height: Int,
+  left: Int,
+  right: Int,
+  top: Int,
+  bottom: Int,
+}
+
+pub spec fn window(program: Program, inputs: Inputs, read: Read, x: Int, y: Int) -> Window {
+  scale = program.stages.get(read.source)?.scale else geometry.Shape { width: 1, height: 1 }
+  width = (inputs.shape.width + scale.width - 1) / scale.width
+  height = (inputs.shape.height + scale.height - 1) / scale.height
+  Window {
+    source: read.source,
+    width,
+    height,
+    left: bound(x * read.columns.step + read.columns.low, read.edge, width),
+    right: bound(x * read.columns.step + read.columns.high + 1, read.edge, width),
+    top: bound(y * read.rows.step + read.rows.low, read.edge, height),
+    bottom: bound(y * read.rows.step + read.rows.high + 1, read.edge, height),
+  }
+}
+
+spec fn bound(at: Int, edge: Edge, side: Int) -> Int {
+  if edge is :missing { max(0, min(at, side)) } else { at }
+}
+
+pub spec fn nearest(at: Int, side: Int) -> Int { max(0, min(at, side - 1)) }
+
+pub spec fn reduction(program: Program, inputs: Inputs, read: Read, x: Int, y: Int) -> Cell {
+  decreases (read.source + 1, 2, 0)
+
+  area = window(program, inputs, read, x, y)
+  rows_above(program, inputs, area, area.bottom).reduce(read.reducer)
+}
+
+// The tally of a window's rows above `v`.
+pub spec fn rows_above(program: Program, inputs: Inputs, area: Window, v: Int) -> Tally {
+  decreases (max(area.source, 0) + 1, 1, max(v - area.top, 0))
+
+  if v <= area.top { return Tally {} }
+  row_before(program, inputs, area, rows_above(program, inputs, area, v - 1), area.right, v - 1)
+}
+
+// Adds the cells of a window's row `v` that are left of `u` to a tally.
+pub spec fn row_before(
+  program: Program,
+  inputs: Inputs,
+  area: Window,
+  start: Tally,
+  u: Int,
+  v: Int,
+) -> Tally {
+  decreases (max(area.source, 0) + 1, 0, max(u - area.left, 0))
+
+  if u <= area.left { return start }
+  last = cell(program, inputs, area.source, nearest(u - 1, area.width), nearest(v, area.height))
+  row_before(program, inputs, area, start, u - 1, v).including(last)
+}
