@@ -68,8 +68,64 @@ fn Need.joined(self, other: Need) -> Need {
   Need { ..self, columns: @columns.joined(other.columns), rows: @rows.joined(other.rows) }
 }
 
+// Whether a source's footprint takes in all that's read of it, by a stage with footprint `reader`.
+pub spec fn Footprint.covers(self, reader: Footprint, reach: Reach, edge: Edge) -> Bool {
+  @step == reader.step * reach.step
+    and @low <= reader.low * reach.step + reach.low
+    and @high >= reader.high * reach.step + reach.high
+    and (edge is :missing or @low <= 0 <= @high)
+}
+
+pub spec fn Need.covers(self, reader: Need, read: Read) -> Bool {
+  @columns.covers(reader.columns, read.columns, read.edge)
+    and @rows.covers(reader.rows, read.rows, read.edge)
+}
+
+// Whether a need has the shape of the stage at `index`, and the steps from the output to it.
+pub spec fn Need.is_for(self, program: Program, input_shape: Shape, index: Size) -> Bool {
+  stage = program.stages.get(index) else return false
+  output = program.stages[program.output_index()]
+  @shape == input_shape.reduced_by(stage.scale)
+    and @columns.step * stage.scale.width == output.scale.width
+    and @rows.step * stage.scale.height == output.scale.height
+}
+
+// Whether the output's region is the tile, and each other region holds all that's read of it.
+pub spec fn are_enough(needs: [Need], program: Program, input_shape: Shape) -> Bool {
+  needs.size == program.stages.size
+    and needs[program.output_index()].columns == Footprint {}
+    and needs[program.output_index()].rows == Footprint {}
+    and every index, stage in program.stages {
+      needs[index].is_for(program, input_shape, index) and every read in stage.reads {
+        read.source < index and needs[read.source].covers(needs[index], read)
+      }
+    }
+}
+
+spec fn is_covered(needs: [Need?], reader: Need?, read: Read) -> Bool {
+  needs.get(read.source) is some(some(source))
+    and reader is some(need)
+    and source.covers(need, read)
+}
+
+// What holds once the reads of the stages from `done` on have been counted.
+spec fn is_inferred_from(done: Int, needs: [Need?], program: Program, input_shape: Shape) -> Bool {
+  needs.size == program.stages.size
+    and needs[program.output_index()] is some(output)
+    and output.columns == Footprint {}
+    and output.rows == Footprint {}
+    and every index, stage in program.stages {
+      (if needs[index] is some(need) { need.is_for(program, input_shape, index) })
+        and if index >= done {
+          every read in stage.reads { is_covered(needs, needs[index], read) }
+        }
+    }
+}
+
 // Returns a Need for each stage.
 pub fn infer(program: Program, input_shape: Shape) -> List<Need> {
+  claim are_enough(result, program, input_shape)
+
   output = program.output_index()
   var needs = List<Need?>.filled(program.stages.size, none)
   shape = program.shape_of(output, input_shape)
@@ -77,10 +133,21 @@ pub fn infer(program: Program, input_shape: Shape) -> List<Need> {
 
   // All of a stage's readers come after it, so its need is complete by the time that it's reached.
   for index, stage in reverse program.stages {
+    invariant is_inferred_from(index, needs, program, input_shape)
+
     reader = needs[index] else panic("the output depends on every stage")
-    for read in stage.reads {
+    for position, read in stage.reads {
+      invariant is_inferred_from(index + 1, needs, program, input_shape) and needs[index] == reader
+      invariant every earlier in stage.reads[..position] { is_covered(needs, reader, earlier) }
+
       need = reader.through(read, program.shape_of(read.source, input_shape))
+      prove need.is_for(program, input_shape, read.source) and need.covers(reader, read)
+      prove if needs[read.source] is some(other) {
+        other.columns.step == need.columns.step and other.rows.step == need.rows.step
+      }
+
       needs[read.source] = if needs[read.source] is some(other) { other.joined(need) } else { need }
+      prove is_covered(needs, reader, read)
     }
   }
 

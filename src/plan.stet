@@ -12,6 +12,8 @@ pub type Layout {
   pub readonly needs: List<Need>,
   pub readonly slots: List<Slot>,
 }
+  claim borders.are_enough(@needs, @program, @input_shape)
+  claim schedule.keeps_sources(@slots, @program, 0)
 
 pub fn Layout.new(take program: Program, input_shape: Shape, overrides: Overrides) -> Layout {
   needs = borders.infer(program, input_shape)

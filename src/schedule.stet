@@ -31,8 +31,22 @@ pub BadOverride is Shown {
 // stage whose loop reads this one, directly or through inlined stages.
 pub data Slot { placement: Placement, last_use: Size }
 
+// Whether each stage from `first` on has its sources for as long as its formula may be evaluated.
+pub spec fn keeps_sources(slots: [Slot], program: Program, first: Int) -> Bool {
+  slots.size == program.stages.size and every index, stage in program.stages {
+    slots[index].last_use >= index
+      and if index >= first {
+        every read in stage.reads {
+          read.source < index and slots[read.source].last_use >= slots[index].last_run(index)
+        }
+      }
+  }
+}
+
 // Returns a Slot for each stage.
 pub fn decide(program: Program, overrides: Overrides) -> List<Slot> {
+  claim if succeeds { keeps_sources(result, program, 0) }
+
   validate(program, overrides)
   slots(program, placements(program, overrides))
 }
@@ -89,11 +103,22 @@ fn rereads(read: Read) -> Bool {
 }
 
 fn slots(program: Program, placed: [Placement]) -> List<Slot> {
+  require placed.size == program.stages.size
+  claim keeps_sources(result, program, 0)
+
   var slots =
     List.filled_by(placed.size, index => Slot { placement: placed[index], last_use: index })
   for index, stage in reverse program.stages {
+    invariant keeps_sources(slots, program, index)
+
     last_run = slots[index].last_run(index)
-    for read in stage.reads {
+    for position, read in stage.reads {
+      invariant keeps_sources(slots, program, index + 1)
+        and slots[index].last_run(index) == last_run
+      invariant every earlier in stage.reads[..position] {
+        slots[earlier.source].last_use >= last_run
+      }
+
       slots[read.source].last_use = max(slots[read.source].last_use, last_run)
     }
   }
