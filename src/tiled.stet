@@ -21,103 +21,93 @@ pub fn run(plan: Plan, inputs: Inputs) -> Grid {
   output
 }
 
+// All that one tile's loops can see. `step` is the stage whose buffer is being filled.
+type Workspace {
+  layout: read Layout,
+  inputs: read Inputs,
+  tile: Region,
+  buffers: List<Grid?>,
+  step: Size = 0,
+}
+
 fn compute_tile(plan: Plan, inputs: Inputs, tile: Region) -> Grid {
   layout = plan.layout
-  var buffers = List<Grid?>.filled(layout.slots.size, none)
+  var workspace = Workspace { layout, inputs, tile, buffers: List.filled(layout.slots.size, none) }
   for step, slot in layout.slots {
     if not slot.placement.is_buffered { continue }
-    for index in 0..step {
-      if not layout.is_held(index, step) { buffers[index] = none }
-    }
-
-    buffer = fill_buffer(layout, inputs, buffers, step, tile)
-    buffers[step] = buffer
+    workspace.advance(step)
+    buffer = workspace.fill_buffer()
+    workspace.buffers[step] = buffer
   }
 
-  buffers[layout.program.output_index()].take() else panic("the output has a buffer")
+  workspace.buffers[layout.program.output_index()].take() else panic("the output has a buffer")
+}
+
+// Frees the buffers that no loop from `step` on will read.
+fn Workspace.advance(edit self, step: Size) {
+  @step = step
+  for index in 0..step {
+    if not @layout.is_held(index, step) { @buffers[index] = none }
+  }
 }
 
 // A buffer only joins the others once this has computed all of its cells.
-fn fill_buffer(
-  layout: Layout,
-  inputs: Inputs,
-  buffers: [Grid?],
-  index: Size,
-  tile: Region,
-) -> Grid {
-  region = layout.needs[index].region(tile)
+fn Workspace.fill_buffer(self) -> Grid {
+  region = @layout.needs[@step].region(@tile)
   var buffer = Grid(region)
   for y in region.rows.start..region.rows.end {
-    for x in region.columns.start..region.columns.end {
-      buffer.set(x, y, compute(layout, inputs, buffers, index, x, y))
-    }
+    for x in region.columns.start..region.columns.end { buffer.set(x, y, @compute(@step, x, y)) }
   }
 
   buffer
 }
 
-fn compute(layout: Layout, inputs: Inputs, buffers: [Grid?], index: Size, x: Int, y: Int) -> Cell {
-  match layout.program.stages[index].body {
-    :input(position) => inputs.grids[position].at(x, y)
-    :formula(formula) => evaluate(layout, inputs, buffers, index, formula, x, y)
+fn Workspace.compute(self, index: Size, x: Int, y: Int) -> Cell {
+  match @layout.program.stages[index].body {
+    :input(position) => @inputs.grids[position].at(x, y)
+    :formula(formula) => @evaluate(index, formula, x, y)
   }
 }
 
 // Evaluates a part of the formula of the stage at `index`.
-fn evaluate(
-  layout: Layout,
-  inputs: Inputs,
-  buffers: [Grid?],
-  index: Size,
-  formula: Expr,
-  x: Int,
-  y: Int,
-) -> Cell {
+fn Workspace.evaluate(self, index: Size, formula: Expr, x: Int, y: Int) -> Cell {
   match formula {
     :constant(cell) => cell
-    :read(position) =>
-      reduce(layout, inputs, buffers, layout.program.stages[index].reads[position], x, y)
-    :unary(operator, operand) =>
-      operator.apply(evaluate(layout, inputs, buffers, index, operand, x, y))
-    :binary(operator, left, right) => operator.apply(
-      evaluate(layout, inputs, buffers, index, left, x, y),
-      evaluate(layout, inputs, buffers, index, right, x, y),
-    )
-    :fill(cell, fallback) => cells.fill(
-      evaluate(layout, inputs, buffers, index, cell, x, y),
-      evaluate(layout, inputs, buffers, index, fallback, x, y),
-    )
+    :read(position) => @reduce(@layout.program.stages[index].reads[position], x, y)
+    :unary(operator, operand) => operator.apply(@evaluate(index, operand, x, y))
+    :binary(operator, left, right) =>
+      operator.apply(@evaluate(index, left, x, y), @evaluate(index, right, x, y))
+    :fill(cell, fallback) =>
+      cells.fill(@evaluate(index, cell, x, y), @evaluate(index, fallback, x, y))
     :choose(condition, yes, no) => cells.choose(
-      evaluate(layout, inputs, buffers, index, condition, x, y),
-      evaluate(layout, inputs, buffers, index, yes, x, y),
-      evaluate(layout, inputs, buffers, index, no, x, y),
+      @evaluate(index, condition, x, y),
+      @evaluate(index, yes, x, y),
+      @evaluate(index, no, x, y),
     )
   }
 }
 
-fn reduce(layout: Layout, inputs: Inputs, buffers: [Grid?], read: Read, x: Int, y: Int) -> Cell {
+fn Workspace.reduce(self, read: Read, x: Int, y: Int) -> Cell {
   // The edge is that of the source's whole grid, and never that of its buffer.
-  Shape { width, height } = layout.needs[read.source].shape
+  Shape { width, height } = @layout.needs[read.source].shape
   columns = read.columns.span(x, read.edge, width)
   rows = read.rows.span(y, read.edge, height)
   var tally = Tally {}
   for v in rows.start..rows.end {
     for u in columns.start..columns.end {
-      cell =
-        fetch(layout, inputs, buffers, read.source, u.clamp(0, width - 1), v.clamp(0, height - 1))
-      tally = tally.including(cell)
+      tally = tally.including(@fetch(read.source, u.clamp(0, width - 1), v.clamp(0, height - 1)))
     }
   }
 
   tally.reduce(read.reducer)
 }
 
-// Reads a cell from its stage's buffer, or computes it if that stage is inlined.
-fn fetch(layout: Layout, inputs: Inputs, buffers: [Grid?], index: Size, x: Int, y: Int) -> Cell {
-  if not layout.slots[index].placement.is_buffered {
-    return compute(layout, inputs, buffers, index, x, y)
-  }
+fn Workspace.fetch(self, index: Size, x: Int, y: Int) -> Cell {
+  is_buffered = @layout.slots[index].placement.is_buffered
+  if is_buffered { @read_buffer(index, x, y) } else { @compute(index, x, y) }
+}
 
-  buffer = buffers[index] else panic("a buffer is held until its last use")
+fn Workspace.read_buffer(self, index: Size, x: Int, y: Int) -> Cell {
+  buffer = @buffers[index] else panic("a buffer is held until its last use")
   buffer.at(x, y)
 }
