@@ -68,6 +68,53 @@ fn Need.joined(self, other: Need) -> Need {
   Need { ..self, columns: @columns.joined(other.columns), rows: @rows.joined(other.rows) }
 }
 
+// Whether a tile needs the cells at this coordinate, of a stage with this footprint and side.
+pub spec fn Footprint.has(self, tile: Span, side: Int, at: Int) -> Bool {
+  0 <= at < side and tile.start * @step + @low <= at <= (tile.end - 1) * @step + @high
+}
+
+pub spec fn Footprint.is_span(self, span: Span, tile: Span, side: Int) -> Bool {
+  span.start == max(0, min(tile.start * @step + @low, side))
+    and span.end == max(0, min((tile.end - 1) * @step + @high + 1, side))
+}
+
+pub spec fn Need.has(self, tile: Region, x: Int, y: Int) -> Bool {
+  @columns.has(tile.columns, @shape.width, x) and @rows.has(tile.rows, @shape.height, y)
+}
+
+pub spec fn Need.is_region(self, region: Region, tile: Region) -> Bool {
+  @columns.is_span(region.columns, tile.columns, @shape.width)
+    and @rows.is_span(region.rows, tile.rows, @shape.height)
+}
+
+// If a tile needs a reader's cell at `at`, it needs each cell of the source that's read from there.
+pub proof fn has_what_is_read(
+  source: Footprint,
+  reader: Footprint,
+  reach: Reach,
+  edge: Edge,
+  tile: Span,
+  at: Int,
+  read_at: Int,
+  side: Int,
+) {
+  require source.covers(reader, reach, edge)
+  require 0 <= tile.start < tile.end, tile.start * source.step < side
+  require tile.start * reader.step + reader.low <= at <= (tile.end - 1) * reader.step + reader.high
+  require at * reach.step + reach.low <= read_at <= at * reach.step + reach.high
+  require edge is :nearest or 0 <= read_at < side
+  claim source.has(tile, side, max(0, min(read_at, side - 1)))
+}
+
+// A cell of the output lies over at least one cell of each stage, even at a partial block.
+pub proof fn starts_on_grid(at: Int, step: Int, scale: Side, output_scale: Side, input_side: Side) {
+  require step >= 1, step * scale == output_scale, 0 <= at < input_side.ceil_div(output_scale)
+  claim at * step < input_side.ceil_div(scale)
+
+  prove at * output_scale < input_side
+  prove (at * step) * scale < input_side
+}
+
 // Whether a source's footprint takes in all that's read of it, by a stage with footprint `reader`.
 pub spec fn Footprint.covers(self, reader: Footprint, reach: Reach, edge: Edge) -> Bool {
   @step == reader.step * reach.step

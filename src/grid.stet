@@ -54,9 +54,27 @@ pub fn Grid.set(edit self, x: Int, y: Int, cell: Cell) {
 
 // Copies in a piece that lies within this grid.
 pub fn Grid.paste(edit self, piece: Grid) {
+  claim @is_pasted(old self, piece, piece.region.columns.start, piece.region.rows.end)
+
   Region { columns, rows } = piece.region
   for y in rows.start..rows.end {
-    for x in columns.start..columns.end { @set(x, y, piece.at(x, y)) }
+    invariant @is_pasted(old self, piece, columns.start, y)
+
+    for x in columns.start..columns.end {
+      invariant @is_pasted(old self, piece, x, y)
+
+      @set(x, y, piece.at(x, y))
+    }
+  }
+}
+
+// Whether this is `original`, with the piece's cells up to (`x`, `y`) in reading order.
+pub spec fn Grid.is_pasted(self, original: Grid, piece: Grid, x: Int, y: Int) -> Bool {
+  @region == original.region and every v in @region.rows.start..@region.rows.end {
+    every u in @region.columns.start..@region.columns.end {
+      is_done = piece.region.has(u, v) and (v < y or (v == y and u < x))
+      @cell(u, v) == if is_done { piece.cell(u, v) } else { original.cell(u, v) }
+    }
   }
 }
 

@@ -14,18 +14,20 @@ pub spec fn is_right(grid: Grid, program: Program, inputs: Inputs, index: Int) -
   }
 }
 
-// The same, of just the cells that come before (`next_x`, `next_y`) in reading order.
-pub spec fn is_right_until(
+// The same, of a grid that's partly done: the rows above `top`, and the cells of the rows from
+// there down to `bottom` that are left of `next_x`.
+pub spec fn is_right_so_far(
   grid: Grid,
   program: Program,
   inputs: Inputs,
   index: Int,
   next_x: Int,
-  next_y: Int,
+  top: Int,
+  bottom: Int,
 ) -> Bool {
   every y in grid.region.rows.start..grid.region.rows.end {
     every x in grid.region.columns.start..grid.region.columns.end {
-      if y < next_y or (y == next_y and x < next_x) {
+      if y < top or (y < bottom and x < next_x) {
         grid.cell(x, y) == cell(program, inputs, index, x, y)
       }
     }

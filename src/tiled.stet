@@ -1,21 +1,45 @@
 // Runs a plan's loops, one tile of the output at a time.
+import ./borders
 import ./cells { Cell, Tally }
 import ./geometry { Region, Shape, Span }
 import ./grid { Grid, Inputs }
+import ./meaning
 import ./plan { Layout, Plan }
 import ./program { Expr, Read }
 
 pub fn run(plan: Plan, inputs: Inputs) -> Grid {
   require inputs.shape == plan.layout.input_shape
+  claim result.region == plan.layout.output_shape().region()
+  claim meaning.is_right(result, plan.layout.program, inputs, plan.layout.program.output_index())
 
+  spec program = plan.layout.program
   Shape { width, height } = plan.layout.output_shape()
   var output = Grid(plan.layout.output_shape().region())
-  for top in 0..height by plan.tile.height {
+  var top = 0
+  while top < height {
+    invariant 0 <= top <= height and output.region == plan.layout.output_shape().region()
+    invariant meaning.is_right_so_far(output, program, inputs, program.output_index(), 0, top, top)
+
     rows = Span { start: top, end: min(top + plan.tile.height, height) }
-    for left in 0..width by plan.tile.width {
+    var left = 0
+    while left < width {
+      invariant 0 <= left <= width and output.region == plan.layout.output_shape().region()
+      invariant meaning.is_right_so_far(
+        output,
+        program,
+        inputs,
+        program.output_index(),
+        left,
+        top,
+        rows.end,
+      )
+
       columns = Span { start: left, end: min(left + plan.tile.width, width) }
       output.paste(compute_tile(plan, inputs, Region { columns, rows }))
+      left = columns.end
     }
+
+    top = rows.end
   }
 
   output
@@ -30,10 +54,58 @@ type Workspace {
   step: Size = 0,
 }
 
+spec fn is_tile_of(layout: Layout, inputs: Inputs, tile: Region) -> Bool {
+  output = layout.output_shape()
+  inputs.shape == layout.input_shape
+    and 0 <= tile.columns.start < tile.columns.end <= output.width
+    and 0 <= tile.rows.start < tile.rows.end <= output.height
+}
+
+// Whether a grid holds all that the tile needs of a stage, fully computed.
+spec fn Workspace.is_complete(self, index: Size, buffer: Grid) -> Bool {
+  @layout.needs.get(index) is some(need)
+    and need.is_region(buffer.region, @tile)
+    and meaning.is_right(buffer, @layout.program, @inputs, index)
+}
+
+// Whether the buffers before `step` are complete, if a loop from there on will read them.
+spec fn Workspace.is_ready_for(self, step: Int) -> Bool {
+  is_tile_of(@layout, @inputs, @tile)
+    and @buffers.size == @layout.slots.size
+    and every index, slot in @layout.slots {
+      if index < step <= slot.last_use and slot.placement.is_buffered {
+        @buffers[index] is some(buffer) and @is_complete(index, buffer)
+      }
+    }
+}
+
+spec fn Workspace.needs(self, index: Size, x: Int, y: Int) -> Bool {
+  @layout.needs.get(index) is some(need) and need.has(@tile, x, y)
+}
+
+// Whether the current loop may evaluate a stage's formula at this cell.
+spec fn Workspace.may_compute(self, index: Size, x: Int, y: Int) -> Bool {
+  @is_ready_for(@step)
+    and @needs(index, x, y)
+    and index <= @step <= @layout.slots[index].last_run(index)
+}
+
 fn compute_tile(plan: Plan, inputs: Inputs, tile: Region) -> Grid {
+  proved require is_tile_of(plan.layout, inputs, tile)
+  claim result.region == tile
+  claim meaning.is_right(result, plan.layout.program, inputs, plan.layout.program.output_index())
+
   layout = plan.layout
   var workspace = Workspace { layout, inputs, tile, buffers: List.filled(layout.slots.size, none) }
   for step, slot in layout.slots {
+    invariant workspace.tile == tile
+      and identical(workspace.layout, layout)
+      and identical(workspace.inputs, inputs)
+    invariant workspace.is_ready_for(step)
+    invariant every index, buffer in workspace.buffers {
+      if buffer is some(grid) { workspace.is_complete(index, grid) }
+    }
+
     if not slot.placement.is_buffered { continue }
     workspace.advance(step)
     buffer = workspace.fill_buffer()
@@ -45,6 +117,15 @@ fn compute_tile(plan: Plan, inputs: Inputs, tile: Region) -> Grid {
 
 // Frees the buffers that no loop from `step` on will read.
 fn Workspace.advance(edit self, step: Size) {
+  claim identical(self, Workspace { ..old self, step, buffers: @buffers })
+    and @buffers.size == (old @buffers).size
+  claim every index, buffer in @buffers {
+    identical(
+      buffer,
+      if index < step and not @layout.is_held(index, step) { none } else { (old @buffers)[index] },
+    )
+  }
+
   @step = step
   for index in 0..step {
     if not @layout.is_held(index, step) { @buffers[index] = none }
@@ -53,16 +134,40 @@ fn Workspace.advance(edit self, step: Size) {
 
 // A buffer only joins the others once this has computed all of its cells.
 fn Workspace.fill_buffer(self) -> Grid {
+  proved require @is_ready_for(@step)
+    and @step < @layout.slots.size
+    and @layout.slots[@step].placement.is_buffered
+  claim @is_complete(@step, result)
+
   region = @layout.needs[@step].region(@tile)
   var buffer = Grid(region)
   for y in region.rows.start..region.rows.end {
-    for x in region.columns.start..region.columns.end { buffer.set(x, y, @compute(@step, x, y)) }
+    invariant buffer.region == region
+    invariant meaning.is_right_so_far(
+      buffer,
+      @layout.program,
+      @inputs,
+      @step,
+      region.columns.start,
+      y,
+      y + 1,
+    )
+
+    for x in region.columns.start..region.columns.end {
+      invariant buffer.region == region
+      invariant meaning.is_right_so_far(buffer, @layout.program, @inputs, @step, x, y, y + 1)
+
+      buffer.set(x, y, @compute(@step, x, y))
+    }
   }
 
   buffer
 }
 
 fn Workspace.compute(self, index: Size, x: Int, y: Int) -> Cell {
+  proved require @may_compute(index, x, y)
+  claim result == meaning.cell(@layout.program, @inputs, index, x, y)
+
   match @layout.program.stages[index].body {
     :input(position) => @inputs.grids[position].at(x, y)
     :formula(formula) => @evaluate(index, formula, x, y)
@@ -71,9 +176,12 @@ fn Workspace.compute(self, index: Size, x: Int, y: Int) -> Cell {
 
 // Evaluates a part of the formula of the stage at `index`.
 fn Workspace.evaluate(self, index: Size, formula: Expr, x: Int, y: Int) -> Cell {
+  proved require @may_compute(index, x, y)
+  claim result == meaning.value(@layout.program, @inputs, index, formula, x, y)
+
   match formula {
     :constant(cell) => cell
-    :read(position) => @reduce(@layout.program.stages[index].reads[position], x, y)
+    :read(position) => @reduce(index, @layout.program.stages[index].reads[position], x, y)
     :unary(operator, operand) => operator.apply(@evaluate(index, operand, x, y))
     :binary(operator, left, right) =>
       operator.apply(@evaluate(index, left, x, y), @evaluate(index, right, x, y))
@@ -87,14 +195,46 @@ fn Workspace.evaluate(self, index: Size, formula: Expr, x: Int, y: Int) -> Cell 
   }
 }
 
-fn Workspace.reduce(self, read: Read, x: Int, y: Int) -> Cell {
+fn Workspace.reduce(self, index: Size, read: Read, x: Int, y: Int) -> Cell {
+  proved require @may_compute(index, x, y) and @layout.program.stages[index].reads.has(read)
+  claim result == meaning.reduction(@layout.program, @inputs, read, x, y)
+
   // The edge is that of the source's whole grid, and never that of its buffer.
   Shape { width, height } = @layout.needs[read.source].shape
   columns = read.columns.span(x, read.edge, width)
   rows = read.rows.span(y, read.edge, height)
+  spec area = meaning.window(@layout.program, @inputs, read, x, y)
+  spec source = @layout.needs[read.source]
+  spec reader = @layout.needs[index]
+  prove source.covers(reader, read) and source.is_for(@layout.program, @inputs.shape, read.source)
+  prove read.source < @step <= @layout.slots[read.source].last_use
+  prove area.width == width and area.height == height
+  prove area.left == columns.start
+    and area.right == columns.end
+    and area.top == rows.start
+    and area.bottom == rows.end
+  spec scale = @layout.program.stages[read.source].scale
+  spec output_scale = @layout.program.stages[@layout.program.output_index()].scale
+  proof borders.starts_on_grid(
+    @tile.columns.start, source.columns.step, scale.width, output_scale.width, @inputs.shape.width,
+  )
+  proof borders.starts_on_grid(
+    @tile.rows.start, source.rows.step, scale.height, output_scale.height, @inputs.shape.height,
+  )
   var tally = Tally {}
   for v in rows.start..rows.end {
+    invariant tally == meaning.rows_above(@layout.program, @inputs, area, v)
+
+    spec above = tally
     for u in columns.start..columns.end {
+      invariant tally == meaning.row_before(@layout.program, @inputs, area, above, u, v)
+
+      proof borders.has_what_is_read(
+        source.columns, reader.columns, read.columns, read.edge, @tile.columns, x, u, width,
+      )
+      proof borders.has_what_is_read(
+        source.rows, reader.rows, read.rows, read.edge, @tile.rows, y, v, height,
+      )
       tally = tally.including(@fetch(read.source, u.clamp(0, width - 1), v.clamp(0, height - 1)))
     }
   }
@@ -103,11 +243,22 @@ fn Workspace.reduce(self, read: Read, x: Int, y: Int) -> Cell {
 }
 
 fn Workspace.fetch(self, index: Size, x: Int, y: Int) -> Cell {
+  proved require @is_ready_for(@step)
+    and @needs(index, x, y)
+    and index < @step <= @layout.slots[index].last_use
+  claim result == meaning.cell(@layout.program, @inputs, index, x, y)
+
   is_buffered = @layout.slots[index].placement.is_buffered
   if is_buffered { @read_buffer(index, x, y) } else { @compute(index, x, y) }
 }
 
 fn Workspace.read_buffer(self, index: Size, x: Int, y: Int) -> Cell {
+  // Every cell that's read from a buffer has already been computed.
+  proved require @buffers.get(index) is some(some(buffer))
+    and buffer.region.has(x, y)
+    and buffer.cell(x, y) == meaning.cell(@layout.program, @inputs, index, x, y)
+  claim result == meaning.cell(@layout.program, @inputs, index, x, y)
+
   buffer = @buffers[index] else panic("a buffer is held until its last use")
   buffer.at(x, y)
 }

@@ -37,11 +37,11 @@ fn compute(program: Program, inputs: Inputs, earlier: [Grid], index: Size) -> Gr
   var grid = Grid(shape.region())
   for y in 0..shape.height {
     invariant grid.region == shape.region()
-      and meaning.is_right_until(grid, program, inputs, index, 0, y)
+      and meaning.is_right_so_far(grid, program, inputs, index, 0, y, y)
 
     for x in 0..shape.width {
       invariant grid.region == shape.region()
-        and meaning.is_right_until(grid, program, inputs, index, x, y)
+        and meaning.is_right_so_far(grid, program, inputs, index, x, y, y + 1)
 
       cell = match program.stages[index].body {
         :input(position) => inputs.grids[position].at(x, y)
