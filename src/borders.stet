@@ -87,6 +87,27 @@ pub spec fn Need.is_region(self, region: Region, tile: Region) -> Bool {
     and @rows.is_span(region.rows, tile.rows, @shape.height)
 }
 
+spec fn Footprint.most_cells(self, tile_side: Int, side: Int) -> Int {
+  min((tile_side - 1) * @step + @high - @low + 1, side)
+}
+
+pub spec fn Need.most_cells(self, tile: Shape) -> Int {
+  @columns.most_cells(tile.width, @shape.width) * @rows.most_cells(tile.height, @shape.height)
+}
+
+// Wherever a tile is, its region has no more cells than the estimate allows for.
+pub proof fn fits_capacity(need: Need, region: Region, tile: Region, limit: Shape) {
+  require need.is_region(region, tile)
+  require tile.columns.end - tile.columns.start <= limit.width
+  require tile.rows.end - tile.rows.start <= limit.height
+  claim (region.columns.end - region.columns.start) * (region.rows.end - region.rows.start)
+    <= need.most_cells(limit)
+
+  prove region.columns.end - region.columns.start
+    <= need.columns.most_cells(limit.width, need.shape.width)
+  prove region.rows.end - region.rows.start <= need.rows.most_cells(limit.height, need.shape.height)
+}
+
 // If a tile needs a reader's cell at `at`, it needs each cell of the source that's read from there.
 pub proof fn has_what_is_read(
   source: Footprint,

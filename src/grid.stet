@@ -18,6 +18,9 @@ pub fn Grid.new(region: Region) -> Grid {
   Grid { region, codes: List.filled(region.area(), missing_code) }
 }
 
+// The memory that the cells take, each of which is an i32.
+pub spec fn Grid.bytes(self) -> Int { @codes.size * 4 }
+
 // What claims call the cell at a place. It's missing outside the region.
 pub spec fn Grid.cell(self, x: Int, y: Int) -> Cell {
   Region { columns, rows } = @region

@@ -34,10 +34,26 @@ pub fn Layout.is_held(self, index: Size, step: Size) -> Bool {
   @slots[index].placement.is_buffered and index <= step <= @slots[index].last_use
 }
 
+pub spec fn Layout.share(self, index: Int, step: Size, tile: Shape) -> Int {
+  if 0 <= index < @slots.size and @is_held(index, step) {
+    @needs[index].most_cells(tile) * grid.bytes_per_cell
+  } else {
+    0
+  }
+}
+
+pub spec fn Layout.estimate(self, step: Size, tile: Shape) -> Int {
+  range_list(0, @slots.size).sum(index => @share(index, step, tile))
+}
+
 // The most that all the buffers take while the stage at `step` is being computed.
 pub fn Layout.held_bytes(self, step: Size, tile: Shape) -> i128 {
+  claim result == @estimate(step, tile)
+
   var total: i128 = 0
   for index in 0..@slots.size {
+    invariant total == range_list(0, index).sum(each => @share(each, step, tile))
+
     if @is_held(index, step) { total += @buffer_bytes(index, tile) }
   }
 
@@ -45,6 +61,8 @@ pub fn Layout.held_bytes(self, step: Size, tile: Shape) -> i128 {
 }
 
 pub fn Layout.peak_bytes(self, tile: Shape) -> i128 {
+  claim every step in 0..@slots.size { @estimate(step, tile) <= result }
+
   var peak: i128 = 0
   for step in 0..@slots.size { peak = max(peak, @held_bytes(step, tile)) }
   peak
@@ -66,13 +84,31 @@ pub fn Layout.largest_tile(self, budget: Int) -> Shape? {
 }
 
 // A layout, with a tile size that has been accepted.
-pub type Plan { pub readonly layout: Layout, pub readonly tile: Shape, pub readonly budget: Int }
-  claim @layout.peak_bytes(@tile) <= @budget
+pub type Plan {
+  pub readonly layout: Layout,
+  pub readonly tile: Shape,
+  pub readonly peak_bytes: Int,
+  pub readonly budget: Int,
+}
+  claim every step in 0..@layout.slots.size { @layout.estimate(step, @tile) <= @peak_bytes }
+  claim @peak_bytes <= @budget
 
 pub data OverBudget { tile: Shape, bytes: i128, largest_tile: Shape? }
 
 // If no tile size is requested, this chooses the largest that fits.
 pub fn Plan.new(take layout: Layout, requested: Shape?, budget: Int) -> Plan {
+  claim if succeeds { result.budget == budget }
+
+  // A requested tile is refused only if its estimate is over the budget, and is never swapped.
+  claim if requested is some(shape) {
+    limited = shape.limited_to((old layout).output_shape())
+    if (old layout).peak_bytes(limited) > budget {
+      fails
+    } else {
+      succeeds and result.tile == limited
+    }
+  }
+
   wanted = requested else layout.largest_tile(budget) else Shape { width: 1, height: 1 }
   tile = wanted.limited_to(layout.output_shape())
   bytes = layout.peak_bytes(tile)
@@ -80,5 +116,5 @@ pub fn Plan.new(take layout: Layout, requested: Shape?, budget: Int) -> Plan {
     fail OverBudget { tile, bytes, largest_tile: layout.largest_tile(budget) }
   }
 
-  Plan { layout, tile, budget }
+  Plan { layout, tile, peak_bytes: Int(bytes), budget }
 }

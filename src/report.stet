@@ -42,15 +42,14 @@ fn stage_row(plan: Plan, index: Size) -> List<Text> {
 
 fn memory(plan: Plan) -> Text {
   layout = plan.layout
-  peak = layout.peak_bytes(plan.tile)
   var step = 0, names = List<Str>()
-  while layout.held_bytes(step, plan.tile) < peak { step += 1 }
+  while layout.held_bytes(step, plan.tile) < plan.peak_bytes { step += 1 }
   for index, stage in layout.program.stages {
     if layout.is_held(index, step) { names.push(stage.name) }
   }
 
   """
-    Memory: at most {"{peak}".with_commas()} bytes, of a budget of {plan.budget.with_commas()}.
+    Memory: at most {plan.peak_bytes.with_commas()} bytes, of a budget of {plan.budget.with_commas()}.
     The peak is when a tile holds {names.join(", ")}.
 
     """

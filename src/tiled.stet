@@ -92,6 +92,7 @@ spec fn Workspace.may_compute(self, index: Size, x: Int, y: Int) -> Bool {
 
 fn compute_tile(plan: Plan, inputs: Inputs, tile: Region) -> Grid {
   proved require is_tile_of(plan.layout, inputs, tile)
+  proved require tile.columns.size() <= plan.tile.width and tile.rows.size() <= plan.tile.height
   claim result.region == tile
   claim meaning.is_right(result, plan.layout.program, inputs, plan.layout.program.output_index())
 
@@ -106,13 +107,54 @@ fn compute_tile(plan: Plan, inputs: Inputs, tile: Region) -> Grid {
       if buffer is some(grid) { workspace.is_complete(index, grid) }
     }
 
+    invariant every index in step..layout.slots.size { workspace.buffers[index] is none }
+
     if not slot.placement.is_buffered { continue }
     workspace.advance(step)
     buffer = workspace.fill_buffer()
     workspace.buffers[step] = buffer
+    proof fits_estimate(workspace, plan)
+    holds(proof_only(workspace.bytes() <= plan.peak_bytes <= plan.budget))
   }
 
   workspace.buffers[layout.program.output_index()].take() else panic("the output has a buffer")
+}
+
+// States a rule at one point in a function. Each call has to prove it.
+fn holds(fact: ProofOnly<Bool>) {
+  proved require fact
+}
+
+spec fn bytes_of(buffer: Grid?) -> Int {
+  if buffer is some(grid) { grid.bytes() } else { 0 }
+}
+
+spec fn Workspace.bytes(self) -> Int {
+  range_list(0, @buffers.size).sum(index => bytes_of(@buffers[index]))
+}
+
+proof fn fits_estimate(workspace: Workspace, plan: Plan) {
+  require identical(workspace.layout, plan.layout), workspace.step < plan.layout.slots.size
+  require workspace.buffers.size == plan.layout.slots.size
+  require workspace.tile.columns.end - workspace.tile.columns.start <= plan.tile.width
+  require workspace.tile.rows.end - workspace.tile.rows.start <= plan.tile.height
+  require every index, buffer in workspace.buffers {
+    if buffer is some(grid) {
+      plan.layout.is_held(index, workspace.step) and workspace.is_complete(index, grid)
+    }
+  }
+
+  claim workspace.bytes() <= plan.peak_bytes
+
+  prove every index in 0..workspace.buffers.size {
+    bytes_of(workspace.buffers[index]) <= plan.layout.share(index, workspace.step, plan.tile)
+  } by {
+    if workspace.buffers[index] is some(grid) {
+      borders.fits_capacity(plan.layout.needs[index], grid.region, workspace.tile, plan.tile)
+    }
+  }
+
+  prove workspace.bytes() <= plan.layout.estimate(workspace.step, plan.tile)
 }
 
 // Frees the buffers that no loop from `step` on will read.
