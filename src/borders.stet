@@ -131,9 +131,6 @@ pub proof fn has_what_is_read(
 pub proof fn starts_on_grid(at: Int, step: Int, scale: Side, output_scale: Side, input_side: Side) {
   require step >= 1, step * scale == output_scale, 0 <= at < input_side.ceil_div(output_scale)
   claim at * step < input_side.ceil_div(scale)
-
-  prove at * output_scale < input_side
-  prove (at * step) * scale < input_side
 }
 
 // Whether a source's footprint takes in all that's read of it, by a stage with footprint `reader`.

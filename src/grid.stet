@@ -61,8 +61,6 @@ pub fn Grid.paste(edit self, piece: Grid) {
 
   Region { columns, rows } = piece.region
   for y in rows.start..rows.end {
-    invariant @is_pasted(old self, piece, columns.start, y)
-
     for x in columns.start..columns.end {
       invariant @is_pasted(old self, piece, x, y)
 

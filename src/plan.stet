@@ -52,8 +52,6 @@ pub fn Layout.held_bytes(self, step: Size, tile: Shape) -> i128 {
 
   var total: i128 = 0
   for index in 0..@slots.size {
-    invariant total == range_list(0, index).sum(each => @share(each, step, tile))
-
     if @is_held(index, step) { total += @buffer_bytes(index, tile) }
   }
 

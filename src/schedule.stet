@@ -109,8 +109,6 @@ fn slots(program: Program, placed: [Placement]) -> List<Slot> {
   var slots =
     List.filled_by(placed.size, index => Slot { placement: placed[index], last_use: index })
   for index, stage in reverse program.stages {
-    invariant keeps_sources(slots, program, index)
-
     last_run = slots[index].last_run(index)
     for position, read in stage.reads {
       invariant keeps_sources(slots, program, index + 1)

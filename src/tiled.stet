@@ -17,13 +17,9 @@ pub fn run(plan: Plan, inputs: Inputs) -> Grid {
   var output = Grid(plan.layout.output_shape().region())
   var top = 0
   while top < height {
-    invariant 0 <= top <= height and output.region == plan.layout.output_shape().region()
-    invariant meaning.is_right_so_far(output, program, inputs, program.output_index(), 0, top, top)
-
     rows = Span { start: top, end: min(top + plan.tile.height, height) }
     var left = 0
     while left < width {
-      invariant 0 <= left <= width and output.region == plan.layout.output_shape().region()
       invariant meaning.is_right_so_far(
         output,
         program,
@@ -184,19 +180,7 @@ fn Workspace.fill_buffer(self) -> Grid {
   region = @layout.needs[@step].region(@tile)
   var buffer = Grid(region)
   for y in region.rows.start..region.rows.end {
-    invariant buffer.region == region
-    invariant meaning.is_right_so_far(
-      buffer,
-      @layout.program,
-      @inputs,
-      @step,
-      region.columns.start,
-      y,
-      y + 1,
-    )
-
     for x in region.columns.start..region.columns.end {
-      invariant buffer.region == region
       invariant meaning.is_right_so_far(buffer, @layout.program, @inputs, @step, x, y, y + 1)
 
       buffer.set(x, y, @compute(@step, x, y))

@@ -11,11 +11,7 @@ pub fn run(program: Program, inputs: Inputs) -> Grid {
   claim meaning.is_right(result, program, inputs, program.output_index())
 
   var grids = List<Grid>()
-  for index in 0..program.stages.size {
-    invariant grids.size == index and are_right(program, inputs, grids)
-
-    grids.push(compute(program, inputs, grids, index))
-  }
+  for index in 0..program.stages.size { grids.push(compute(program, inputs, grids, index)) }
 
   grids.remove(program.output_index())
 }
@@ -36,9 +32,6 @@ fn compute(program: Program, inputs: Inputs, earlier: [Grid], index: Size) -> Gr
   shape = program.shape_of(index, inputs.shape)
   var grid = Grid(shape.region())
   for y in 0..shape.height {
-    invariant grid.region == shape.region()
-      and meaning.is_right_so_far(grid, program, inputs, index, 0, y, y)
-
     for x in 0..shape.width {
       invariant grid.region == shape.region()
         and meaning.is_right_so_far(grid, program, inputs, index, x, y, y + 1)
@@ -48,7 +41,6 @@ fn compute(program: Program, inputs: Inputs, earlier: [Grid], index: Size) -> Gr
         :formula(formula) => evaluate(program, inputs, earlier, formula, x, y)
       }
 
-      prove cell == meaning.cell(program, inputs, index, x, y)
       grid.set(x, y, cell)
     }
   }
