@@ -1,4 +1,6 @@
 // Works backward from a tile of the output to the region that it needs of each stage.
+part proofs/borders
+
 import ./geometry { Region, Shape, Side, Span }
 import ./program { Edge, Program, Reach, Read }
 
@@ -95,44 +97,6 @@ pub spec fn Need.most_cells(self, tile: Shape) -> Int {
   @columns.most_cells(tile.width, @shape.width) * @rows.most_cells(tile.height, @shape.height)
 }
 
-// Wherever a tile is, its region has no more cells than the estimate allows for.
-pub proof fn fits_capacity(need: Need, region: Region, tile: Region, limit: Shape) {
-  require need.is_region(region, tile)
-  require tile.columns.end - tile.columns.start <= limit.width
-  require tile.rows.end - tile.rows.start <= limit.height
-  claim (region.columns.end - region.columns.start) * (region.rows.end - region.rows.start)
-    <= need.most_cells(limit)
-
-  prove region.columns.end - region.columns.start
-    <= need.columns.most_cells(limit.width, need.shape.width)
-  prove region.rows.end - region.rows.start <= need.rows.most_cells(limit.height, need.shape.height)
-}
-
-// If a tile needs a reader's cell at `at`, it needs each cell of the source that's read from there.
-pub proof fn has_what_is_read(
-  source: Footprint,
-  reader: Footprint,
-  reach: Reach,
-  edge: Edge,
-  tile: Span,
-  at: Int,
-  read_at: Int,
-  side: Int,
-) {
-  require source.covers(reader, reach, edge)
-  require 0 <= tile.start < tile.end, tile.start * source.step < side
-  require tile.start * reader.step + reader.low <= at <= (tile.end - 1) * reader.step + reader.high
-  require at * reach.step + reach.low <= read_at <= at * reach.step + reach.high
-  require edge is :nearest or 0 <= read_at < side
-  claim source.has(tile, side, max(0, min(read_at, side - 1)))
-}
-
-// A cell of the output lies over at least one cell of each stage, even at a partial block.
-pub proof fn starts_on_grid(at: Int, step: Int, scale: Side, output_scale: Side, input_side: Side) {
-  require step >= 1, step * scale == output_scale, 0 <= at < input_side.ceil_div(output_scale)
-  claim at * step < input_side.ceil_div(scale)
-}
-
 // Whether a source's footprint takes in all that's read of it, by a stage with footprint `reader`.
 pub spec fn Footprint.covers(self, reader: Footprint, reach: Reach, edge: Edge) -> Bool {
   @step == reader.step * reach.step
@@ -164,26 +128,6 @@ pub spec fn are_enough(needs: [Need], program: Program, input_shape: Shape) -> B
       needs[index].is_for(program, input_shape, index) and every read in stage.reads {
         read.source < index and needs[read.source].covers(needs[index], read)
       }
-    }
-}
-
-spec fn is_covered(needs: [Need?], reader: Need?, read: Read) -> Bool {
-  needs.get(read.source) is some(some(source))
-    and reader is some(need)
-    and source.covers(need, read)
-}
-
-// What holds once the reads of the stages from `done` on have been counted.
-spec fn is_inferred_from(done: Int, needs: [Need?], program: Program, input_shape: Shape) -> Bool {
-  needs.size == program.stages.size
-    and needs[program.output_index()] is some(output)
-    and output.columns == Footprint {}
-    and output.rows == Footprint {}
-    and every index, stage in program.stages {
-      (if needs[index] is some(need) { need.is_for(program, input_shape, index) })
-        and if index >= done {
-          every read in stage.reads { is_covered(needs, needs[index], read) }
-        }
     }
 }
 

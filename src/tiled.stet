@@ -1,4 +1,6 @@
 // Runs a plan's loops, one tile of the output at a time.
+part proofs/tiled
+
 import ./borders
 import ./cells { Cell, Tally }
 import ./geometry { Region, Shape, Span }
@@ -9,10 +11,11 @@ import ./program { Expr, Read }
 
 pub fn run(plan: Plan, inputs: Inputs) -> Grid {
   require inputs.shape == plan.layout.input_shape
-  claim result.region == plan.layout.output_shape().region()
-  claim meaning.is_right(result, plan.layout.program, inputs, plan.layout.program.output_index())
-
   spec program = plan.layout.program
+  spec last = program.output_index()
+  claim result.region == plan.layout.output_shape().region()
+  claim meaning.is_right(result, program, inputs, last)
+
   Shape { width, height } = plan.layout.output_shape()
   var output = Grid(plan.layout.output_shape().region())
   var top = 0
@@ -20,15 +23,7 @@ pub fn run(plan: Plan, inputs: Inputs) -> Grid {
     rows = Span { start: top, end: min(top + plan.tile.height, height) }
     var left = 0
     while left < width {
-      invariant meaning.is_right_so_far(
-        output,
-        program,
-        inputs,
-        program.output_index(),
-        left,
-        top,
-        rows.end,
-      )
+      invariant meaning.is_right_so_far(output, program, inputs, last, left, top, rows.end)
 
       columns = Span { start: left, end: min(left + plan.tile.width, width) }
       output.paste(compute_tile(plan, inputs, Region { columns, rows }))
@@ -48,42 +43,6 @@ type Workspace {
   tile: Region,
   buffers: List<Grid?>,
   step: Size = 0,
-}
-
-spec fn is_tile_of(layout: Layout, inputs: Inputs, tile: Region) -> Bool {
-  output = layout.output_shape()
-  inputs.shape == layout.input_shape
-    and 0 <= tile.columns.start < tile.columns.end <= output.width
-    and 0 <= tile.rows.start < tile.rows.end <= output.height
-}
-
-// Whether a grid holds all that the tile needs of a stage, fully computed.
-spec fn Workspace.is_complete(self, index: Size, buffer: Grid) -> Bool {
-  @layout.needs.get(index) is some(need)
-    and need.is_region(buffer.region, @tile)
-    and meaning.is_right(buffer, @layout.program, @inputs, index)
-}
-
-// Whether the buffers before `step` are complete, if a loop from there on will read them.
-spec fn Workspace.is_ready_for(self, step: Int) -> Bool {
-  is_tile_of(@layout, @inputs, @tile)
-    and @buffers.size == @layout.slots.size
-    and every index, slot in @layout.slots {
-      if index < step <= slot.last_use and slot.placement.is_buffered {
-        @buffers[index] is some(buffer) and @is_complete(index, buffer)
-      }
-    }
-}
-
-spec fn Workspace.needs(self, index: Size, x: Int, y: Int) -> Bool {
-  @layout.needs.get(index) is some(need) and need.has(@tile, x, y)
-}
-
-// Whether the current loop may evaluate a stage's formula at this cell.
-spec fn Workspace.may_compute(self, index: Size, x: Int, y: Int) -> Bool {
-  @is_ready_for(@step)
-    and @needs(index, x, y)
-    and index <= @step <= @layout.slots[index].last_run(index)
 }
 
 fn compute_tile(plan: Plan, inputs: Inputs, tile: Region) -> Grid {
@@ -109,6 +68,8 @@ fn compute_tile(plan: Plan, inputs: Inputs, tile: Region) -> Grid {
     workspace.advance(step)
     buffer = workspace.fill_buffer()
     workspace.buffers[step] = buffer
+
+    // This is when the tile holds the most, since `advance` only frees.
     proof fits_estimate(workspace, plan)
     holds(proof_only(workspace.bytes() <= plan.peak_bytes <= plan.budget))
   }
@@ -119,38 +80,6 @@ fn compute_tile(plan: Plan, inputs: Inputs, tile: Region) -> Grid {
 // States a rule at one point in a function. Each call has to prove it.
 fn holds(fact: ProofOnly<Bool>) {
   proved require fact
-}
-
-spec fn bytes_of(buffer: Grid?) -> Int {
-  if buffer is some(grid) { grid.bytes() } else { 0 }
-}
-
-spec fn Workspace.bytes(self) -> Int {
-  range_list(0, @buffers.size).sum(index => bytes_of(@buffers[index]))
-}
-
-proof fn fits_estimate(workspace: Workspace, plan: Plan) {
-  require identical(workspace.layout, plan.layout), workspace.step < plan.layout.slots.size
-  require workspace.buffers.size == plan.layout.slots.size
-  require workspace.tile.columns.end - workspace.tile.columns.start <= plan.tile.width
-  require workspace.tile.rows.end - workspace.tile.rows.start <= plan.tile.height
-  require every index, buffer in workspace.buffers {
-    if buffer is some(grid) {
-      plan.layout.is_held(index, workspace.step) and workspace.is_complete(index, grid)
-    }
-  }
-
-  claim workspace.bytes() <= plan.peak_bytes
-
-  prove every index in 0..workspace.buffers.size {
-    bytes_of(workspace.buffers[index]) <= plan.layout.share(index, workspace.step, plan.tile)
-  } by {
-    if workspace.buffers[index] is some(grid) {
-      borders.fits_capacity(plan.layout.needs[index], grid.region, workspace.tile, plan.tile)
-    }
-  }
-
-  prove workspace.bytes() <= plan.layout.estimate(workspace.step, plan.tile)
 }
 
 // Frees the buffers that no loop from `step` on will read.
@@ -230,23 +159,12 @@ fn Workspace.reduce(self, index: Size, read: Read, x: Int, y: Int) -> Cell {
   columns = read.columns.span(x, read.edge, width)
   rows = read.rows.span(y, read.edge, height)
   spec area = meaning.window(@layout.program, @inputs, read, x, y)
-  spec source = @layout.needs[read.source]
-  spec reader = @layout.needs[index]
-  prove source.covers(reader, read) and source.is_for(@layout.program, @inputs.shape, read.source)
-  prove read.source < @step <= @layout.slots[read.source].last_use
+  proof window_is_needed(self, index, read, x, y)
   prove area.width == width and area.height == height
   prove area.left == columns.start
     and area.right == columns.end
     and area.top == rows.start
     and area.bottom == rows.end
-  spec scale = @layout.program.stages[read.source].scale
-  spec output_scale = @layout.program.stages[@layout.program.output_index()].scale
-  proof borders.starts_on_grid(
-    @tile.columns.start, source.columns.step, scale.width, output_scale.width, @inputs.shape.width,
-  )
-  proof borders.starts_on_grid(
-    @tile.rows.start, source.rows.step, scale.height, output_scale.height, @inputs.shape.height,
-  )
   var tally = Tally {}
   for v in rows.start..rows.end {
     invariant tally == meaning.rows_above(@layout.program, @inputs, area, v)
@@ -255,12 +173,7 @@ fn Workspace.reduce(self, index: Size, read: Read, x: Int, y: Int) -> Cell {
     for u in columns.start..columns.end {
       invariant tally == meaning.row_before(@layout.program, @inputs, area, above, u, v)
 
-      proof borders.has_what_is_read(
-        source.columns, reader.columns, read.columns, read.edge, @tile.columns, x, u, width,
-      )
-      proof borders.has_what_is_read(
-        source.rows, reader.rows, read.rows, read.edge, @tile.rows, y, v, height,
-      )
+      prove @needs(read.source, meaning.nearest(u, area.width), meaning.nearest(v, area.height))
       tally = tally.including(@fetch(read.source, u.clamp(0, width - 1), v.clamp(0, height - 1)))
     }
   }

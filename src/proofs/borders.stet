@@ -1,0 +1,60 @@
+// Lemmas about regions, and the invariant of `infer`.
+part of borders
+
+// Wherever a tile is, its region has no more cells than the estimate allows for.
+pub proof fn fits_capacity(need: Need, region: Region, tile: Region, limit: Shape) {
+  require need.is_region(region, tile)
+  require tile.columns.end - tile.columns.start <= limit.width
+  require tile.rows.end - tile.rows.start <= limit.height
+  claim (region.columns.end - region.columns.start) * (region.rows.end - region.rows.start)
+    <= need.most_cells(limit)
+
+  prove region.columns.end - region.columns.start
+    <= need.columns.most_cells(limit.width, need.shape.width)
+  prove region.rows.end - region.rows.start <= need.rows.most_cells(limit.height, need.shape.height)
+}
+
+// If a tile needs a reader's cell at `at`, it needs each cell of the source that's read from there.
+pub proof fn has_what_is_read(
+  source: Footprint,
+  reader: Footprint,
+  reach: Reach,
+  edge: Edge,
+  tile: Span,
+  at: Int,
+  read_at: Int,
+  side: Int,
+) {
+  require source.covers(reader, reach, edge)
+  require 0 <= tile.start < tile.end, tile.start * source.step < side
+  require tile.start * reader.step + reader.low <= at <= (tile.end - 1) * reader.step + reader.high
+  require at * reach.step + reach.low <= read_at <= at * reach.step + reach.high
+  require edge is :nearest or 0 <= read_at < side
+  claim source.has(tile, side, max(0, min(read_at, side - 1)))
+}
+
+// A cell of the output lies over at least one cell of each stage, even at a partial block.
+pub proof fn starts_on_grid(at: Int, step: Int, scale: Side, output_scale: Side, input_side: Side) {
+  require step >= 1, step * scale == output_scale, 0 <= at < input_side.ceil_div(output_scale)
+  claim at * step < input_side.ceil_div(scale)
+}
+
+spec fn is_covered(needs: [Need?], reader: Need?, read: Read) -> Bool {
+  needs.get(read.source) is some(some(source))
+    and reader is some(need)
+    and source.covers(need, read)
+}
+
+// What holds once the reads of the stages from `done` on have been counted.
+spec fn is_inferred_from(done: Int, needs: [Need?], program: Program, input_shape: Shape) -> Bool {
+  needs.size == program.stages.size
+    and needs[program.output_index()] is some(output)
+    and output.columns == Footprint {}
+    and output.rows == Footprint {}
+    and every index, stage in program.stages {
+      (if needs[index] is some(need) { need.is_for(program, input_shape, index) })
+        and if index >= done {
+          every read in stage.reads { is_covered(needs, needs[index], read) }
+        }
+    }
+}

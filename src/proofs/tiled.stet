@@ -1,0 +1,117 @@
+// The terms in which a Workspace's claims are stated, and their lemmas.
+part of tiled
+
+spec fn is_tile_of(layout: Layout, inputs: Inputs, tile: Region) -> Bool {
+  output = layout.output_shape()
+  inputs.shape == layout.input_shape
+    and 0 <= tile.columns.start < tile.columns.end <= output.width
+    and 0 <= tile.rows.start < tile.rows.end <= output.height
+}
+
+// Whether a grid holds all that the tile needs of a stage, fully computed.
+spec fn Workspace.is_complete(self, index: Size, buffer: Grid) -> Bool {
+  @layout.needs.get(index) is some(need)
+    and need.is_region(buffer.region, @tile)
+    and meaning.is_right(buffer, @layout.program, @inputs, index)
+}
+
+// Whether the buffers before `step` are complete, if a loop from there on will read them.
+spec fn Workspace.is_ready_for(self, step: Int) -> Bool {
+  is_tile_of(@layout, @inputs, @tile)
+    and @buffers.size == @layout.slots.size
+    and every index, slot in @layout.slots {
+      if index < step <= slot.last_use and slot.placement.is_buffered {
+        @buffers[index] is some(buffer) and @is_complete(index, buffer)
+      }
+    }
+}
+
+spec fn Workspace.needs(self, index: Size, x: Int, y: Int) -> Bool {
+  @layout.needs.get(index) is some(need) and need.has(@tile, x, y)
+}
+
+// Whether the current loop may evaluate a stage's formula at this cell.
+spec fn Workspace.may_compute(self, index: Size, x: Int, y: Int) -> Bool {
+  @is_ready_for(@step)
+    and @needs(index, x, y)
+    and index <= @step <= @layout.slots[index].last_run(index)
+}
+
+// All that a stage reads at a cell lies in the tile's region of a source that's still available.
+proof fn window_is_needed(workspace: Workspace, index: Size, read: Read, x: Int, y: Int) {
+  require workspace.may_compute(index, x, y), workspace.layout.program.stages[index].reads.has(read)
+  claim read.source < workspace.step <= workspace.layout.slots[read.source].last_use
+  claim workspace.needs_all(
+    read.source,
+    meaning.window(workspace.layout.program, workspace.inputs, read, x, y),
+  )
+
+  Workspace { layout, inputs, tile, .. } = workspace
+  (source, reader) = (layout.needs[read.source], layout.needs[index])
+  scale = layout.program.stages[read.source].scale
+  output_scale = layout.program.stages[layout.program.output_index()].scale
+  area = meaning.window(layout.program, inputs, read, x, y)
+  prove source.covers(reader, read) and source.is_for(layout.program, inputs.shape, read.source)
+  prove area.width == source.shape.width and area.height == source.shape.height
+  borders.starts_on_grid(
+    tile.columns.start, source.columns.step, scale.width, output_scale.width, inputs.shape.width,
+  )
+  borders.starts_on_grid(
+    tile.rows.start, source.rows.step, scale.height, output_scale.height, inputs.shape.height,
+  )
+  prove every u in area.left..area.right {
+    source.columns.has(tile.columns, area.width, meaning.nearest(u, area.width))
+  } by {
+    borders.has_what_is_read(
+      source.columns, reader.columns, read.columns, read.edge, tile.columns, x, u, area.width,
+    )
+  }
+
+  prove every v in area.top..area.bottom {
+    source.rows.has(tile.rows, area.height, meaning.nearest(v, area.height))
+  } by {
+    borders.has_what_is_read(
+      source.rows, reader.rows, read.rows, read.edge, tile.rows, y, v, area.height,
+    )
+  }
+}
+
+spec fn Workspace.needs_all(self, index: Size, area: meaning.Window) -> Bool {
+  every v in area.top..area.bottom {
+    every u in area.left..area.right {
+      @needs(index, meaning.nearest(u, area.width), meaning.nearest(v, area.height))
+    }
+  }
+}
+
+spec fn bytes_of(buffer: Grid?) -> Int {
+  if buffer is some(grid) { grid.bytes() } else { 0 }
+}
+
+spec fn Workspace.bytes(self) -> Int {
+  range_list(0, @buffers.size).sum(index => bytes_of(@buffers[index]))
+}
+
+proof fn fits_estimate(workspace: Workspace, plan: Plan) {
+  require identical(workspace.layout, plan.layout), workspace.step < plan.layout.slots.size
+  require workspace.buffers.size == plan.layout.slots.size
+  require workspace.tile.columns.end - workspace.tile.columns.start <= plan.tile.width
+  require workspace.tile.rows.end - workspace.tile.rows.start <= plan.tile.height
+  require every index, buffer in workspace.buffers {
+    if buffer is some(grid) {
+      plan.layout.is_held(index, workspace.step) and workspace.is_complete(index, grid)
+    }
+  }
+
+  claim workspace.bytes() <= plan.peak_bytes
+
+  prove every index in 0..workspace.buffers.size {
+    bytes_of(workspace.buffers[index]) <= plan.layout.share(index, workspace.step, plan.tile)
+  } by {
+    if workspace.buffers[index] is some(grid) {
+      borders.fits_capacity(plan.layout.needs[index], grid.region, workspace.tile, plan.tile)
+    }
+  }
+
+  prove workspace.bytes() <= plan.layout.estimate(workspace.step, plan.tile)
+}
