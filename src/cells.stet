@@ -18,6 +18,9 @@ fn of_bool(holds: Bool) -> Cell { :number(Int(holds)) }
 pub type Unary = negate | abs | invert | is_missing
 
 pub fn Unary.apply(self, operand: Cell) -> Cell {
+  claim (result is :missing) == (operand is :missing and self is not :is_missing)
+  claim (result is :overflow) == (operand is :overflow)
+
   match operand {
     :overflow => :overflow
     :missing => if self is :is_missing { of_bool(true) } else { :missing }
@@ -120,6 +123,10 @@ pub data Tally {
 pub fn Tally.including(self, cell: Cell) -> Tally {
   // A masked cell has no effect on a window.
   claim if cell is :missing { result == self }
+  claim result.has_overflow == (@has_overflow or cell is :overflow)
+  claim if cell is :number(value) {
+    result.count == @count + 1 and result.total == @total + value
+  }
 
   match cell {
     :missing => self
@@ -137,6 +144,7 @@ pub fn Tally.including(self, cell: Cell) -> Tally {
 pub fn Tally.reduce(self, reducer: Reducer) -> Cell {
   claim if @has_overflow { result is :overflow }
   claim (result is :missing) == (@count == 0 and not @has_overflow and reducer is not :count)
+  claim if reducer is :sum and @count > 0 and not @has_overflow { is_exactly(result, @total) }
 
   if @has_overflow { return :overflow }
   if @count == 0 and reducer is not :count { return :missing }

@@ -95,7 +95,9 @@ pub data OverBudget { tile: Shape, bytes: i128, largest_tile: Shape? }
 
 // If no tile size is requested, this chooses the largest that fits.
 pub fn Plan.new(take layout: Layout, requested: Shape?, budget: Int) -> Plan {
-  claim if succeeds { result.budget == budget }
+  claim if succeeds {
+    result.budget == budget and identical(result.layout, old layout)
+  }
 
   // A requested tile is refused only if its estimate is over the budget, and is never swapped.
   claim if requested is some(shape) {

@@ -8,6 +8,7 @@ import ./grid { Grid, Inputs }
 import ./meaning
 import ./plan { Layout, Plan }
 import ./program { Expr, Read }
+import ./whole
 
 pub fn run(plan: Plan, inputs: Inputs) -> Grid {
   require inputs.shape == plan.layout.input_shape
@@ -34,6 +35,15 @@ pub fn run(plan: Plan, inputs: Inputs) -> Grid {
   }
 
   output
+}
+
+// Tiled output equals whole-grid output cell for cell, whatever the plan. The program doesn't call
+// this, which is here for its claim.
+pub fn matches_whole_grid(plan: Plan, inputs: Inputs, x: Int, y: Int) -> ProofOnly<Bool> {
+  claim result
+
+  (tiled, untiled) = (run(plan, inputs), whole.run(plan.layout.program, inputs))
+  proof_only(tiled.region == untiled.region and tiled.cell(x, y) == untiled.cell(x, y))
 }
 
 // All that one tile's loops can see. `step` is the stage whose buffer is being filled.

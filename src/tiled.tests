@@ -2,7 +2,6 @@ import sim
 import ./grid_text
 import ./parse
 import ./schedule { Overrides }
-import ./whole
 
 fn expect_same_as_whole(formulas: Str, inputs: Inputs, tile: Shape, overrides: Overrides) {
   program = parse.parse(formulas)
