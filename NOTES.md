@@ -9,6 +9,19 @@
 1. Tiling never changes my answer. Tiled output equals whole-grid output cell for cell, including edges and missing values, whatever the tile size and whichever stages are inlined.
 2. Every cell that's read from a buffer has already been computed.
 3. A tile size is accepted only if its buffers fit my memory budget, and no tile holds more than the estimate said.
-4. A masked cell never turns into a measurement, unless my formula fills it in.
+4. A masked cell is never used as a measurement, unless my formula fills it in.
 5. A number that's too large for a cell is never wrapped, clamped or passed off as missing.
 6. The loops that are printed are the loops that are run.
+
+## Other rules
+- A stage is inlined if a tile reads each of its cells only once, or if it only copies a cell. One that reduces resolution is buffered. The budget doesn't change these choices, so when no tile fits, `--inline` and `--buffer` are left to the user.
+- An input is loaded just before the first formula that reads it, and a buffer is freed after the last loop that reads it. The estimate is the most that's held at once, with each buffer at its full size.
+- A border is a rectangle around all that's read. A stage that's only read at an offset has a negative border on one side, unless that read uses `nearest`, when its region also takes in the tile.
+- A tile that's larger than the output is cut down to it before it's checked against the budget.
+- In a budget, KB, MB and GB are powers of 1,000, and KiB, MiB and GiB are powers of 1,024.
+- A stage or an input that the output doesn't use isn't computed, and gets a warning. An unused input still needs its grid file.
+- An overflow doesn't fail a run if it's in a branch that isn't taken, or is combined with a missing cell.
+- A command that fails prints nothing on standard output.
+- Grid files may have blank lines and `#` comments.
+- In the printed loops, a stage named like one of their own words, such as `u` or `mean`, gets an underscore after it.
+- An offset or a block's side is at most 30,000, so that a window's sum fits in 64 bits. A file has at most 10,000 terms, nested at most 200 deep, so that it fits on the stack. All the blocks on the way to a stage can't multiply to more than a billion cells a side.

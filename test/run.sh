@@ -31,3 +31,10 @@ expect_text err 'no tile fits'
 
 expect_exit 2 "$PROGRAM" whole formulas missing
 expect_text err 'no such file or folder'
+
+# This is README.md's example.
+examples=$(dirname "$0")/../examples
+printf '%s\n' '-11 -24 -17   .   .' '-24 -50 -32  -5  -1' '-15 -32 -20  -4   1' > expected
+expect_exit 0 "$PROGRAM" run "$examples/movement.tiles" \
+  "$examples/before.grid" "$examples/after.grid" "$examples/quality.grid" --budget 1KB
+diff expected out
