@@ -20,7 +20,7 @@
 - A tile that's larger than the output is cut down to it before it's checked against the budget.
 - In a budget, KB, MB and GB are powers of 1,000, and KiB, MiB and GiB are powers of 1,024.
 - A stage or an input that the output doesn't use isn't computed, and gets a warning. An unused input still needs its grid file.
-- An overflow doesn't fail a run if it's in a branch that isn't taken, or is combined with a missing cell.
+- An overflow doesn't fail a run if it's in a branch that isn't taken, or if an operator combines it with a missing cell.
 - A command that fails prints nothing on standard output.
 - Grid files may have blank lines and `#` comments.
 - In the printed loops, a stage named like one of their own words, such as `u` or `mean`, gets an underscore after it.
