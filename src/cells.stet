@@ -1,4 +1,5 @@
 // What one cell of a grid can hold, and the arithmetic on cells.
+import ./arithmetic
 
 // A cell is stored in 32 bits, and two of their patterns mark the cells that aren't numbers.
 pub const max_value = 2_147_483_646
@@ -10,6 +11,8 @@ pub type Value = Int where -max_value <= it <= max_value
 pub type Cell = number(Value) | missing | overflow
 
 pub fn of_int(exact: Int) -> Cell {
+  claim result == arithmetic.exact(exact)
+
   if Value.of(exact) is some(value) { :number(value) } else { :overflow }
 }
 
@@ -18,6 +21,7 @@ fn of_bool(holds: Bool) -> Cell { :number(Int(holds)) }
 pub type Unary = negate | abs | invert | is_missing
 
 pub fn Unary.apply(self, operand: Cell) -> Cell {
+  claim result == arithmetic.unary(self, operand)
   claim (result is :missing) == (operand is :missing and self is not :is_missing)
   claim (result is :overflow) == (operand is :overflow)
 
@@ -50,6 +54,8 @@ pub type Binary =
   | either
 
 pub fn Binary.apply(self, left: Cell, right: Cell) -> Cell {
+  claim result == arithmetic.binary(self, left, right)
+
   // A masked cell never turns into a measurement, and nor does an overflow.
   claim if left is :missing or right is :missing { result is :missing }
   claim if result is :number(_) { left is :number(_) and right is :number(_) }
@@ -97,6 +103,11 @@ spec fn is_exactly(cell: Cell, exact: Int) -> Bool {
 
 // The value of `if condition then yes else no`.
 pub fn choose(condition: Cell, yes: Cell, no: Cell) -> Cell {
+  claim result == arithmetic.choose(condition, yes, no)
+
+  // A masked cell never decides between the branches, and nor does an overflow.
+  claim if condition is not :number(_) { result == condition }
+
   match condition {
     :number(value) => if value != 0 { yes } else { no }
     :missing | :overflow => condition
@@ -105,6 +116,11 @@ pub fn choose(condition: Cell, yes: Cell, no: Cell) -> Cell {
 
 // The value of `fill(cell, fallback)`.
 pub fn fill(cell: Cell, fallback: Cell) -> Cell {
+  claim result == arithmetic.fill(cell, fallback)
+
+  // Only a gap is filled, and never a measurement or an overflow.
+  claim if cell is not :missing { result == cell }
+
   if cell is :missing { fallback } else { cell }
 }
 

@@ -1,5 +1,6 @@
 // What a program means, cell by cell, with no grids, tiles or buffers for its stages. Only claims
 // use this. Both ways of running a program are proved to give these cells.
+import ./arithmetic
 import ./cells { Cell, Tally }
 import ./geometry
 import ./grid { Grid, Inputs }
@@ -63,16 +64,18 @@ pub spec fn value(
       if read.source >= index { return :missing }
       reduction(program, inputs, read, x, y)
     }
-    :unary(operator, operand) => operator.apply(value(program, inputs, index, operand, x, y))
-    :binary(operator, left, right) => operator.apply(
+    :unary(operator, operand) =>
+      arithmetic.unary(operator, value(program, inputs, index, operand, x, y))
+    :binary(operator, left, right) => arithmetic.binary(
+      operator,
       value(program, inputs, index, left, x, y),
       value(program, inputs, index, right, x, y),
     )
-    :fill(first, fallback) => cells.fill(
+    :fill(first, fallback) => arithmetic.fill(
       value(program, inputs, index, first, x, y),
       value(program, inputs, index, fallback, x, y),
     )
-    :choose(condition, yes, no) => cells.choose(
+    :choose(condition, yes, no) => arithmetic.choose(
       value(program, inputs, index, condition, x, y),
       value(program, inputs, index, yes, x, y),
       value(program, inputs, index, no, x, y),

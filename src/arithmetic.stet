@@ -1,0 +1,88 @@
+// What each operator means, in exact numbers, as README.md describes it. Only claims use this. It
+// calls none of the code in cells.stet, which is proved to agree with it, so keep the two apart.
+import ./cells { Binary, Cell, Unary, Value }
+
+// A number is kept exactly if a cell can hold it.
+pub spec fn exact(number: Int) -> Cell {
+  if -2_147_483_646 <= number <= 2_147_483_646 { :number(number) } else { :overflow }
+}
+
+spec fn truth(holds: Bool) -> Cell {
+  :number(if holds { 1 } else { 0 })
+}
+
+spec fn magnitude(number: Int) -> Int { max(number, -number) }
+
+pub spec fn unary(operator: Unary, operand: Cell) -> Cell {
+  if operand is :overflow { return :overflow }
+  match (operator, operand) {
+    (:is_missing, _) => truth(operand is :missing)
+    (:negate, :number(a)) => exact(0 - a)
+    (:abs, :number(a)) => exact(magnitude(a))
+    (:invert, :number(a)) => truth(a == 0)
+    else => :missing
+  }
+}
+
+pub spec fn binary(operator: Binary, left: Cell, right: Cell) -> Cell {
+  match (left, right) {
+    (:number(a), :number(b)) => on_numbers(operator, a, b)
+    (:missing, _) | (_, :missing) => :missing
+    else => :overflow
+  }
+}
+
+spec fn on_numbers(operator: Binary, a: Int, b: Int) -> Cell {
+  match operator {
+    :add => exact(a + b)
+    :subtract => exact(a - b)
+    :multiply => exact(a * b)
+    :divide => if b == 0 { :missing } else { exact(toward_zero(a, b)) }
+    :least => exact(if a <= b { a } else { b })
+    :greatest => exact(if a >= b { a } else { b })
+    :equal => truth(a == b)
+    :unequal => truth(not (a == b))
+    :less => truth(a < b)
+    :at_most => truth(a < b or a == b)
+    :greater => truth(b < a)
+    :at_least => truth(b < a or a == b)
+    :both => truth(not (a == 0 or b == 0))
+    :either => truth(not (a == 0 and b == 0))
+  }
+}
+
+spec fn toward_zero(a: Int, b: Int) -> Int {
+  if b == 0 { return 0 }
+  whole_times = magnitude(a) / magnitude(b)
+  if (a < 0) == (b < 0) { whole_times } else { -whole_times }
+}
+
+pub spec fn choose(condition: Cell, yes: Cell, no: Cell) -> Cell {
+  match condition {
+    :missing => :missing
+    :overflow => :overflow
+    :number(0) => no
+    :number(_) => yes
+  }
+}
+
+pub spec fn fill(cell: Cell, fallback: Cell) -> Cell {
+  match cell {
+    :missing => fallback
+    :number(_) | :overflow => cell
+  }
+}
+
+// An overflow is only dropped where no number in its place would have changed the answer.
+pub proof fn dropped_overflow_is_harmless(operator: Binary, a: Cell, b: Cell, value: Value) {
+  spec lost = Cell.overflow
+  spec number = Cell.number(value)
+  claim binary(operator, lost, a) is :overflow
+    or binary(operator, lost, a) == binary(operator, number, a)
+  claim binary(operator, a, lost) is :overflow
+    or binary(operator, a, lost) == binary(operator, a, number)
+  claim choose(lost, a, b) is :overflow and fill(lost, a) is :overflow
+  claim choose(a, lost, b) is :overflow or choose(a, lost, b) == choose(a, number, b)
+  claim choose(a, b, lost) is :overflow or choose(a, b, lost) == choose(a, b, number)
+  claim fill(a, lost) is :overflow or fill(a, lost) == fill(a, number)
+}
