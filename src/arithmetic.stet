@@ -1,6 +1,6 @@
 // What each operator means, in exact numbers, as README.md describes it. Only claims use this. It
 // calls none of the code in cells.stet, which is proved to agree with it, so keep the two apart.
-import ./cells { Binary, Cell, Unary, Value }
+import ./cells { Binary, Cell, Reducer, Unary, Value }
 
 // A number is kept exactly if a cell can hold it.
 pub spec fn exact(number: Int) -> Cell {
@@ -85,4 +85,65 @@ pub proof fn dropped_overflow_is_harmless(operator: Binary, a: Cell, b: Cell, va
   claim choose(a, lost, b) is :overflow or choose(a, lost, b) == choose(a, number, b)
   claim choose(a, b, lost) is :overflow or choose(a, b, lost) == choose(a, b, number)
   claim fill(a, lost) is :overflow or fill(a, lost) == fill(a, number)
+}
+
+// The numbers in a window, without its missing cells and overflows.
+pub spec fn numbers_in(window: [Cell]) -> [Int] {
+  window.flat_map(cell => if cell is :number(value) { [Int(value)] } else { [] })
+}
+
+// The value of `mean`, `sum`, `min`, `max` or `count`, over a window or a block with these cells.
+pub spec fn reduce(reducer: Reducer, window: [Cell]) -> Cell {
+  numbers = numbers_in(window)
+  if window.has(:overflow) { return :overflow }
+  if numbers.size == 0 {
+    return if reducer is :count { :number(0) } else { :missing }
+  }
+
+  exact(match reducer {
+    :mean => rounded(numbers.sum(), numbers.size)
+    :sum => numbers.sum()
+    :min => least_of(numbers)
+    :max => greatest_of(numbers)
+    :count => numbers.size
+  })
+}
+
+// The whole number that's nearest to `total / count`, or of two, the one that's further from zero.
+pub spec fn rounded(total: Int, count: Int) -> Int {
+  claim if count > 0 {
+    error = 2 * (result * count - total)
+    if total >= 0 { -count < error <= count } else { -count <= error < count }
+  }
+
+  if count <= 0 { return 0 }
+  toward_zero(2 * total + if total < 0 { -count } else { count }, 2 * count)
+}
+
+pub spec fn least_of(numbers: [Int]) -> Int {
+  claim every number in numbers { result <= number }
+  claim numbers.size == 0 or numbers.has(result)
+
+  last = numbers.last() else return 0
+  if numbers.size == 1 { last } else { min(least_of(numbers[..numbers.size - 1]), last) }
+}
+
+pub spec fn greatest_of(numbers: [Int]) -> Int {
+  claim every number in numbers { result >= number }
+  claim numbers.size == 0 or numbers.has(result)
+
+  last = numbers.last() else return 0
+  if numbers.size == 1 { last } else { max(greatest_of(numbers[..numbers.size - 1]), last) }
+}
+
+// A masked cell has no effect on a window, wherever it is.
+pub proof fn masked_cell_is_skipped(reducer: Reducer, earlier: [Cell], later: [Cell]) {
+  claim reduce(reducer, earlier + [Cell.missing] + later) == reduce(reducer, earlier + later)
+}
+
+// Smoothing never gives a number outside the range of the measurements, and so never overflows.
+pub proof fn mean_is_in_range(window: [Cell], low: Value, high: Value) {
+  require numbers_in(window).size > 0, not window.has(:overflow)
+  require every number in numbers_in(window) { low <= number <= high }
+  claim reduce(:mean, window) is :number(mean) and low <= mean <= high
 }

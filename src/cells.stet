@@ -136,7 +136,24 @@ pub data Tally {
   has_overflow: Bool = false,
 }
 
+// This lets a claim range over lists of any size, and not just those that fit in memory.
+pub spec data AnyWindow { cells: List<Cell> }
+
+// Whether this is the tally of these cells.
+pub spec fn Tally.is_of(self, window: [Cell]) -> Bool {
+  numbers = arithmetic.numbers_in(window)
+  @count == numbers.size
+    and @total == numbers.sum()
+    and @least == (if numbers.size == 0 { max_value } else { arithmetic.least_of(numbers) })
+    and @greatest == (if numbers.size == 0 { -max_value } else { arithmetic.greatest_of(numbers) })
+    and @has_overflow == window.has(:overflow)
+}
+
 pub fn Tally.including(self, cell: Cell) -> Tally {
+  claim every window: AnyWindow {
+    if @is_of(window.cells) { result.is_of(window.cells + [cell]) }
+  }
+
   // A masked cell has no effect on a window.
   claim if cell is :missing { result == self }
   claim result.has_overflow == (@has_overflow or cell is :overflow)
@@ -158,6 +175,10 @@ pub fn Tally.including(self, cell: Cell) -> Tally {
 }
 
 pub fn Tally.reduce(self, reducer: Reducer) -> Cell {
+  claim every window: AnyWindow {
+    if @is_of(window.cells) { result == arithmetic.reduce(reducer, window.cells) }
+  }
+
   claim if @has_overflow { result is :overflow }
   claim (result is :missing) == (@count == 0 and not @has_overflow and reducer is not :count)
   claim if reducer is :sum and @count > 0 and not @has_overflow { is_exactly(result, @total) }
@@ -176,6 +197,7 @@ pub fn Tally.reduce(self, reducer: Reducer) -> Cell {
 // Rounds halves away from zero, so that smoothing favors neither uplift nor subsidence.
 fn rounded_quotient(total: Int, count: Size) -> Int {
   require count > 0
+  claim result == arithmetic.rounded(total, count)
 
   total.sign() * ((total.abs() + count / 2) / count)
 }

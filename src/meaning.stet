@@ -1,7 +1,7 @@
 // What a program means, cell by cell, with no grids, tiles or buffers for its stages. Only claims
 // use this. Both ways of running a program are proved to give these cells.
 import ./arithmetic
-import ./cells { Cell, Tally }
+import ./cells { Cell }
 import ./geometry
 import ./grid { Grid, Inputs }
 import ./program { Edge, Expr, Program, Read }
@@ -130,29 +130,29 @@ pub spec fn reduction(program: Program, inputs: Inputs, read: Read, x: Int, y: I
   decreases (read.source + 1, 2, 0)
 
   area = window(program, inputs, read, x, y)
-  rows_above(program, inputs, area, area.bottom).reduce(read.reducer)
+  arithmetic.reduce(read.reducer, rows_above(program, inputs, area, area.bottom))
 }
 
-// The tally of a window's rows above `v`.
-pub spec fn rows_above(program: Program, inputs: Inputs, area: Window, v: Int) -> Tally {
+// The cells of a window's rows above `v`, in reading order.
+pub spec fn rows_above(program: Program, inputs: Inputs, area: Window, v: Int) -> [Cell] {
   decreases (max(area.source, 0) + 1, 1, max(v - area.top, 0))
 
-  if v <= area.top { return Tally {} }
+  if v <= area.top { return [] }
   row_before(program, inputs, area, rows_above(program, inputs, area, v - 1), area.right, v - 1)
 }
 
-// Adds the cells of a window's row `v` that are left of `u` to a tally.
+// `start`, and then the cells of a window's row `v` that are left of `u`.
 pub spec fn row_before(
   program: Program,
   inputs: Inputs,
   area: Window,
-  start: Tally,
+  start: [Cell],
   u: Int,
   v: Int,
-) -> Tally {
+) -> [Cell] {
   decreases (max(area.source, 0) + 1, 0, max(u - area.left, 0))
 
   if u <= area.left { return start }
   last = cell(program, inputs, area.source, nearest(u - 1, area.width), nearest(v, area.height))
-  row_before(program, inputs, area, start, u - 1, v).including(last)
+  row_before(program, inputs, area, start, u - 1, v) + [last]
 }

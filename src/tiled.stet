@@ -177,11 +177,11 @@ fn Workspace.reduce(self, index: Size, read: Read, x: Int, y: Int) -> Cell {
     and area.bottom == rows.end
   var tally = Tally {}
   for v in rows.start..rows.end {
-    invariant tally == meaning.rows_above(@layout.program, @inputs, area, v)
+    invariant tally.is_of(meaning.rows_above(@layout.program, @inputs, area, v))
 
-    spec above = tally
+    spec above = meaning.rows_above(@layout.program, @inputs, area, v)
     for u in columns.start..columns.end {
-      invariant tally == meaning.row_before(@layout.program, @inputs, area, above, u, v)
+      invariant tally.is_of(meaning.row_before(@layout.program, @inputs, area, above, u, v))
 
       prove @needs(read.source, meaning.nearest(u, area.width), meaning.nearest(v, area.height))
       tally = tally.including(@fetch(read.source, u.clamp(0, width - 1), v.clamp(0, height - 1)))

@@ -97,11 +97,11 @@ fn reduce(program: Program, inputs: Inputs, earlier: [Grid], read: Read, x: Int,
     and area.bottom == rows.end
   var tally = Tally {}
   for v in rows.start..rows.end {
-    invariant tally == meaning.rows_above(program, inputs, area, v)
+    invariant tally.is_of(meaning.rows_above(program, inputs, area, v))
 
-    spec above = tally
+    spec above = meaning.rows_above(program, inputs, area, v)
     for u in columns.start..columns.end {
-      invariant tally == meaning.row_before(program, inputs, area, above, u, v)
+      invariant tally.is_of(meaning.row_before(program, inputs, area, above, u, v))
 
       tally = tally.including(source.at(u.clamp(0, width - 1), v.clamp(0, height - 1)))
     }
