@@ -1,4 +1,5 @@
 // Grids as text: a line for each row, with spaces between the cells, and a dot for a missing cell.
+import ./arithmetic
 import ./cells { Cell, Value }
 import ./geometry { Shape, Side }
 import ./grid { Grid }
@@ -57,7 +58,16 @@ fn shape_of(rows: [(Int, Str)]) -> Shape {
 }
 
 fn parse_cell(word: Str) -> Cell? {
+  claim result == cell_in(word)
+
   if word == "." { :missing } else { :number(try Value.of(try word.to_int())) }
+}
+
+// What a word of a grid file stands for. A number that's too large for a cell stands for none.
+spec fn cell_in(word: [u8]) -> Cell? {
+  if word == "." { return :missing }
+  cell = arithmetic.exact(try parsed_int(word))
+  if cell is :overflow { none } else { cell }
 }
 
 // The first cell of a grid that has no text, because it isn't a number or missing.
@@ -65,6 +75,10 @@ pub data Overflow { x: Int, y: Int }
 
 // Lines up the columns.
 pub fn format(grid: Grid) -> Text {
+  claim fails == has_overflow(grid)
+  claim if fails Overflow { x, y } { grid.cell(x, y) is :overflow }
+  claim if succeeds { is_text_of(result, grid) }
+
   geometry.Region { columns, rows } = grid.region
   var width = 0, text = ""
   for y in rows.start..rows.end {
@@ -72,7 +86,11 @@ pub fn format(grid: Grid) -> Text {
   }
 
   for y in rows.start..rows.end {
+    invariant text == rows_above(grid, width, y)
+
     for x in columns.start..columns.end {
+      invariant text == rows_above(grid, width, y) + row_before(grid, width, x, y)
+
       text.add(cell_text(grid, x, y).pad_start(width))
       text.push(if x + 1 < columns.end { ' ' } else { '\n' })
     }
@@ -82,9 +100,45 @@ pub fn format(grid: Grid) -> Text {
 }
 
 fn cell_text(grid: Grid, x: Int, y: Int) -> Text {
+  claim fails == (grid.cell(x, y) is :overflow)
+  claim if succeeds {
+    result == word_for(grid.cell(x, y)) and cell_in(result) == grid.cell(x, y)
+  }
+
   match grid.at(x, y) {
     :number(value) => "{value}"
     :missing => "."
     :overflow => fail Overflow { x, y }
   }
+}
+
+pub spec fn has_overflow(grid: Grid) -> Bool {
+  any y in grid.region.rows.start..grid.region.rows.end {
+    any x in grid.region.columns.start..grid.region.columns.end { grid.cell(x, y) is :overflow }
+  }
+}
+
+// Whether a text has each of the grid's cells in its place, padded to some width, and nothing else.
+pub spec fn is_text_of(text: [u8], grid: Grid) -> Bool {
+  not has_overflow(grid)
+    and any width: Int { text == rows_above(grid, width, grid.region.rows.end) }
+}
+
+spec fn rows_above(grid: Grid, width: Int, y: Int) -> [u8] {
+  decreases max(y - grid.region.rows.start, 0)
+
+  if y <= grid.region.rows.start { return [] }
+  rows_above(grid, width, y - 1) + row_before(grid, width, grid.region.columns.end, y - 1)
+}
+
+spec fn row_before(grid: Grid, width: Int, x: Int, y: Int) -> [u8] {
+  decreases max(x - grid.region.columns.start, 0)
+
+  if x <= grid.region.columns.start { return [] }
+  last = word_for(grid.cell(x - 1, y)).pad_start(width, ' ')
+  row_before(grid, width, x - 1, y) + last + if x == grid.region.columns.end { "\n" } else { " " }
+}
+
+spec fn word_for(cell: Cell) -> [u8] {
+  if cell is :number(value) { signed_decimal(value) } else { "." }
 }

@@ -8,6 +8,7 @@ import ./geometry { Shape }
 import ./grid { Grid, Inputs }
 import ./grid_text
 import ./loops
+import ./meaning
 import ./parse
 import ./plan { Layout, OverBudget, Plan }
 import ./program { Program }
@@ -129,6 +130,8 @@ fn over_budget_message(refusal: OverBudget, budget: Budget) -> Text {
 }
 
 fn output_text(output: Grid) -> Text {
+  claim fails == grid_text.has_overflow(output)
+
   grid_text.format(output) catch e {
     limit = cells.max_value.with_commas()
     message = "the output at x = {e.x}, y = {e.y} needs a number outside -{limit} to {limit}"
@@ -136,8 +139,25 @@ fn output_text(output: Grid) -> Text {
   }
 }
 
+// Whether a text is the grid that a program's formulas define, and that grid has no overflow.
+spec fn is_answer(text: [u8], program: Program, inputs: Inputs) -> Bool {
+  last = program.output_index()
+  any output: Grid {
+    output.region == program.shape_of(last, inputs.shape).region()
+      and meaning.is_right(output, program, inputs, last)
+      and grid_text.is_text_of(text, output)
+  }
+}
+
 // Returns all that the command prints, so that one that fails prints none of it.
 fn execute(command: Command) -> Text {
+  // `run` and `whole` only succeed with the right answer, so an overflow in it always fails them.
+  claim if succeeds and command is not :plan(_, _, _) {
+    any read_program(_) returned program {
+      any read_inputs(_, _) returned inputs { is_answer(result, program, inputs) }
+    }
+  }
+
   match command {
     :plan(formulas, input_shape, tiling) => {
       plan = make_plan(read_program(formulas), input_shape, tiling)
@@ -156,6 +176,12 @@ fn execute(command: Command) -> Text {
 }
 
 fn main() -> u8 {
+  // A command that fails exits with an error, and prints nothing on standard output.
+  claim if execute failed _ { result != 0 and io.printed() == "" }
+  claim if result == 0 {
+    every execute(_) returned text { io.printed() == text }
+  }
+
   command = cli.read<Command>("tiles") catch e { return cli.report(e) }
   text = execute(command) catch e {
     return io.report(e.problem.exit_code, "tiles: {system.unquoted_line(e.message)}")

@@ -80,6 +80,18 @@ test "a mistake in a file exits with 1" with scenarios {
   })
 }
 
+test "an overflow in the last tile fails a run, which then prints no earlier tile" with scenarios {
+  options = each("--tile 1", "--tile 2 --inline b", "--tile 2x1 --buffer b")
+  with_tool(() => {
+    write_file("wide", "1 2 3\n4 . 50000\n")
+    write_file("square", "input a\nb = a * a\nc = fill(b, 0) / 50000\n")
+    expect run_command("run square wide --budget 1KB {options}") == refusal(
+      1,
+      "the output at x = 2, y = 1 needs a number outside -2,147,483,646 to 2,147,483,646",
+    )
+  })
+}
+
 test "a wrong command line exits with 2" with scenarios {
   with_tool(() => {
     expect run_command("whole f a x") == refusal(2, "x: no such file or folder")
