@@ -1,7 +1,7 @@
 // Grids as text: a line for each row, with spaces between the cells, and a dot for a missing cell.
 import ./arithmetic
 import ./cells { Cell, Value }
-import ./geometry { Shape, Side }
+import ./geometry { Shape, Side, Span }
 import ./grid { Grid }
 
 pub type BadGrid =
@@ -25,17 +25,21 @@ pub BadGrid is Shown {
   }
 }
 
-// Skips blank lines, and comments that begin with #.
 pub fn parse(text: Str) -> Grid {
-  var rows = List<(Int, Str)>()
-  for index, line in text.lines() {
-    (row, _) = line.cut('#')
-    if not row.is_blank() { rows.push((index + 1, row)) }
+  // Each cell is what its word says, so a dot is never read as a number, nor a number as another.
+  claim if succeeds and rows_in(text) returns rows {
+    result.region.columns.start == 0
+      and result.region.rows == Span { start: 0, end: rows.size }
+      and every y, (_, row) in rows { is_row_of(row, result, y) }
   }
 
+  rows = rows_in(text)
   var grid = Grid(shape_of(rows).region())
   for y, (line, row) in rows {
     for x, word in row.words().list() {
+      invariant every v in 0..y { is_row_of(rows[v].1, grid, v) }
+      invariant every u in 0..x { cell_in(row.word_list()[u]) == grid.cell(u, y) }
+
       grid.set(x, y, parse_cell(word) else fail BadGrid.bad_cell(line, x + 1))
     }
   }
@@ -43,7 +47,27 @@ pub fn parse(text: Str) -> Grid {
   grid
 }
 
+spec fn is_row_of(row: [u8], grid: Grid, y: Int) -> Bool {
+  row.word_list().size == grid.region.columns.end
+    and every x, word in row.word_list() { cell_in(word) == grid.cell(x, y) }
+}
+
+// Returns each row with its line number. Skips blank lines, and comments that begin with #.
+fn rows_in(text: Str) -> List<(Int, Str)> {
+  var rows = List<(Int, Str)>()
+  for index, line in text.lines() {
+    (row, _) = line.cut('#')
+    if not row.is_blank() { rows.push((index + 1, row)) }
+  }
+
+  rows
+}
+
 fn shape_of(rows: [(Int, Str)]) -> Shape {
+  claim if succeeds {
+    result.height == rows.size and every (_, row) in rows { row.word_list().size == result.width }
+  }
+
   (_, first) = rows.first() else fail BadGrid.empty
   width = first.words().count()
   for (line, row) in rows {
