@@ -151,9 +151,10 @@ spec fn is_answer(text: [u8], program: Program, inputs: Inputs) -> Bool {
 
 // Returns all that the command prints, so that one that fails prints none of it.
 fn execute(command: Command) -> Text {
-  // `run` and `whole` only succeed with the right answer, so an overflow in it always fails them.
+  // `run` and `whole` only succeed with the answer of the formulas as they were written, so an
+  // overflow in it always fails them.
   claim if succeeds and command is not :plan(_, _, _) {
-    any read_program(_) returned program {
+    any parse.as_written(_) returned program {
       any read_inputs(_, _) returned inputs { is_answer(result, program, inputs) }
     }
   }

@@ -35,6 +35,19 @@ pub spec fn is_right_so_far(
   }
 }
 
+// Whether two programs take the same inputs, and always give the same output for them.
+pub spec fn is_equivalent(a: Program, b: Program) -> Bool {
+  a.inputs == b.inputs
+    and a.stages[a.output_index()].scale == b.stages[b.output_index()].scale
+    and every inputs: Inputs {
+      every x: Int {
+        every y: Int {
+          cell(a, inputs, a.output_index(), x, y) == cell(b, inputs, b.output_index(), x, y)
+        }
+      }
+    }
+}
+
 pub spec fn cell(program: Program, inputs: Inputs, index: Int, x: Int, y: Int) -> Cell {
   decreases (max(index, 0), 4, 0)
 
@@ -83,7 +96,7 @@ pub spec fn value(
   }
 }
 
-spec fn size_of(formula: Expr) -> Int {
+pub spec fn size_of(formula: Expr) -> Int {
   claim result > 0
 
   match formula {

@@ -2,6 +2,8 @@
 import scan
 import ./cells { Binary, Cell, Reducer, Unary, Value }
 import ./geometry { Shape, Side }
+import ./grid { Inputs }
+import ./meaning
 import ./order
 import ./program { Edge, Expr, Offset, Program, Reach, Read, Stage, Step }
 import ./syntax { Infix }
@@ -25,7 +27,10 @@ type Parser {
   scale: Shape? = none,    // This is that formula's too, from its first read on.
 }
 
-pub fn parse(text: Str) -> Program {
+pub fn parse(text: Str) -> Program { order.arrange(as_written(text)) }
+
+// Returns all of the file's inputs and stages, in the file's order.
+fn as_written(text: Str) -> Program {
   var parser = Parser { scanner: scan.new(text, scan.Comments { line: "#" }) }
   var ends_with_stage = false
   while parser.scanner.skip_to_token() is not none {
@@ -38,7 +43,7 @@ pub fn parse(text: Str) -> Program {
     fail parser.scanner.error("the file must end with a formula that reads a grid")
   }
 
-  order.arrange(parser.inputs, parser.stages)
+  Program { inputs: parser.inputs, stages: parser.stages, unused: [] }
 }
 
 // Returns whether the statement could be the output.
@@ -85,6 +90,11 @@ fn Parser.add_stage(edit self, take stage: Stage) {
 
 // The value of a formula that reads no grid.
 fn fold(formula: Expr) -> Cell {
+  // Naming a constant gives what writing it out in a stage would.
+  claim every program: Program {
+    every inputs: Inputs { result == meaning.value(program, inputs, 0, formula, 0, 0) }
+  }
+
   match formula {
     :constant(cell) => cell
     :read(_) => panic("a constant has no reads")

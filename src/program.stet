@@ -53,8 +53,8 @@ pub type Body =
 // One cell of a stage covers a block of `scale` input cells.
 pub data Stage { name: Text, scale: Shape, body: Body, reads: List<Read> = [] }
 
-// The last stage is the output, and it depends on all the others. `unused` names the file's inputs
-// and formulas that aren't among them.
+// The last stage is the output. Once a program is arranged, that depends on all the others, and
+// `unused` names the file's inputs and formulas that aren't among them.
 pub data Program { inputs: List<Text>, stages: List<Stage>, unused: List<Text> }
   where stages.size > 0, is_well_formed(stages)
 
