@@ -109,6 +109,14 @@ fn read_grid(file: cli.File) -> Grid {
 }
 
 fn make_plan(take program: Program, input_shape: Shape, tiling: Tiling) -> Plan {
+  // The plan is for the budget and the tile on the command line.
+  claim if succeeds {
+    result.budget == tiling.budget.bytes and match tiling.tile {
+      some(tile) => result.tile == tile.limited_to(result.layout.output_shape())
+      none => result.layout.is_largest(result.tile, result.budget)
+    }
+  }
+
   overrides = Overrides { inlined: tiling.inlined, buffered: tiling.buffered }
   layout = Layout(program, input_shape, overrides) catch e {
     fail Failure { problem: :bad_command, message: "{e}" }

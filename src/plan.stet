@@ -1,6 +1,8 @@
 // Estimates a tile's memory, and accepts or chooses a tile size for a budget.
+part proofs/plan
+
 import ./borders { Need }
-import ./geometry { Shape }
+import ./geometry { Shape, Side }
 import ./grid
 import ./program { Program }
 import ./schedule { Overrides, Slot }
@@ -48,7 +50,7 @@ pub spec fn Layout.estimate(self, step: Size, tile: Shape) -> Int {
 
 // The most that all the buffers take while the stage at `step` is being computed.
 pub fn Layout.held_bytes(self, step: Size, tile: Shape) -> i128 {
-  claim result == @estimate(step, tile)
+  claim result == @estimate(step, tile), result >= 0
 
   var total: i128 = 0
   for index in 0..@slots.size {
@@ -58,26 +60,73 @@ pub fn Layout.held_bytes(self, step: Size, tile: Shape) -> i128 {
   total
 }
 
+// Whether a tile's buffers stay within this many bytes, at every step.
+pub spec fn Layout.fits(self, tile: Shape, bytes: Int) -> Bool {
+  every step in 0..@slots.size { @estimate(step, tile) <= bytes }
+}
+
 pub fn Layout.peak_bytes(self, tile: Shape) -> i128 {
-  claim every step in 0..@slots.size { @estimate(step, tile) <= result }
+  claim @is_peak(result, tile)
 
   var peak: i128 = 0
-  for step in 0..@slots.size { peak = max(peak, @held_bytes(step, tile)) }
+  for step in 0..@slots.size {
+    invariant every earlier in 0..step { @estimate(earlier, tile) <= peak }
+    invariant if step == 0 {
+      peak == 0
+    } else {
+      any earlier in 0..step { @estimate(earlier, tile) == peak }
+    }
+
+    peak = max(peak, @held_bytes(step, tile))
+  }
+
   peak
+}
+
+// Whether a tile fits in this many bytes, and in no fewer.
+pub spec fn Layout.is_peak(self, bytes: Int, tile: Shape) -> Bool {
+  @fits(tile, bytes) and not @fits(tile, bytes - 1)
+}
+
+// A square, cut down to the output's shape.
+pub spec fn Layout.square(self, side: Side) -> Shape {
+  output = @output_shape()
+  Shape { width: min(side, output.width), height: min(side, output.height) }
+}
+
+// Whether this is the largest square that fits. If it's none, no tile of any shape may fit.
+pub spec fn Layout.is_largest(self, found: Shape?, budget: Int) -> Bool {
+  tile = found else return every other: Shape { not @fits(other, budget) }
+  side = max(tile.width, tile.height)
+  tile == @square(side) and @fits(tile, budget) and every other: Side {
+    if other > side and @fits(@square(other), budget) { @square(other) == tile }
+  }
 }
 
 // The largest square tile that fits the budget, cut down to the output's shape.
 pub fn Layout.largest_tile(self, budget: Int) -> Shape? {
+  claim @is_largest(result, budget)
+
   output = @output_shape()
 
   // A larger tile never takes less memory, so a binary search finds the largest.
   var best: Shape? = none, low = 1, high = max(output.width, output.height)
   while low <= high {
+    invariant 1 <= low <= high + 1 and high <= max(output.width, output.height)
+    invariant if low == 1 {
+      best is none
+    } else {
+      best == @square(low - 1) and @fits(@square(low - 1), budget)
+    }
+
+    invariant high == max(output.width, output.height) or not @fits(@square(high + 1), budget)
+
     side = (low + high) / 2
     tile = Shape { width: side, height: side }.limited_to(output)
     if @peak_bytes(tile) <= budget { (best, low) = (tile, side + 1) } else { high = side - 1 }
   }
 
+  proof larger_tiles_are_over(self, @square(min(low, max(output.width, output.height))), budget)
   best
 }
 
@@ -88,7 +137,7 @@ pub type Plan {
   pub readonly peak_bytes: Int,
   pub readonly budget: Int,
 }
-  claim every step in 0..@layout.slots.size { @layout.estimate(step, @tile) <= @peak_bytes }
+  claim @layout.is_peak(@peak_bytes, @tile)
   claim @peak_bytes <= @budget
 
 pub data OverBudget { tile: Shape, bytes: i128, largest_tile: Shape? }
@@ -102,11 +151,25 @@ pub fn Plan.new(take layout: Layout, requested: Shape?, budget: Int) -> Plan {
   // A requested tile is refused only if its estimate is over the budget, and is never swapped.
   claim if requested is some(shape) {
     limited = shape.limited_to((old layout).output_shape())
-    if (old layout).peak_bytes(limited) > budget {
-      fails
+    if (old layout).fits(limited, budget) { succeeds and result.tile == limited } else { fails }
+  }
+
+  // Otherwise it's the largest square, and a refusal means that no tile of any shape fits.
+  claim if requested is none {
+    if succeeds {
+      (old layout).is_largest(result.tile, budget)
     } else {
-      succeeds and result.tile == limited
+      (old layout).is_largest(none, budget)
     }
+  }
+
+  // A refusal has the tile's true estimate, and the tile that it suggests does fit.
+  claim if fails OverBudget { tile, bytes, largest_tile } {
+    (old layout).is_peak(bytes, tile)
+      and bytes > budget
+      and (old layout).is_largest(largest_tile, budget)
+      and tile
+        == (requested else Shape { width: 1, height: 1 }).limited_to((old layout).output_shape())
   }
 
   wanted = requested else layout.largest_tile(budget) else Shape { width: 1, height: 1 }

@@ -58,3 +58,15 @@ spec fn is_inferred_from(done: Int, needs: [Need?], program: Program, input_shap
         }
     }
 }
+
+pub proof fn capacity_grows(need: Need, tile: Shape, larger: Shape) {
+  require larger.width >= tile.width, larger.height >= tile.height
+  claim need.most_cells(tile) <= need.most_cells(larger)
+
+  prove 0
+    < need.columns.most_cells(tile.width, need.shape.width)
+    <= need.columns.most_cells(larger.width, need.shape.width)
+  prove 0
+    < need.rows.most_cells(tile.height, need.shape.height)
+    <= need.rows.most_cells(larger.height, need.shape.height)
+}

@@ -1,0 +1,26 @@
+// Lemmas about how the estimate depends on the tile.
+part of plan
+
+// If a tile is over the budget, so is every tile that's at least as wide and as high.
+proof fn larger_tiles_are_over(layout: Layout, tile: Shape, budget: Int) {
+  claim every larger: Shape {
+    if larger.width >= tile.width and larger.height >= tile.height and layout.fits(larger, budget) {
+      layout.fits(tile, budget)
+    }
+  } by {
+    prove every step in 0..layout.slots.size { layout.estimate(step, tile) <= budget } by {
+      estimate_grows(layout, step, tile, larger)
+    }
+  }
+}
+
+proof fn estimate_grows(layout: Layout, step: Size, tile: Shape, larger: Shape) {
+  require larger.width >= tile.width, larger.height >= tile.height
+  claim layout.estimate(step, tile) <= layout.estimate(step, larger)
+
+  prove every index in 0..layout.slots.size {
+    layout.share(index, step, tile) <= layout.share(index, step, larger)
+  } by {
+    borders.capacity_grows(layout.needs[index], tile, larger)
+  }
+}
