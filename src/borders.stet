@@ -131,9 +131,26 @@ pub spec fn are_enough(needs: [Need], program: Program, input_shape: Shape) -> B
     }
 }
 
+spec fn Need.is_within(self, other: Need) -> Bool {
+  other.columns.low <= @columns.low
+    and @columns.high <= other.columns.high
+    and other.rows.low <= @rows.low
+    and @rows.high <= other.rows.high
+}
+
+// Whether no side of any border could be narrower, and still be enough.
+pub spec fn are_narrowest(needs: [Need], program: Program, input_shape: Shape) -> Bool {
+  every others: List<Need> {
+    if are_enough(others, program, input_shape) {
+      every index, need in needs { others.get(index) is some(other) and need.is_within(other) }
+    }
+  }
+}
+
 // Returns a Need for each stage.
 pub fn infer(program: Program, input_shape: Shape) -> List<Need> {
   claim are_enough(result, program, input_shape)
+  claim are_narrowest(result, program, input_shape)
 
   output = program.output_index()
   var needs = List<Need?>.filled(program.stages.size, none)
@@ -143,14 +160,22 @@ pub fn infer(program: Program, input_shape: Shape) -> List<Need> {
   // All of a stage's readers come after it, so its need is complete by the time that it's reached.
   for index, stage in reverse program.stages {
     invariant is_inferred_from(index, needs, program, input_shape)
+    invariant are_narrowest_so_far(needs, program, input_shape)
 
     reader = needs[index] else panic("the output depends on every stage")
     for position, read in stage.reads {
       invariant is_inferred_from(index + 1, needs, program, input_shape) and needs[index] == reader
       invariant every earlier in stage.reads[..position] { is_covered(needs, reader, earlier) }
+      invariant are_narrowest_so_far(needs, program, input_shape)
 
       need = reader.through(read, program.shape_of(read.source, input_shape))
       prove need.is_for(program, input_shape, read.source) and need.covers(reader, read)
+      prove every others: List<Need> {
+        if are_enough(others, program, input_shape) { need.is_within(others[read.source]) }
+      } by {
+        through_is_narrowest(reader, others[index], others[read.source], read, need.shape)
+      }
+
       prove if needs[read.source] is some(other) {
         other.columns.step == need.columns.step and other.rows.step == need.rows.step
       }

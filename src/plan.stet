@@ -16,6 +16,9 @@ pub type Layout {
 }
   claim borders.are_enough(@needs, @program, @input_shape)
   claim schedule.keeps_sources(@slots, @program, 0)
+  // Nothing makes the estimate larger than it has to be.
+  claim borders.are_narrowest(@needs, @program, @input_shape)
+  claim schedule.frees_soonest(@slots, @program)
 
 pub fn Layout.new(take program: Program, input_shape: Shape, overrides: Overrides) -> Layout {
   needs = borders.infer(program, input_shape)

@@ -43,9 +43,25 @@ pub spec fn keeps_sources(slots: [Slot], program: Program, first: Int) -> Bool {
   }
 }
 
+// Whether no stage could be let go any sooner, with the same stages inlined.
+pub spec fn frees_soonest(slots: [Slot], program: Program) -> Bool {
+  every others: List<Slot> {
+    if keeps_sources(others, program, 0) and are_placed_alike(slots, others) {
+      every index, slot in slots { slot.last_use <= others[index].last_use }
+    }
+  }
+}
+
+spec fn are_placed_alike(slots: [Slot], others: [Slot]) -> Bool {
+  slots.size == others.size
+    and every index, slot in slots { slot.placement == others[index].placement }
+}
+
 // Returns a Slot for each stage.
 pub fn decide(program: Program, overrides: Overrides) -> List<Slot> {
-  claim if succeeds { keeps_sources(result, program, 0) }
+  claim if succeeds {
+    keeps_sources(result, program, 0) and frees_soonest(result, program)
+  }
 
   validate(program, overrides)
   slots(program, placements(program, overrides))
@@ -105,14 +121,18 @@ fn rereads(read: Read) -> Bool {
 fn slots(program: Program, placed: [Placement]) -> List<Slot> {
   require placed.size == program.stages.size
   claim keeps_sources(result, program, 0)
+  claim frees_soonest(result, program)
 
   var slots =
     List.filled_by(placed.size, index => Slot { placement: placed[index], last_use: index })
   for index, stage in reverse program.stages {
+    invariant frees_soonest(slots, program)
+
     last_run = slots[index].last_run(index)
     for position, read in stage.reads {
       invariant keeps_sources(slots, program, index + 1)
         and slots[index].last_run(index) == last_run
+      invariant frees_soonest(slots, program)
       invariant every earlier in stage.reads[..position] {
         slots[earlier.source].last_use >= last_run
       }

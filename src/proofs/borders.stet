@@ -70,3 +70,19 @@ pub proof fn capacity_grows(need: Need, tile: Shape, larger: Shape) {
     < need.rows.most_cells(tile.height, need.shape.height)
     <= need.rows.most_cells(larger.height, need.shape.height)
 }
+
+spec fn are_narrowest_so_far(needs: [Need?], program: Program, input_shape: Shape) -> Bool {
+  every others: List<Need> {
+    if are_enough(others, program, input_shape) {
+      every index, found in needs {
+        if found is some(need) { others.get(index) is some(other) and need.is_within(other) }
+      }
+    }
+  }
+}
+
+// What covers the reads of a wider reader takes in all that `through` asks for.
+proof fn through_is_narrowest(reader: Need, wider: Need, source: Need, read: Read, shape: Shape) {
+  require reader.is_within(wider), source.covers(wider, read)
+  claim if reader.through(read, shape) returns need { need.is_within(source) }
+}
