@@ -89,6 +89,16 @@ pub spec fn Need.is_region(self, region: Region, tile: Region) -> Bool {
     and @rows.is_span(region.rows, tile.rows, @shape.height)
 }
 
+// Whether a tile needs nothing past an edge of the stage's grid.
+pub spec fn Need.is_clear_of_edges(self, tile: Region) -> Bool {
+  @columns.is_clear_of_edges(tile.columns, @shape.width)
+    and @rows.is_clear_of_edges(tile.rows, @shape.height)
+}
+
+spec fn Footprint.is_clear_of_edges(self, tile: Span, side: Int) -> Bool {
+  0 <= tile.start * @step + @low and (tile.end - 1) * @step + @high < side
+}
+
 spec fn Footprint.most_cells(self, tile_side: Int, side: Int) -> Int {
   min((tile_side - 1) * @step + @high - @low + 1, side)
 }
@@ -151,6 +161,7 @@ pub spec fn are_narrowest(needs: [Need], program: Program, input_shape: Shape) -
 pub fn infer(program: Program, input_shape: Shape) -> List<Need> {
   claim are_enough(result, program, input_shape)
   claim are_narrowest(result, program, input_shape)
+  claim program.uses_every_stage()  // Otherwise this panics.
 
   output = program.output_index()
   var needs = List<Need?>.filled(program.stages.size, none)
@@ -161,12 +172,15 @@ pub fn infer(program: Program, input_shape: Shape) -> List<Need> {
   for index, stage in reverse program.stages {
     invariant is_inferred_from(index, needs, program, input_shape)
     invariant are_narrowest_so_far(needs, program, input_shape)
+    invariant are_read(needs, program)
+    invariant every later in index..output { program.is_read(later) }
 
     reader = needs[index] else panic("the output depends on every stage")
     for position, read in stage.reads {
       invariant is_inferred_from(index + 1, needs, program, input_shape) and needs[index] == reader
       invariant every earlier in stage.reads[..position] { is_covered(needs, reader, earlier) }
       invariant are_narrowest_so_far(needs, program, input_shape)
+      invariant are_read(needs, program)
 
       need = reader.through(read, program.shape_of(read.source, input_shape))
       prove need.is_for(program, input_shape, read.source) and need.covers(reader, read)

@@ -19,6 +19,7 @@ pub type Layout {
   // Nothing makes the estimate larger than it has to be.
   claim borders.are_narrowest(@needs, @program, @input_shape)
   claim schedule.frees_soonest(@slots, @program)
+  claim schedule.end_at_loops(@slots)
 
 pub fn Layout.new(take program: Program, input_shape: Shape, overrides: Overrides) -> Layout {
   needs = borders.infer(program, input_shape)
@@ -40,7 +41,8 @@ pub fn Layout.is_held(self, index: Size, step: Size) -> Bool {
 }
 
 pub spec fn Layout.share(self, index: Int, step: Size, tile: Shape) -> Int {
-  if 0 <= index < @slots.size and @is_held(index, step) {
+  slot = @slots.get(index) else return 0
+  if slot.placement.is_buffered and index <= step <= slot.last_use {
     @needs[index].most_cells(tile) * grid.bytes_per_cell
   } else {
     0
@@ -89,6 +91,13 @@ pub fn Layout.peak_bytes(self, tile: Shape) -> i128 {
 // Whether a tile fits in this many bytes, and in no fewer.
 pub spec fn Layout.is_peak(self, bytes: Int, tile: Shape) -> Bool {
   @fits(tile, bytes) and not @fits(tile, bytes - 1)
+}
+
+// Whether this is the estimate for some loop, and not only for a stage that's inlined.
+pub spec fn Layout.is_reached(self, bytes: Int, tile: Shape) -> Bool {
+  any step, slot in @slots {
+    slot.placement.is_buffered and @estimate(step, tile) == bytes
+  }
 }
 
 // A square, cut down to the output's shape.
@@ -141,6 +150,7 @@ pub type Plan {
   pub readonly budget: Int,
 }
   claim @layout.is_peak(@peak_bytes, @tile)
+  claim @layout.is_reached(@peak_bytes, @tile)
   claim @peak_bytes <= @budget
 
 pub data OverBudget { tile: Shape, bytes: i128, largest_tile: Shape? }
@@ -182,5 +192,6 @@ pub fn Plan.new(take layout: Layout, requested: Shape?, budget: Int) -> Plan {
     fail OverBudget { tile, bytes, largest_tile: layout.largest_tile(budget) }
   }
 
+  proof peak_is_reached(layout, tile, bytes)
   Plan { layout, tile, peak_bytes: Int(bytes), budget }
 }

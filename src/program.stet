@@ -71,6 +71,16 @@ pub fn is_well_formed(stages: [Stage]) -> Bool {
 
 pub fn Program.output_index(self) -> Size { @stages.size - 1 }
 
+pub spec fn Program.is_read(self, index: Int) -> Bool {
+  any stage in @stages {
+    any read in stage.reads { read.source == index }
+  }
+}
+
+pub spec fn Program.uses_every_stage(self) -> Bool {
+  every index in 0..@stages.size - 1 { @is_read(index) }
+}
+
 // The shape of a stage's whole grid, for inputs of this shape.
 pub fn Program.shape_of(self, index: Size, input_shape: Shape) -> Shape {
   input_shape.reduced_by(@stages[index].scale)

@@ -1,4 +1,6 @@
 // Decides which stages are inlined into their readers, and how long the others keep a buffer.
+part proofs/schedule
+
 import ./program { Program, Read, Stage }
 
 pub table Placement | is_buffered: Bool | reason: Str {
@@ -57,11 +59,20 @@ spec fn are_placed_alike(slots: [Slot], others: [Slot]) -> Bool {
     and every index, slot in slots { slot.placement == others[index].placement }
 }
 
+// Whether each stage's last use is by one that has a buffer, and so has a loop of its own.
+pub spec fn end_at_loops(slots: [Slot]) -> Bool {
+  every slot in slots {
+    slots.get(slot.last_use) is some(user) and user.placement.is_buffered
+  }
+}
+
 // Returns a Slot for each stage.
 pub fn decide(program: Program, overrides: Overrides) -> List<Slot> {
   claim if succeeds {
     keeps_sources(result, program, 0) and frees_soonest(result, program)
   }
+
+  claim if succeeds and program.uses_every_stage() { end_at_loops(result) }
 
   validate(program, overrides)
   slots(program, placements(program, overrides))
@@ -83,6 +94,8 @@ fn validate(program: Program, overrides: Overrides) {
 type Reuse = unread | once | repeated
 
 fn placements(program: Program, overrides: Overrides) -> List<Placement> {
+  claim result.size == program.stages.size and result[program.output_index()] is :output
+
   var placed = List.filled(program.stages.size, Placement.output)
   var reuse = List.filled(program.stages.size, Reuse.unread)
   for index, stage in reverse program.stages {
@@ -122,17 +135,22 @@ fn slots(program: Program, placed: [Placement]) -> List<Slot> {
   require placed.size == program.stages.size
   claim keeps_sources(result, program, 0)
   claim frees_soonest(result, program)
+  claim if program.uses_every_stage() and placed[program.output_index()] is :output {
+    end_at_loops(result)
+  }
 
   var slots =
     List.filled_by(placed.size, index => Slot { placement: placed[index], last_use: index })
   for index, stage in reverse program.stages {
     invariant frees_soonest(slots, program)
+    invariant are_used_by_loops(slots, placed, program)
 
     last_run = slots[index].last_run(index)
     for position, read in stage.reads {
       invariant keeps_sources(slots, program, index + 1)
         and slots[index].last_run(index) == last_run
       invariant frees_soonest(slots, program)
+      invariant are_used_by_loops(slots, placed, program)
       invariant every earlier in stage.reads[..position] {
         slots[earlier.source].last_use >= last_run
       }

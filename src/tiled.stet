@@ -82,6 +82,12 @@ fn compute_tile(plan: Plan, inputs: Inputs, tile: Region) -> Grid {
     // This is when the tile holds the most, since `advance` only frees.
     proof fits_estimate(workspace, plan)
     holds(proof_only(workspace.bytes() <= plan.peak_bytes <= plan.budget))
+
+    // Away from the edges, a full tile takes all of this step's estimate.
+    proof fills_estimate(workspace, plan)
+    holds(
+      proof_only(if is_full(plan, tile) { workspace.bytes() == layout.estimate(step, plan.tile) })
+    )
   }
 
   workspace.buffers[layout.program.output_index()].take() else panic("the output has a buffer")

@@ -61,7 +61,7 @@ spec fn is_inferred_from(done: Int, needs: [Need?], program: Program, input_shap
 
 pub proof fn capacity_grows(need: Need, tile: Shape, larger: Shape) {
   require larger.width >= tile.width, larger.height >= tile.height
-  claim need.most_cells(tile) <= need.most_cells(larger)
+  claim 0 < need.most_cells(tile) <= need.most_cells(larger)
 
   prove 0
     < need.columns.most_cells(tile.width, need.shape.width)
@@ -85,4 +85,23 @@ spec fn are_narrowest_so_far(needs: [Need?], program: Program, input_shape: Shap
 proof fn through_is_narrowest(reader: Need, wider: Need, source: Need, read: Read, shape: Shape) {
   require reader.is_within(wider), source.covers(wider, read)
   claim if reader.through(read, shape) returns need { need.is_within(source) }
+}
+
+spec fn are_read(needs: [Need?], program: Program) -> Bool {
+  every index, need in needs {
+    need is none or index == program.output_index() or program.is_read(index)
+  }
+}
+
+// Away from the edges, a full tile's region has all the cells that the estimate allows for.
+pub proof fn fills_capacity(need: Need, region: Region, tile: Region, limit: Shape) {
+  require need.is_region(region, tile), need.is_clear_of_edges(tile)
+  require tile.columns.end - tile.columns.start == limit.width
+  require tile.rows.end - tile.rows.start == limit.height
+  claim (region.columns.end - region.columns.start) * (region.rows.end - region.rows.start)
+    == need.most_cells(limit)
+
+  prove region.columns.end - region.columns.start
+    == need.columns.most_cells(limit.width, need.shape.width)
+  prove region.rows.end - region.rows.start == need.rows.most_cells(limit.height, need.shape.height)
 }

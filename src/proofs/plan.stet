@@ -24,3 +24,33 @@ proof fn estimate_grows(layout: Layout, step: Size, tile: Shape, larger: Shape) 
     borders.capacity_grows(layout.needs[index], tile, larger)
   }
 }
+
+proof fn peak_is_reached(layout: Layout, tile: Shape, bytes: Int) {
+  require layout.is_peak(bytes, tile)
+  claim layout.is_reached(bytes, tile)
+
+  prove every step in 0..layout.slots.size {
+    if layout.estimate(step, tile) == bytes { layout.is_reached(bytes, tile) }
+  } by {
+    next_loop_holds_as_much(layout, tile, bytes, step)
+  }
+}
+
+// Nothing is freed at an inlined stage.
+proof fn next_loop_holds_as_much(layout: Layout, tile: Shape, bytes: Int, step: Size) {
+  require step < layout.slots.size, layout.fits(tile, bytes), layout.estimate(step, tile) == bytes
+  decreases layout.slots.size - step
+  claim layout.is_reached(bytes, tile)
+
+  if not layout.slots[step].placement.is_buffered {
+    prove step < layout.slots[step].last_use < layout.slots.size
+    prove every index in 0..layout.slots.size {
+      layout.share(index, step, tile) <= layout.share(index, step + 1, tile)
+    } by {
+      borders.capacity_grows(layout.needs[index], tile, tile)
+    }
+
+    prove layout.estimate(step, tile) <= layout.estimate(step + 1, tile)
+    next_loop_holds_as_much(layout, tile, bytes, step + 1)
+  }
+}

@@ -115,3 +115,38 @@ proof fn fits_estimate(workspace: Workspace, plan: Plan) {
 
   prove workspace.bytes() <= plan.layout.estimate(workspace.step, plan.tile)
 }
+
+// Whether a tile has the plan's size, and none of its regions is cut off by an edge.
+spec fn is_full(plan: Plan, tile: Region) -> Bool {
+  tile.columns.end - tile.columns.start == plan.tile.width
+    and tile.rows.end - tile.rows.start == plan.tile.height
+    and every need in plan.layout.needs { need.is_clear_of_edges(tile) }
+}
+
+proof fn fills_estimate(workspace: Workspace, plan: Plan) {
+  require identical(workspace.layout, plan.layout), workspace.buffers.size == plan.layout.slots.size
+  require every index, buffer in workspace.buffers {
+    (buffer is not none) == plan.layout.is_held(index, workspace.step)
+      and if buffer is some(grid) { workspace.is_complete(index, grid) }
+  }
+
+  claim if is_full(plan, workspace.tile) {
+    workspace.bytes() == plan.layout.estimate(workspace.step, plan.tile)
+  }
+
+  if is_full(plan, workspace.tile) {
+    prove every index in 0..workspace.buffers.size {
+      bytes_of(workspace.buffers[index]) == plan.layout.share(index, workspace.step, plan.tile)
+    } by {
+      if workspace.buffers[index] is some(grid) {
+        borders.fills_capacity(plan.layout.needs[index], grid.region, workspace.tile, plan.tile)
+      }
+    }
+
+    sum_same(
+      range_list(0, workspace.buffers.size),
+      index => bytes_of(workspace.buffers[index]),
+      index => plan.layout.share(index, workspace.step, plan.tile),
+    )
+  }
+}
