@@ -26,10 +26,17 @@ pub Shape is FromText {
 
 // The shape that's left when each block becomes one cell. A partial block at an edge counts.
 pub fn Shape.reduced_by(self, block: Shape) -> Shape {
+  claim (result.width - 1) * block.width < @width <= result.width * block.width
+  claim (result.height - 1) * block.height < @height <= result.height * block.height
+
   Shape { width: @width.ceil_div(block.width), height: @height.ceil_div(block.height) }
 }
 
 pub fn Shape.limited_to(self, limit: Shape) -> Shape {
+  claim result.width <= limit.width and result.height <= limit.height
+  claim result.width == @width or result.width == limit.width < @width
+  claim result.height == @height or result.height == limit.height < @height
+
   Shape { width: min(@width, limit.width), height: min(@height, limit.height) }
 }
 

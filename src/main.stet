@@ -149,11 +149,8 @@ fn output_text(output: Grid) -> Text {
 
 // Whether a text is the grid that a program's formulas define, and that grid has no overflow.
 spec fn is_answer(text: [u8], program: Program, inputs: Inputs) -> Bool {
-  last = program.output_index()
   any output: Grid {
-    output.region == program.shape_of(last, inputs.shape).region()
-      and meaning.is_right(output, program, inputs, last)
-      and grid_text.is_text_of(text, output)
+    meaning.is_output(output, program, inputs) and grid_text.is_text_of(text, output)
   }
 }
 

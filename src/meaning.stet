@@ -35,6 +35,18 @@ pub spec fn is_right_so_far(
   }
 }
 
+// Whether a grid is the whole of a program's output. A partial block at an edge has a cell.
+pub spec fn is_output(grid: Grid, program: Program, inputs: Inputs) -> Bool {
+  last = program.stages.size - 1
+  scale = program.stages[last].scale
+  geometry.Region { columns, rows } = grid.region
+  columns.start == 0
+    and rows.start == 0
+    and (columns.end - 1) * scale.width < inputs.shape.width <= columns.end * scale.width
+    and (rows.end - 1) * scale.height < inputs.shape.height <= rows.end * scale.height
+    and is_right(grid, program, inputs, last)
+}
+
 // Whether two programs take the same inputs, and always give the same output for them.
 pub spec fn is_equivalent(a: Program, b: Program) -> Bool {
   a.inputs == b.inputs
