@@ -175,12 +175,36 @@ fn cell_code(layout: Layout, index: Size, x: Str, y: Str) -> Text {
 }
 
 const own_words = """
-  x y u v x0 x1 y0 y1 def return for in del tiles buffer clip range nearest load store
-  mean sum min max count abs is_missing fill least greatest
+  x y u v x0 x1 y0 y1 tiles buffer clip range nearest load store
+  missing mean sum min max count abs is_missing fill least greatest
   """
 
-// A stage whose name the loops use for something else gets an underscore after it.
-fn name_of(layout: Layout, index: Size) -> Text {
-  name = layout.program.stages[index].name
-  if own_words.words().has(name.trim_chars("_")) { "{name}_" } else { name }
+// Python's syntax doesn't let these be assigned to.
+const python_words = """
+  False None True __debug__ and as assert async await break class continue def del elif else
+  except finally for from global if import in is lambda nonlocal not or pass raise return try
+  while with yield
+  """
+
+const reserved: List<Text> = "{own_words} {python_words}".words().map(word => copy word)
+
+fn name_of(layout: Layout, index: Size) -> Text { printed_name(layout.program.stages[index].name) }
+
+// A reserved word gets an underscore after it. So does one that has some already, to keep them
+// apart.
+fn printed_name(name: Str) -> Text {
+  claim not reserved.has(result)
+
+  if reserved.any(word => is_padded(name, word)) { "{name}_" } else { name }
+}
+
+// Whether a name is this word, with any number of underscores after it.
+fn is_padded(name: Str, word: Str) -> Bool {
+  name.starts_with(word) and name.bytes[word.size..].all(byte => byte == '_')
+}
+
+// No two stages are printed under the same name.
+pub proof fn names_stay_apart(a: Str, b: Str) {
+  require a != b
+  claim printed_name(a) != printed_name(b)
 }

@@ -53,3 +53,16 @@ test "parentheses are kept where they matter" {
 test "a stage's name can't be mistaken for a coordinate or for another stage" {
   expect stage_code(layout_of("x = a + 1\nx_ = a + 2\nb = x - x_"), 3) == "x_(x, y) - x__(x, y)"
 }
+
+test "a stage's name can't be one of Python's keywords" {
+  layout = layout_of("lambda = a + 1\nclass = a + 2\nNone = a + 3\nb = lambda - class * None")
+  expect stage_code(layout, 4) == "lambda_(x, y) - class_(x, y) * None_(x, y)"
+}
+
+test printed_name {
+  "lambdas"   => "lambdas"
+  "lambda__"  => "lambda___"
+  "_x"        => "_x"
+  "__debug_"  => "__debug_"
+  "__debug__" => "__debug___"
+}
