@@ -99,7 +99,7 @@ spec fn Footprint.is_clear_of_edges(self, tile: Span, side: Int) -> Bool {
   0 <= tile.start * @step + @low and (tile.end - 1) * @step + @high < side
 }
 
-spec fn Footprint.most_cells(self, tile_side: Int, side: Int) -> Int {
+pub spec fn Footprint.most_cells(self, tile_side: Int, side: Int) -> Int {
   min((tile_side - 1) * @step + @high - @low + 1, side)
 }
 

@@ -1,7 +1,7 @@
 // Prints a plan's loops, as pseudocode in Python's syntax. README.md explains its few helpers.
-import ./borders { Footprint }
 import ./cells { Binary, Cell }
 import ./geometry { Side }
+import ./outline { Loop, Range }
 import ./plan { Layout, Plan }
 import ./program { Edge, Expr, Reach, Read }
 import ./syntax { Infix }
@@ -21,40 +21,31 @@ pub fn print(plan: Plan) -> Text {
   output = layout.output_shape()
   text.add("for y0, y1 in tiles({output.height}, {plan.tile.height}):\n")
   text.add("  for x0, x1 in tiles({output.width}, {plan.tile.width}):\n")
-  for index, slot in layout.slots {
-    if slot.placement.is_buffered { text.add(buffer_loop(plan, index)) }
-  }
+  for fill in outline.loops(plan) { text.add(loop_code(layout, fill)) }
 
   name = name_of(layout, layout.program.output_index())
   text + "    store({name})\n    del {name}\n"
 }
 
-// The lines that fill one stage's buffer, and then free those that it was the last to read.
-fn buffer_loop(plan: Plan, step: Size) -> Text {
-  layout = plan.layout
-  name = name_of(layout, step)
-  need = layout.needs[step]
-  capacity = need.capacity(plan.tile)
-  var text = "    {name} = buffer({capacity.width}, {capacity.height})\n"
-  text.add("    for y in {footprint_range("y", need.rows, need.shape.height)}:\n")
-  text.add("      for x in {footprint_range("x", need.columns, need.shape.width)}:\n")
-  text.add("        {name}[x, y] = {stage_code(layout, step)}\n")
-
-  var freed = List<Text>()
-  for index in 0..step {
-    if layout.is_held(index, step) and not layout.is_held(index, step + 1) {
-      freed.push(name_of(layout, index))
-    }
+fn loop_code(layout: Layout, fill: Loop) -> Text {
+  name = name_of(layout, fill.stage)
+  var text = "    {name} = buffer({fill.capacity.width}, {fill.capacity.height})\n"
+  text.add("    for y in {range_code(fill.rows, "y0", "y1")}:\n")
+  text.add("      for x in {range_code(fill.columns, "x0", "x1")}:\n")
+  text.add("        {name}[x, y] = {stage_code(layout, fill.stage)}\n")
+  if not fill.freed.is_empty() {
+    text.add("    del {fill.freed.map(index => name_of(layout, index)).join(", ")}\n")
   }
 
-  if not freed.is_empty() { text.add("    del {freed.join(", ")}\n") }
   text
 }
 
-fn footprint_range(axis: Str, footprint: Footprint, side: Side) -> Text {
-  start = linear(footprint.step, "{axis}0", -footprint.before())
-  end = linear(footprint.step, "{axis}1", footprint.after())
-  "clip({start}, {end}, {side})"
+fn range_code(range: Range, first: Str, last: Str) -> Text {
+  bounds = "{linear(range.step, first, range.start)}, {linear(range.step, last, range.end)}"
+  match range.edge {
+    :missing => "clip({bounds}, {range.side})"
+    :nearest => "range({bounds})"
+  }
 }
 
 fn linear(factor: Int, variable: Str, offset: Int) -> Text {

@@ -19,7 +19,7 @@ pub type Layout {
   // Nothing makes the estimate larger than it has to be.
   claim borders.are_narrowest(@needs, @program, @input_shape)
   claim schedule.frees_soonest(@slots, @program)
-  claim schedule.end_at_loops(@slots)
+  claim schedule.end_at_loops(@slots) and @program.uses_every_stage()
 
 pub fn Layout.new(take program: Program, input_shape: Shape, overrides: Overrides) -> Layout {
   needs = borders.infer(program, input_shape)

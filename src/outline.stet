@@ -1,0 +1,109 @@
+// The bounds, edge tests and frees of a plan's printed loops, as data. They're proved here to be
+// those that tiled.stet runs, so that loops.stet only has to spell them.
+import ./borders { Footprint }
+import ./geometry { Region, Shape, Side, Span }
+import ./plan { Layout, Plan }
+import ./program { Edge }
+
+// The coordinates from `step * first + start` up to `step * last + end`. With a missing edge
+// they're clipped to the grid, and otherwise each stands for the nearest one that's on it.
+pub data Range { step: Int, start: Int, end: Int, side: Side, edge: Edge = :missing }
+
+spec fn Range.bound(self, at: Int, offset: Int) -> Int {
+  unclipped = @step * at + offset
+  if @edge is :missing { max(0, min(unclipped, @side)) } else { unclipped }
+}
+
+spec fn Range.gives(self, span: Span, tile: Span) -> Bool {
+  span.start == @bound(tile.start, @start) and span.end == @bound(tile.end, @end)
+}
+
+// Makes a buffer for a stage and fills it, and then frees the buffers of some earlier stages.
+pub data Loop { stage: Size, capacity: Shape, columns: Range, rows: Range, freed: List<Size> }
+
+// Whether, for any tile, the loop fills just the region that a run does, in a buffer of the size
+// that the estimate counts.
+spec fn Loop.fills_its_region(self, plan: Plan) -> Bool {
+  need = plan.layout.needs.get(@stage) else return false
+  @capacity.width == need.columns.most_cells(plan.tile.width, need.shape.width)
+    and @capacity.height == need.rows.most_cells(plan.tile.height, need.shape.height)
+    and every tile: Region {
+      every region: Region {
+        need.is_region(region, tile)
+          == (@columns.gives(region.columns, tile.columns) and @rows.gives(region.rows, tile.rows))
+      }
+    }
+}
+
+spec fn Loop.frees_last_uses(self, layout: Layout) -> Bool {
+  (every index in @freed { index < @stage }) and every index, slot in layout.slots {
+    @freed.has(index) == (slot.placement.is_buffered and index < @stage == slot.last_use)
+  }
+}
+
+// Whether there's one loop for each buffered stage before `end`, in order, and no other.
+spec fn are_in_order(loops: [Loop], layout: Layout, end: Int) -> Bool {
+  (every at in 1..loops.size { loops[at - 1].stage < loops[at].stage })
+    and (every each in loops { each.stage < end })
+    and every index, slot in layout.slots {
+      (index < end and slot.placement.is_buffered) == any each in loops { each.stage == index }
+    }
+}
+
+// Returns one tile's loops.
+pub fn loops(plan: Plan) -> List<Loop> {
+  claim are_in_order(result, plan.layout, plan.layout.slots.size)
+  claim every each in result {
+    each.fills_its_region(plan) and each.frees_last_uses(plan.layout)
+  }
+
+  var loops = List<Loop>()
+  for step, slot in plan.layout.slots {
+    invariant are_in_order(loops, plan.layout, step)
+
+    if slot.placement.is_buffered { loops.push(loop_for(plan, step)) }
+  }
+
+  loops
+}
+
+fn loop_for(plan: Plan, step: Size) -> Loop {
+  claim result.stage == step
+    and result.fills_its_region(plan)
+    and result.frees_last_uses(plan.layout)
+
+  layout = plan.layout
+  need = layout.needs[step]
+  var freed = List<Size>()
+  for index in 0..step {
+    if layout.is_held(index, step) and not layout.is_held(index, step + 1) { freed.push(index) }
+  }
+
+  Loop {
+    stage: step,
+    capacity: need.capacity(plan.tile),
+    columns: footprint_range(need.columns, need.shape.width),
+    rows: footprint_range(need.rows, need.shape.height),
+    freed,
+  }
+}
+
+fn footprint_range(footprint: Footprint, side: Side) -> Range {
+  Range { step: footprint.step, start: -footprint.before(), end: footprint.after(), side }
+}
+
+// During each printed loop, the buffers that have been made and not freed are those that a run
+// holds.
+pub proof fn same_buffers_are_held(plan: Plan, current: Loop, index: Size) {
+  require index < plan.layout.slots.size
+  claim if loops(plan) returns all and all.has(current) {
+    is_made = any each in all { each.stage == index and each.stage <= current.stage }
+    is_freed = any each in all { each.freed.has(index) and each.stage < current.stage }
+    plan.layout.is_held(index, current.stage) == (is_made and not is_freed)
+  }
+
+  slot = plan.layout.slots[index]
+  prove plan.layout.slots[slot.last_use].placement.is_buffered
+  prove index == plan.layout.program.output_index() or plan.layout.program.is_read(index)
+  prove index == plan.layout.program.output_index() or slot.last_use > index
+}
