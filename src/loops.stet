@@ -1,9 +1,8 @@
 // Prints a plan's loops, as pseudocode in Python's syntax. README.md explains its few helpers.
 import ./cells { Binary, Cell }
-import ./geometry { Side }
-import ./outline { Loop, Range }
+import ./outline { Loop, Range, Shift }
 import ./plan { Layout, Plan }
-import ./program { Edge, Expr, Reach, Read }
+import ./program { Expr }
 import ./syntax { Infix }
 
 pub fn print(plan: Plan) -> Text {
@@ -58,7 +57,10 @@ fn stage_code(layout: Layout, index: Size) -> Text {
   stage = layout.program.stages[index]
   match stage.body {
     :input(_) => "load(\"{stage.name}\", x, y)"
-    :formula(formula) => expression(stage.reads.map(read => read_code(layout, read)), formula).text
+    :formula(formula) => {
+      reads = List.filled_by(stage.reads.size, position => read_code(layout, index, position))
+      expression(reads, formula).text
+    }
   }
 }
 
@@ -117,47 +119,39 @@ fn binary(operator: Binary, left: Code, right: Code) -> Code {
   Code { text, level: infix.level }
 }
 
-fn read_code(layout: Layout, read: Read) -> Code {
-  if read.is_one_cell() { one_cell_code(layout, read) } else { window_code(layout, read) }
+fn read_code(layout: Layout, index: Size, position: Size) -> Code {
+  source = layout.program.stages[index].reads[position].source
+  match outline.access(layout, index, position) {
+    :one_cell(columns, rows) => one_cell_code(layout, source, columns, rows)
+    :window(reducer, columns, rows) => {
+      cell = cell_code(layout, source, kept_on_grid("u", columns), kept_on_grid("v", rows))
+      (vs, us) = (range_code(rows, "y", "y"), range_code(columns, "x", "x"))
+      Code { text: "{reducer.name}({cell} for v in {vs} for u in {us})" }
+    }
+  }
 }
 
-fn one_cell_code(layout: Layout, read: Read) -> Code {
-  shape = layout.needs[read.source].shape
+fn one_cell_code(layout: Layout, source: Size, columns: Shift, rows: Shift) -> Code {
   var coordinates = List<Text>(), tests = List<Text>()
-  for (axis, offset, side) in [
-    ("x", read.columns.low, shape.width),
-    ("y", read.rows.low, shape.height),
-  ] {
-    at = linear(1, axis, offset)
-    coordinates.push(if offset == 0 { at } else { kept_on_grid(at, read.edge, side) })
-    if read.edge is :missing and offset < 0 { tests.push("{at} >= 0") }
-    if read.edge is :missing and offset > 0 { tests.push("{at} < {side}") }
+  for (axis, shift) in [("x", columns), ("y", rows)] {
+    var at = linear(1, axis, shift.offset)
+    match shift.guard {
+      :unneeded => {}
+      :not_negative => tests.push("{at} >= 0")
+      :below(side) => tests.push("{at} < {side}")
+      :nearest(side) => at = "nearest({at}, {side})"
+    }
+
+    coordinates.push(at)
   }
 
-  cell = Code { text: cell_code(layout, read.source, coordinates[0], coordinates[1]) }
+  cell = Code { text: cell_code(layout, source, coordinates[0], coordinates[1]) }
   if tests.is_empty() { return cell }
   conditional(Code { text: tests.join(" and ") }, cell, constant(:missing))
 }
 
-fn window_code(layout: Layout, read: Read) -> Code {
-  shape = layout.needs[read.source].shape
-  (u, v) = (kept_on_grid("u", read.edge, shape.width), kept_on_grid("v", read.edge, shape.height))
-  rows = window_range("y", read.rows, read.edge, shape.height)
-  columns = window_range("x", read.columns, read.edge, shape.width)
-  cell = cell_code(layout, read.source, u, v)
-  Code { text: "{read.reducer.name}({cell} for v in {rows} for u in {columns})" }
-}
-
-fn window_range(axis: Str, reach: Reach, edge: Edge, side: Side) -> Text {
-  bounds = "{linear(reach.step, axis, reach.low)}, {linear(reach.step, axis, reach.high + 1)}"
-  match edge {
-    :missing => "clip({bounds}, {side})"
-    :nearest => "range({bounds})"
-  }
-}
-
-fn kept_on_grid(coordinate: Str, edge: Edge, side: Side) -> Text {
-  if edge is :nearest { "nearest({coordinate}, {side})" } else { coordinate }
+fn kept_on_grid(coordinate: Str, range: Range) -> Text {
+  if range.edge is :nearest { "nearest({coordinate}, {range.side})" } else { coordinate }
 }
 
 fn cell_code(layout: Layout, index: Size, x: Str, y: Str) -> Text {

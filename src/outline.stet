@@ -1,9 +1,15 @@
 // The bounds, edge tests and frees of a plan's printed loops, as data. They're proved here to be
 // those that tiled.stet runs, so that loops.stet only has to spell them.
+part proofs/outline
+
+import ./arithmetic
 import ./borders { Footprint }
+import ./cells { Cell, Reducer }
 import ./geometry { Region, Shape, Side, Span }
+import ./grid { Inputs }
+import ./meaning
 import ./plan { Layout, Plan }
-import ./program { Edge }
+import ./program { Edge, Program, Reach, Read }
 
 // The coordinates from `step * first + start` up to `step * last + end`. With a missing edge
 // they're clipped to the grid, and otherwise each stands for the nearest one that's on it.
@@ -106,4 +112,130 @@ pub proof fn same_buffers_are_held(plan: Plan, current: Loop, index: Size) {
   prove plan.layout.slots[slot.last_use].placement.is_buffered
   prove index == plan.layout.program.output_index() or plan.layout.program.is_read(index)
   prove index == plan.layout.program.output_index() or slot.last_use > index
+}
+
+// A coordinate that's moved by an offset, and what's done in case that leaves the grid.
+pub data Shift { offset: Int, guard: Guard }
+
+pub type Guard = unneeded | not_negative | below(Side) | nearest(Side)
+
+// The coordinate that's read. It's none if a test fails, which gives a missing cell.
+spec fn Shift.from(self, at: Int) -> Int? {
+  moved = at + @offset
+  match @guard {
+    :unneeded => moved
+    :not_negative => if moved >= 0 { moved } else { none }
+    :below(side) => if moved < side { moved } else { none }
+    :nearest(side) => meaning.nearest(moved, side)
+  }
+}
+
+// How the loops read a source. Each case has its columns first, and then its rows.
+pub type Access = one_cell(Shift, Shift) | window(Reducer, Range, Range)
+
+spec fn Access.value(self, program: Program, inputs: Inputs, source: Size, x: Int, y: Int) -> Cell {
+  match self {
+    :one_cell(columns, rows) => {
+      (some(u), some(v)) = (columns.from(x), rows.from(y)) else return :missing
+      meaning.cell(program, inputs, source, u, v)
+    }
+    :window(reducer, columns, rows) => {
+      area = meaning.Window {
+        source,
+        width: columns.side,
+        height: rows.side,
+        left: columns.bound(x, columns.start),
+        right: columns.bound(x, columns.end),
+        top: rows.bound(y, rows.start),
+        bottom: rows.bound(y, rows.end),
+      }
+
+      arithmetic.reduce(reducer, meaning.rows_above(program, inputs, area, area.bottom))
+    }
+  }
+}
+
+// Whether an access gives what a run gets from a read, at each cell of a reader with this shape.
+spec fn Access.is_right(self, layout: Layout, read: Read, reader: Shape) -> Bool {
+  every inputs: Inputs {
+    every y in 0..reader.height {
+      every x in 0..reader.width {
+        if inputs.shape == layout.input_shape {
+          @value(layout.program, inputs, read.source, x, y)
+            == meaning.reduction(layout.program, inputs, read, x, y)
+        }
+      }
+    }
+  }
+}
+
+// Returns the access for one of the reads of the stage at `index`.
+pub fn access(layout: Layout, index: Size, position: Size) -> Access {
+  require index < layout.program.stages.size, position < layout.program.stages[index].reads.size
+  claim result.is_right(
+    layout,
+    layout.program.stages[index].reads[position],
+    layout.needs[index].shape,
+  )
+
+  read = layout.program.stages[index].reads[position]
+  Shape { width, height } = layout.needs[read.source].shape
+  prove every inputs: Inputs {
+    every y in 0..layout.needs[index].shape.height {
+      every x in 0..layout.needs[index].shape.width {
+        if inputs.shape == layout.input_shape {
+          area = meaning.window(layout.program, inputs, read, x, y)
+          area.width == width and area.height == height
+        }
+      }
+    }
+  }
+
+  if not read.is_one_cell() {
+    return :window(
+      read.reducer,
+      window_range(read.columns, read.edge, width),
+      window_range(read.rows, read.edge, height),
+    )
+  }
+
+  prove layout.needs[index].shape == layout.needs[read.source].shape
+  columns = shift(read.columns.low, read.edge, width)
+  rows = shift(read.rows.low, read.edge, height)
+  prove Access.one_cell(columns, rows).is_right(layout, read, layout.needs[index].shape) by {
+    prove every inputs: Inputs {
+      every y in 0..height {
+        every x in 0..width {
+          if inputs.shape == layout.input_shape {
+            Access.one_cell(columns, rows).value(layout.program, inputs, read.source, x, y)
+              == meaning.reduction(layout.program, inputs, read, x, y)
+          }
+        }
+      }
+    } by {
+      one_cell_is_its_own_reduction(
+        layout.program,
+        inputs,
+        meaning.window(layout.program, inputs, read, x, y),
+        read.reducer,
+      )
+    }
+  }
+
+  :one_cell(columns, rows)
+}
+
+fn window_range(reach: Reach, edge: Edge, side: Side) -> Range {
+  Range { step: reach.step, start: reach.low, end: reach.high + 1, side, edge }
+}
+
+fn shift(offset: Int, edge: Edge, side: Side) -> Shift {
+  // No access of one cell is ever off the grid.
+  claim every at in 0..side {
+    if result.from(at) is some(moved) { 0 <= moved < side }
+  }
+
+  if offset == 0 { return Shift { offset, guard: :unneeded } }
+  if edge is :nearest { return Shift { offset, guard: :nearest(side) } }
+  Shift { offset, guard: if offset < 0 { :not_negative } else { :below(side) } }
 }
