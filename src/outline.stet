@@ -180,17 +180,7 @@ pub fn access(layout: Layout, index: Size, position: Size) -> Access {
 
   read = layout.program.stages[index].reads[position]
   Shape { width, height } = layout.needs[read.source].shape
-  prove every inputs: Inputs {
-    every y in 0..layout.needs[index].shape.height {
-      every x in 0..layout.needs[index].shape.width {
-        if inputs.shape == layout.input_shape {
-          area = meaning.window(layout.program, inputs, read, x, y)
-          area.width == width and area.height == height
-        }
-      }
-    }
-  }
-
+  proof windows_have_shape(layout, read)
   if not read.is_one_cell() {
     return :window(
       read.reducer,
@@ -202,26 +192,7 @@ pub fn access(layout: Layout, index: Size, position: Size) -> Access {
   prove layout.needs[index].shape == layout.needs[read.source].shape
   columns = shift(read.columns.low, read.edge, width)
   rows = shift(read.rows.low, read.edge, height)
-  prove Access.one_cell(columns, rows).is_right(layout, read, layout.needs[index].shape) by {
-    prove every inputs: Inputs {
-      every y in 0..height {
-        every x in 0..width {
-          if inputs.shape == layout.input_shape {
-            Access.one_cell(columns, rows).value(layout.program, inputs, read.source, x, y)
-              == meaning.reduction(layout.program, inputs, read, x, y)
-          }
-        }
-      }
-    } by {
-      one_cell_is_its_own_reduction(
-        layout.program,
-        inputs,
-        meaning.window(layout.program, inputs, read, x, y),
-        read.reducer,
-      )
-    }
-  }
-
+  proof one_cell_is_right(layout, read, columns, rows)
   :one_cell(columns, rows)
 }
 

@@ -1,6 +1,48 @@
-// Why a read of one cell can be printed without its reducer.
+// Lemmas about the printed reads.
 part of outline
 
+proof fn windows_have_shape(layout: Layout, read: Read) {
+  require read.source < layout.needs.size
+  claim every inputs: Inputs {
+    every y: Int {
+      every x: Int {
+        area = meaning.window(layout.program, inputs, read, x, y)
+        shape = layout.needs[read.source].shape
+        if inputs.shape == layout.input_shape {
+          area.width == shape.width and area.height == shape.height
+        }
+      }
+    }
+  }
+}
+
+proof fn one_cell_is_right(layout: Layout, read: Read, columns: Shift, rows: Shift) {
+  require read.source < layout.needs.size, read.is_one_cell()
+
+  spec shape = layout.needs[read.source].shape
+
+  require columns == shift(read.columns.low, read.edge, shape.width)
+  require rows == shift(read.rows.low, read.edge, shape.height)
+
+  claim Access.one_cell(columns, rows).is_right(layout, read, shape)
+
+  windows_have_shape(layout, read)
+  prove every inputs: Inputs {
+    every y in 0..shape.height {
+      every x in 0..shape.width {
+        if inputs.shape == layout.input_shape {
+          Access.one_cell(columns, rows).value(layout.program, inputs, read.source, x, y)
+            == meaning.reduction(layout.program, inputs, read, x, y)
+        }
+      }
+    }
+  } by {
+    area = meaning.window(layout.program, inputs, read, x, y)
+    one_cell_is_its_own_reduction(layout.program, inputs, area, read.reducer)
+  }
+}
+
+// This is why a read of one cell can be printed without its reducer.
 proof fn one_cell_is_its_own_reduction(
   program: Program,
   inputs: Inputs,
