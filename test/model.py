@@ -6,6 +6,7 @@ that `plan` prints, which are run here with buffers that refuse a read of a cell
 computed, a write past their size, and any more memory than the estimate.
 """
 import ast
+import keyword
 import operator
 import os
 import random
@@ -165,7 +166,8 @@ class CellArithmetic(ast.NodeTransformer):
     """Turns the operators of the printed loops into calls of FUNCTIONS."""
 
     def call(self, name, *operands):
-        return ast.Call(ast.Name(name, ast.Load()), list(operands), [])
+        # No stage's name has a space, so none can hide these.
+        return ast.Call(ast.Name(f"cell {name}", ast.Load()), list(operands), [])
 
     def visit(self, node):
         self.generic_visit(node)
@@ -197,6 +199,14 @@ class Buffer(dict):
         super().__setitem__(place, cell)
 
 
+def loops_in(plan):
+    return plan.split("\n\n", 3)[3]
+
+
+def estimate_in(plan):
+    return int(re.search(r"at most ([\d,]+) bytes", plan)[1].replace(",", ""))
+
+
 def run_printed_loops(plan, inputs):
     """Returns the output, and the most bytes that were held at once."""
     stored, peaks = {}, []
@@ -206,7 +216,9 @@ def run_printed_loops(plan, inputs):
         peaks.append(4 * (sum(held) + width * height))
         return Buffer(width, height)
 
-    names = FUNCTIONS | REDUCERS | {
+    names = {f"cell {name}": function for name, function in FUNCTIONS.items()}
+    names |= {name: FUNCTIONS[name] for name in ["abs", "is_missing", "fill", "least", "greatest"]}
+    names |= REDUCERS | {
         "missing": MISSING,
         "nearest": nearest,
         "buffer": buffer,
@@ -215,8 +227,7 @@ def run_printed_loops(plan, inputs):
         "load": lambda name, x, y: inputs[name][y][x],
         "store": stored.update,
     }
-    code = plan[re.search(r"^(def|for) ", plan, re.M).start() :]
-    tree = ast.fix_missing_locations(CellArithmetic().visit(ast.parse(code)))
+    tree = ast.fix_missing_locations(CellArithmetic().visit(ast.parse(loops_in(plan))))
     exec(compile(tree, "loops", "exec"), names)
     width, height = (side + 1 for side in max(stored))
     return [[stored[x, y] for x in range(width)] for y in range(height)], max(peaks)
@@ -224,6 +235,11 @@ def run_printed_loops(plan, inputs):
 
 def tiles(*arguments):
     return subprocess.run([os.environ["PROGRAM"], *arguments], capture_output=True, text=True)
+
+
+def write(name, text):
+    with open(name, "w") as file:
+        file.write(text)
 
 
 def grid_text(grid):
@@ -237,8 +253,7 @@ def check(seed):
     inputs = {name: [random.choices(choices, k=width) for _ in range(height)] for name in "ab"}
     formulas, expected = any_program(inputs)
     for name, text in [("formulas", formulas), *((name, grid_text(inputs[name])) for name in "ab")]:
-        with open(name, "w") as file:
-            file.write(text)
+        write(name, text)
 
     options = ["--budget", "1MB", "--tile", f"{random.randint(1, 5)}x{random.randint(1, 5)}"]
     plan = tiles("plan", "formulas", f"{width}x{height}", *options).stdout
@@ -246,7 +261,7 @@ def check(seed):
         options += random.choices([[], ["--inline", name], ["--buffer", name]], [4, 1, 1])[0]
     plan = tiles("plan", "formulas", f"{width}x{height}", *options).stdout
     context = f"seed {seed}, {options}\n{formulas}\n{plan}"
-    estimate = int(re.search(r"at most ([\d,]+) bytes", plan)[1].replace(",", ""))
+    estimate = estimate_in(plan)
     assert run_printed_loops(plan, inputs) == (expected, estimate), context
 
     options[1] = str(estimate)
@@ -261,5 +276,37 @@ def check(seed):
     assert tiles("run", "formulas", "a", "b", *options).returncode == 3, context
 
 
+# The loops for this have every word that loops can have. {0} is an input, {1} is buffered and {2} is
+# inlined, and each is in scope for all of those words.
+EVERY_WORD = """
+    input {0}
+    {1} = abs({0}[1, 1, nearest]) + is_missing({0}[-1, 1])
+    {2} = fill({1}[1, 0], 3) - least({1}, {0})
+    out = if not {2} > 5 or {0} and 1 then greatest(mean({1}[-1..1, 0, nearest]), sum({2}[0, 0..1]))
+        else min({0}[0..1, 0]) * max({1}[0, -1..0]) + count({2}) + fill(missing, 1)
+"""
+
+
+def check_names():
+    """Whatever a stage is called, the printed loops are Python's syntax, and give the same."""
+    grid = [[3, MISSING, -8, 20], [0, 7, 1, MISSING], [-2, 9, 4, 6]]
+
+    def planned(*names):
+        write("formulas", EVERY_WORD.format(*names))
+        options = ["--budget", "1MB", "--tile", "2", "--buffer", names[1], "--inline", names[2]]
+        plan = tiles("plan", "formulas", "4x3", *options).stdout
+        return plan, run_printed_loops(plan, {names[0]: grid})
+
+    plan, expected = planned("a", "b", "c")
+    words = {*re.findall(r"\b[a-z]\w*", loops_in(plan)), *keyword.kwlist, *keyword.softkwlist}
+    words -= {"out", "if", "else", "and", "or", "not", "missing"}
+    for word in sorted(words) + ["__debug", "__debug__"]:
+        alike = [word, word + "_", word + "__"]
+        for first in range(3):
+            plan, result = planned(*alike[first:], *alike[:first])
+            assert result == expected, plan
+
+
+check_names()
 for seed in range(400):
     check(seed)
