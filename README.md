@@ -78,6 +78,8 @@ A file has `input` lines and `name = formula` lines. A formula may use the names
 | `if c then a else b` | Missing if `c` is. |
 | `missing`, `is_missing(a)`, `fill(a, b)` | A missing cell, a test for one, and `a` with `b` in its gaps. |
 
+From the loosest to the tightest, operators bind in this order: `if`, `or`, `and`, `not`, comparisons, `+ -`, `* /`, and a minus sign.
+
 Arithmetic, comparisons and logic on a missing cell are missing. Windows and blocks skip missing cells, so smoothing gives a masked cell its neighbors' mean. If no cell is present they're missing, and `count` is 0. `mean` rounds halves away from zero.
 
 Cells go from -2,147,483,646 to 2,147,483,646. If an output cell depends on a number outside that range, the run fails and names the cell.

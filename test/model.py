@@ -13,6 +13,7 @@ import random
 import re
 import subprocess
 from fractions import Fraction
+from functools import partial
 
 LIMIT = 2_147_483_646
 MISSING, OVERFLOW = "missing", "overflow"
@@ -80,15 +81,23 @@ FUNCTIONS = {name: strict(function) for _, name, function in INFIX} | {
     "fill": lambda cell, fallback: fallback if cell == MISSING else cell,
     "choose": lambda test, yes, no: test if test in (MISSING, OVERFLOW) else (yes if test else no)(),
 }
-FORMS = [(f"({{}} {symbol} {{}})", name) for symbol, name, _ in INFIX + INFIX[:4] * 2] + [
-    ("(-{})", "USub"),
-    ("(not {})", "Not"),
-    ("abs({})", "abs"),
-    ("is_missing({})", "is_missing"),
-    ("least({}, {})", "least"),
-    ("greatest({}, {})", "greatest"),
-    ("fill({}, {})", "fill"),
+# Each form has how tightly it binds, and how tightly each of its operands has to.
+IF, OR, AND, NOT, COMPARISON, SUM, PRODUCT, MINUS, CALL = range(9)
+LEVELS = {"or": OR, "and": AND, "+": SUM, "-": SUM, "*": PRODUCT, "/": PRODUCT}
+FORMS = [
+    (f"{{}} {symbol} {{}}", name, level, [level + (level == COMPARISON), level + 1])
+    for symbol, name, _ in INFIX + INFIX[:4] * 2
+    for level in [LEVELS.get(symbol, COMPARISON)]
+] + [
+    ("-{}", "USub", MINUS, [MINUS]),
+    ("not {}", "Not", NOT, [NOT]),
+    ("abs({})", "abs", CALL, [IF]),
+    ("is_missing({})", "is_missing", CALL, [IF]),
+    ("least({}, {})", "least", CALL, [IF, IF]),
+    ("greatest({}, {})", "greatest", CALL, [IF, IF]),
+    ("fill({}, {})", "fill", CALL, [IF, IF]),
 ]
+NAMES = ["a", "b", "c", "d", "u", "x", "x_", "y1", "mean", "by", "range", "lambda", "None", "iffy", "order"]
 
 
 def nearest(at, side):
@@ -126,39 +135,61 @@ def any_block(grids, width, height):
     )
 
 
-def any_formula(read, depth, may_be_constant=False):
+def any_formula(read, depth, level=IF, may_be_constant=False):
+    """The text has parentheses where it binds less tightly than `level`, and seldom elsewhere."""
     if may_be_constant and random.random() < 0.3:
         constant = random.choice([0, 1, -3, 40, 30_000_000, MISSING])
         return str(constant), lambda x, y: constant
     if depth == 0 or random.random() < 0.25:
         return read()
-    (a, first), (b, second), (c, third) = (any_formula(read, depth - 1, i > 0) for i in range(3))
+    form, name, own_level, levels = random.choice(FORMS)
     if random.random() < 0.15:
-        return f"(if {a} then {b} else {c})", lambda x, y: FUNCTIONS["choose"](
-            first(x, y), lambda: second(x, y), lambda: third(x, y)
-        )
-    form, name = random.choice(FORMS)
-    operands = [first, second][: form.count("{}")]
-    return form.format(a, b), lambda x, y: FUNCTIONS[name](*(f(x, y) for f in operands))
+        form, name, own_level, levels = "if {} then {} else {}", "choose", IF, [IF] * 3
+    texts, values = zip(*(any_formula(read, depth - 1, each, i > 0) for i, each in enumerate(levels)))
+    text = form.format(*texts)
+    if own_level < level or random.random() < 0.1:
+        text = f"({text})"
+    if name == "choose":
+        return text, lambda x, y: FUNCTIONS[name](values[0](x, y), *(partial(f, x, y) for f in values[1:]))
+    return text, lambda x, y: FUNCTIONS[name](*(f(x, y) for f in values))
 
 
-def any_program(inputs):
+def any_program(inputs, names):
     """Returns the file's text, and its output."""
-    lines, grids = ["input " + ", ".join(inputs)], dict(inputs)
-    output = next(iter(inputs.values()))
-    for name in ["u", "mean", "c", "d", "e"][: random.randint(1, 5)]:
+    # Each of these has the grids that one formula may read together, the newest last.
+    scales, undeclared = {(1, 1): {}}, list(inputs)
+    lines, scale = [], (1, 1)
+    for name in names:
+        if not lines or (undeclared and random.random() < 0.7):
+            count = random.randint(1, len(undeclared))
+            declared, undeclared = undeclared[:count], undeclared[count:]
+            lines.append("input " + ", ".join(declared))
+            scales[1, 1] |= {each: inputs[each] for each in declared}
+        if name != names[-1] and random.random() < 0.15:
+            scale = random.choice(list(scales))
+        grids = dict(list(scales[scale].items())[-3:])
         is_block = random.random() < 0.25
         block = (random.randint(1, 3), random.randint(1, 3)) if is_block else (1, 1)
-        read = (lambda: any_block(grids, *block)) if is_block else (lambda: any_read(grids))
-        width, height = -(-len(output[0]) // block[0]), -(-len(output) // block[1])
+        source = next(iter(grids.values()))
+        width, height = -(-len(source[0]) // block[0]), -(-len(source) // block[1])
+        scale = (scale[0] * block[0], scale[1] * block[1])
+
+        def read():
+            if not is_block:
+                return any_read(grids)
+            # Blocks of different sizes may lead to the same scale.
+            finer = random.choice([s for s in scales if scale[0] % s[0] == scale[1] % s[1] == 0])
+            return any_block(scales[finer], scale[0] // finer[0], scale[1] // finer[1])
+
         # A stage whose cells are all alike would hide a read of the wrong one, so try for variety.
         for _ in range(10):
-            text, value = any_formula(read, 2)
+            text, value = any_formula(read, random.choice([2, 2, 3]))
             output = [[value(x, y) for x in range(width)] for y in range(height)]
             if len({cell for row in output for cell in row}) > 3:
                 break
         lines.append(f"{name} = {text}")
-        grids = {name: output} if is_block else dict(list(grids.items())[-2:]) | {name: output}
+        scales.setdefault(scale, {})[name] = output
+    lines[-1:-1] = [f"input {name}" for name in undeclared]
     return "\n".join(lines), output
 
 
@@ -201,6 +232,10 @@ class Buffer(dict):
 
 def loops_in(plan):
     return plan.split("\n\n", 3)[3]
+
+
+def stage_rows(plan):
+    return [line.split() for line in plan.split("\n\n")[1].splitlines()[1:]]
 
 
 def estimate_in(plan):
@@ -247,33 +282,42 @@ def grid_text(grid):
 
 
 def check(seed):
+    """Returns whether the output has an overflow."""
     random.seed(seed)
     width, height = random.randint(1, 12), random.randint(1, 12)
     choices = [MISSING] * 20 + list(range(-99, 100))
-    inputs = {name: [random.choices(choices, k=width) for _ in range(height)] for name in "ab"}
-    formulas, expected = any_program(inputs)
-    for name, text in [("formulas", formulas), *((name, grid_text(inputs[name])) for name in "ab")]:
-        write(name, text)
+    if seed % 4 == 0:
+        choices += [LIMIT, -LIMIT, LIMIT - 1, LIMIT // 2, 46_341] * 4
+    names = random.sample(NAMES, 8)
+    inputs = {name: [random.choices(choices, k=width) for _ in range(height)] for name in names[:3]}
+    formulas, expected = any_program(inputs, names[3 : random.randint(4, 8)])
+    write("formulas", formulas)
+    for name, grid in inputs.items():
+        write(name, grid_text(grid))
 
     options = ["--budget", "1MB", "--tile", f"{random.randint(1, 5)}x{random.randint(1, 5)}"]
     plan = tiles("plan", "formulas", f"{width}x{height}", *options).stdout
-    for name in re.findall(r"^(u|mean|c|d|e) ", plan, re.M)[:-1]:
-        options += random.choices([[], ["--inline", name], ["--buffer", name]], [4, 1, 1])[0]
+    for name, *_ in stage_rows(plan)[:-1]:
+        if name not in inputs:
+            options += random.choices([[], ["--inline", name], ["--buffer", name]], [4, 1, 1])[0]
     plan = tiles("plan", "formulas", f"{width}x{height}", *options).stdout
     context = f"seed {seed}, {options}\n{formulas}\n{plan}"
     estimate = estimate_in(plan)
     assert run_printed_loops(plan, inputs) == (expected, estimate), context
 
     options[1] = str(estimate)
-    for result in [tiles("whole", "formulas", "a", "b"), tiles("run", "formulas", "a", "b", *options)]:
-        if any(OVERFLOW in row for row in expected):
+    overflows = [(x, y) for y, row in enumerate(expected) for x, cell in enumerate(row) if cell == OVERFLOW]
+    for result in [tiles("whole", "formulas", *inputs), tiles("run", "formulas", *inputs, *options)]:
+        if overflows:
             assert (result.returncode, result.stdout) == (1, ""), context
+            assert "the output at x = {}, y = {} ".format(*overflows[0]) in result.stderr, context
         else:
             assert result.returncode == 0, context
             assert grid_text(row.split() for row in result.stdout.splitlines()) == grid_text(expected), context
 
     options[1] = str(estimate - 1)
-    assert tiles("run", "formulas", "a", "b", *options).returncode == 3, context
+    assert tiles("run", "formulas", *inputs, *options).returncode == 3, context
+    return bool(overflows)
 
 
 # The loops for this have every word that loops can have. {0} is an input, {1} is buffered and {2} is
@@ -308,5 +352,5 @@ def check_names():
 
 
 check_names()
-for seed in range(400):
-    check(seed)
+overflow_count = sum(check(seed) for seed in range(600))
+assert 30 < overflow_count < 200, f"{overflow_count} outputs overflow, so one kind of run is hardly tried"
