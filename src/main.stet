@@ -69,6 +69,10 @@ fn read_text(file: cli.File) -> Text {
 }
 
 fn read_program(file: cli.File) -> Program {
+  claim if succeeds {
+    any parse.as_written(_) returned written { meaning.is_equivalent(result, written) }
+  }
+
   text = read_text(file)
   program = parse.parse(text) catch e {
     fail Failure { problem: :bad_input, message: "{file.text()}:{e.line}:{e.column}: {e.message}" }
@@ -164,6 +168,16 @@ fn execute(command: Command) -> Text {
     }
   }
 
+  // `run` can't get around the budget, and `plan` prints loops that were accepted for it.
+  claim if command is :run(_, _, tiling) {
+    whole.run never called
+      and every tiled.run(plan, _) returned _ { plan.budget == tiling.budget.bytes }
+  }
+
+  claim if command is :plan(_, _, tiling) {
+    every loops.print(plan) returned _ { plan.budget == tiling.budget.bytes }
+  }
+
   match command {
     :plan(formulas, input_shape, tiling) => {
       plan = make_plan(read_program(formulas), input_shape, tiling)
@@ -172,11 +186,17 @@ fn execute(command: Command) -> Text {
     :run(formulas, grids, tiling) => {
       program = read_program(formulas)
       inputs = read_inputs(program, grids)
-      output_text(tiled.run(make_plan(program, inputs.shape, tiling), inputs))
+      plan = make_plan(program, inputs.shape, tiling)
+      output = tiled.run(plan, inputs)
+      proof meaning.output_is_shared(output, plan.layout.program, inputs)
+      output_text(output)
     }
     :whole(formulas, grids) => {
       program = read_program(formulas)
-      output_text(whole.run(program, read_inputs(program, grids)))
+      inputs = read_inputs(program, grids)
+      output = whole.run(program, inputs)
+      proof meaning.output_is_shared(output, program, inputs)
+      output_text(output)
     }
   }
 }

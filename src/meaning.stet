@@ -37,6 +37,8 @@ pub spec fn is_right_so_far(
 
 // Whether a grid is the whole of a program's output. A partial block at an edge has a cell.
 pub spec fn is_output(grid: Grid, program: Program, inputs: Inputs) -> Bool {
+  opaque
+
   last = program.stages.size - 1
   scale = program.stages[last].scale
   geometry.Region { columns, rows } = grid.region
@@ -49,6 +51,8 @@ pub spec fn is_output(grid: Grid, program: Program, inputs: Inputs) -> Bool {
 
 // Whether two programs take the same inputs, and always give the same output for them.
 pub spec fn is_equivalent(a: Program, b: Program) -> Bool {
+  opaque
+
   a.inputs == b.inputs
     and a.stages[a.output_index()].scale == b.stages[b.output_index()].scale
     and every inputs: Inputs {
@@ -58,6 +62,14 @@ pub spec fn is_equivalent(a: Program, b: Program) -> Bool {
         }
       }
     }
+}
+
+// A program's output is that of any equivalent one too.
+pub proof fn output_is_shared(grid: Grid, program: Program, inputs: Inputs) {
+  require is_output(grid, program, inputs)
+  claim every other: Program {
+    if is_equivalent(program, other) { is_output(grid, other, inputs) }
+  }
 }
 
 pub spec fn cell(program: Program, inputs: Inputs, index: Int, x: Int, y: Int) -> Cell {
