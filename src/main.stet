@@ -195,6 +195,8 @@ fn execute(command: Command) -> Text {
       program = read_program(formulas)
       inputs = read_inputs(program, grids)
       output = whole.run(program, inputs)
+
+      // The arranged program's output is that of the written one too.
       proof meaning.output_is_shared(output, program, inputs)
       output_text(output)
     }

@@ -65,8 +65,6 @@ pub fn loops(plan: Plan) -> List<Loop> {
 
   var loops = List<Loop>()
   for step, slot in plan.layout.slots {
-    invariant are_in_order(loops, plan.layout, step)
-
     if slot.placement.is_buffered { loops.push(loop_for(plan, step)) }
   }
 

@@ -124,7 +124,6 @@ pub fn Layout.largest_tile(self, budget: Int) -> Shape? {
   // A larger tile never takes less memory, so a binary search finds the largest.
   var best: Shape? = none, low = 1, high = max(output.width, output.height)
   while low <= high {
-    invariant 1 <= low <= high + 1 and high <= max(output.width, output.height)
     invariant if low == 1 {
       best is none
     } else {

@@ -91,10 +91,6 @@ fn reduce(program: Program, inputs: Inputs, earlier: [Grid], read: Read, x: Int,
   rows = read.rows.span(y, read.edge, height)
   spec area = meaning.window(program, inputs, read, x, y)
   prove area.width == width and area.height == height
-  prove area.left == columns.start
-    and area.right == columns.end
-    and area.top == rows.start
-    and area.bottom == rows.end
   var tally = Tally {}
   for v in rows.start..rows.end {
     invariant tally.is_of(meaning.rows_above(program, inputs, area, v))

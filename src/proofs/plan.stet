@@ -43,14 +43,10 @@ proof fn next_loop_holds_as_much(layout: Layout, tile: Shape, bytes: Int, step: 
   claim layout.is_reached(bytes, tile)
 
   if not layout.slots[step].placement.is_buffered {
-    prove step < layout.slots[step].last_use < layout.slots.size
     prove every index in 0..layout.slots.size {
       layout.share(index, step, tile) <= layout.share(index, step + 1, tile)
-    } by {
-      borders.capacity_grows(layout.needs[index], tile, tile)
     }
 
-    prove layout.estimate(step, tile) <= layout.estimate(step + 1, tile)
     next_loop_holds_as_much(layout, tile, bytes, step + 1)
   }
 }

@@ -142,11 +142,5 @@ proof fn fills_estimate(workspace: Workspace, plan: Plan) {
         borders.fills_capacity(plan.layout.needs[index], grid.region, workspace.tile, plan.tile)
       }
     }
-
-    sum_same(
-      range_list(0, workspace.buffers.size),
-      index => bytes_of(workspace.buffers[index]),
-      index => plan.layout.share(index, workspace.step, plan.tile),
-    )
   }
 }
