@@ -94,15 +94,34 @@ Left, Right, Top and Bottom are the extra border that a stage needs around the t
 - `load` reads a cell of an input, and `store` writes a tile of the output.
 
 ## What's proved, and what's tested
-These are proved for every parsed program, grid, tile size and choice of inlining, of each run that finishes:
-- Tiled output equals whole-grid output cell for cell, including edges and missing values. Both equal the definition in src/meaning.stet, which shares its arithmetic on cells with them.
-- Every cell that's read from a buffer has already been computed.
-- A requested tile is accepted if its estimate fits the budget, and refused if it doesn't. The cells in a tile's buffers never take more than the estimate, which is within the budget.
-- Arithmetic and comparisons on a missing cell are missing, and a missing cell has no effect on a window.
-- `+`, `-` and `*` on numbers are exact or else an overflow, and a window that has an overflow is one too.
+The proofs are for every program, grid, tile size and choice of inlining, and cover each run that finishes. They start from a file's stages as the parser read them, in the file's order. What those stages mean is defined in src/meaning.stet and src/arithmetic.stet, which have their own arithmetic, apart from the code's.
 
-These are only tested, by examples and against a separate model (test/model.py) on random programs:
-- Reading formulas and grids, writing grids, the values of the other operators, and failing when an overflow reaches the output.
-- That the printed loops give the same output, read only cells that were computed, and peak at the printed estimate. The model runs them.
-- That borders are no wider than described, which stages are inlined, and that the chosen tile is the largest square.
-- That a run finishes without crashing, on up to a million cells or 10,000 terms.
+**The answer.** These are proved:
+- Tiled output equals whole-grid output cell for cell, including edges and missing values.
+- If `run` or `whole` succeeds, it has printed the grid that the formulas define, each cell in its place. Leaving out unused stages and loading inputs late doesn't change that grid.
+- Every operator, and each of `mean`, `sum`, `min`, `max` and `count`, gives the value that's described above.
+- Every cell that's read from a buffer has already been computed.
+- Arithmetic, comparisons and logic on a missing cell are missing, and so is an `if` whose condition is. A missing cell has no effect on a window, and `fill` changes only missing cells.
+- A number that's too large for a cell becomes an overflow. An operator only drops one where no number in its place would have changed the result, and a window never does. An overflow in the output always fails the run, which then prints nothing on standard output.
+- In a grid file that's accepted, each cell is what its word says.
+
+Parsing formulas, picking out a grid file's rows, pairing the files with the inputs, and that valid files are accepted are only tested.
+
+**Memory.** These are proved:
+- A requested tile is accepted if its estimate fits the budget, and refused if it doesn't. The cells in a tile's buffers never take more than the estimate, which is within the budget.
+- The estimate isn't padded: a full tile whose regions aren't cut off by an edge takes exactly that much. No border could be narrower and still take in what's read (and the tile, for `nearest`), and no buffer could be freed after an earlier loop. A tile at an edge may take less, and on a small grid every tile may be one.
+- With no `--tile`, the tile is the largest square that fits, cut down to the output. It's only refused if no tile of any shape has an estimate that fits.
+- A refusal has the tile's true estimate, and the tile that it suggests is the largest square that fits.
+
+These hold for whichever stages are inlined. Choosing those, reading the options, and the text of the table and of refusals are only tested. The budget covers the buffers' cells and nothing else.
+
+**The printed loops.** These are proved of the numbers and names that go into them (src/outline.stet and src/loops.stet):
+- There's a loop for each buffered stage, in the order of a run. It fills the region that a run does, in a buffer of the size that the estimate counts, and the same buffers are held meanwhile.
+- Each read, with its ranges and its tests at the edge, gives the cell that it gives in a run.
+- No two stages get the same name, and none gets a name on the list of reserved words.
+
+Spelling all that as text, with the operators, the parentheses and the two loops over tiles, is only tested, and so is that the list of reserved words is complete. So it isn't proved that the text as a whole does what a run does.
+
+**Tests.** Besides examples, a separate model (test/model.py) checks `whole` and `run` on random programs. It also runs the printed loops in Python, where they have to give the same output, read only cells that were computed, and peak at the printed estimate. It does that with stages named after each of the loops' words and Python's keywords too. Python's own limits on nesting may stop it from running a very long formula.
+
+That a run finishes without crashing is only tested, on up to a million cells or 10,000 terms. A few things that the proofs rely on are checked on every run, which would crash if one were false: that each stage reads only earlier ones at a matching resolution, and that the output of an arranged program depends on all of its stages.
