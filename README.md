@@ -118,7 +118,7 @@ These hold for whichever stages are inlined. Choosing those, reading the options
 **The printed loops.** These are proved of the numbers and names that go into them (src/outline.stet and src/loops.stet):
 - There's a loop for each buffered stage, in the order of a run. It fills the region that a run does, in a buffer of the size that the estimate counts, and the same buffers are held meanwhile.
 - Each read, with its ranges and its tests at the edge, gives the cell that it gives in a run.
-- No two stages get the same name, and none gets a name on the list of reserved words.
+- Different names are never printed alike, and none is printed as a word on the reserved list.
 
 Spelling all that as text, with the operators, the parentheses and the two loops over tiles, is only tested, and so is that the list of reserved words is complete. So it isn't proved that the text as a whole does what a run does.
 
