@@ -65,6 +65,21 @@ test "a stage that the output doesn't use gets a warning" with scenarios {
   })
 }
 
+test "a carriage return ends a line, and a byte-order mark is skipped" with scenarios {
+  (formula_file, grid_file) = each(
+    ("input a\nb = a * 2\n", "1 2\r3 4\r"),
+    ("input a\nb = a * 2\n", "1 2 # north\r3 4\r"),
+    ("input a\nb = a # raw\rc = b * 2\n", "1 2\n3 4\n"),
+    ("\u{feff}input a\r\nb = a * 2\r\n", "1 2\n3 4\n"),
+  )
+
+  with_tool(() => {
+    write_file("f", formula_file)
+    write_file("a", grid_file)
+    expect run_command("whole f a") == CommandResult { stdout: "2 4\n6 8\n" }
+  })
+}
+
 test "a mistake in a file exits with 1" with scenarios {
   with_tool(() => {
     write_file("small", "1 50000\n")
