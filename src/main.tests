@@ -1,4 +1,5 @@
 // These tests run the real main on a simulated machine.
+import sim
 import server/scenarios { CommandResult, run_command, start_command, write_file }
 
 const formulas = """
@@ -77,6 +78,41 @@ test "a carriage return ends a line, and a byte-order mark is skipped" with scen
     write_file("f", formula_file)
     write_file("a", grid_file)
     expect run_command("whole f a") == CommandResult { stdout: "2 4\n6 8\n" }
+  })
+}
+
+// Adds what an editor or a person might, around lines that mean the same without it.
+fn saved_any_way(lines: [Str]) -> Text {
+  var text: Text = sim.one_of(["", "\u{feff}"])
+  for index, line in lines {
+    while Sim.below(4) == 0 { text.add(any_comment() + any_line_end()) }
+    text.add("{line}{any_comment()}")
+    if index + 1 < lines.size or Sim.below(2) == 0 { text.add(any_line_end()) }
+  }
+
+  text
+}
+
+fn any_comment() -> Text { sim.one_of(["", " \t", "#", " # 7 8", " # b = 5°"]) }
+
+fn any_line_end() -> Text { sim.one_of(["\n", "\r\n", "\r"]) }
+
+test "how the files were saved never changes the answer" (_seed: u32) with scenarios {
+  with_tool(() => {
+    write_file("f", saved_any_way(["input a", "b = a * 2", "+ 1", "c = b[0, 1]"]))
+    write_file("a", saved_any_way(["1 2", "3 .", "-5 6"]))
+    expect run_command("whole f a") == CommandResult { stdout: " 7  .\n-9 13\n .  .\n" }
+  })
+}
+
+test "a mistake has the same line number with any line ending" with scenarios {
+  end = each("\n", "\r\n", "\r")
+  with_tool(() => {
+    write_file("g", "input a{end}{end}b = c{end}")
+    write_file("ragged", "1 2{end}{end}3{end}")
+    expect run_command("whole g a") == refusal(1, "g:3:5: `c` isn't defined above")
+    expect run_command("whole f a ragged")
+      == refusal(1, "ragged: line 3 has 1 cell, but the first row has 2")
   })
 }
 
