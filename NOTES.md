@@ -23,5 +23,6 @@
 - An overflow doesn't fail a run if it's in a branch that isn't taken, or if an operator combines it with a missing cell.
 - A command that fails prints nothing on standard output.
 - Grid files may have blank lines and `#` comments.
+- Files are UTF-8, with or without a byte-order mark, and a line ends in LF, CR LF or CR.
 - In the printed loops, a stage named like one of their own words or one of Python's keywords, such as `u`, `mean` or `lambda`, gets an underscore after it. So does such a word that ends in underscores already.
 - An offset or a block's side is at most 30,000, so that a window's sum fits in 64 bits. A file has at most 10,000 terms, nested at most 200 deep, so that it fits on the stack. All the blocks on the way to a stage can't multiply to more than a billion cells a side.

@@ -64,8 +64,13 @@ table Problem | exit_code: u8 {
 
 data Failure { problem: Problem, message: Text }
 
+// However the file was saved, the parsers get lines that end in LF, and no byte-order mark.
 fn read_text(file: cli.File) -> Text {
-  io.read_text(file.path()) catch e { fail Failure { problem: :file, message: e.unquoted() } }
+  text = io.read_text(file.path()) catch e {
+    fail Failure { problem: :file, message: e.unquoted() }
+  }
+
+  text.trim_prefix("\u{feff}").replace("\r\n", "\n").replace("\r", "\n")
 }
 
 fn read_program(file: cli.File) -> Program {
