@@ -122,6 +122,6 @@ These hold for whichever stages are inlined. Choosing those, reading the options
 
 Spelling all that as text, with the operators, the parentheses and the two loops over tiles, is only tested, and so is that the list of reserved words is complete. So it isn't proved that the text as a whole does what a run does.
 
-**Tests.** Besides examples, a separate model (test/model.py) checks `whole` and `run` on random programs. It also runs the printed loops in Python, where they have to give the same output, read only cells that were computed, and peak at the printed estimate. It does that with stages named after each of the loops' words and Python's keywords too. Python's own limits on nesting may stop it from running a very long formula.
+**Tests.** Besides examples, a separate model (test/model.py) checks `whole` and `run` on random programs. It also runs the printed loops in Python, where they have to give the same output, read only cells that were computed, and peak at the printed estimate. It does that with stages named after each of the loops' words and Python's keywords too. Python's own limits on nesting may stop it from running a very long formula. test/speed.py checks that small tiles don't slow a long program down.
 
 That a run finishes without crashing is only tested, on up to a million cells or 10,000 terms. A few things that the proofs rely on are checked on every run, which would crash if one were false: that each stage reads only earlier ones at a matching resolution, and that the output of an arranged program depends on all of its stages.

@@ -1,5 +1,6 @@
-// The bounds, edge tests and frees of a plan's printed loops, as data. They're proved here to be
-// those that tiled.stet runs, so that loops.stet only has to spell them.
+// The bounds, edge tests and frees of a plan's printed loops, as data. tiled.stet follows this list
+// of loops and frees, and the rest is proved here to be what it runs, so that loops.stet only has
+// to spell them.
 part proofs/outline
 
 import ./arithmetic
@@ -41,14 +42,14 @@ spec fn Loop.fills_its_region(self, plan: Plan) -> Bool {
     }
 }
 
-spec fn Loop.frees_last_uses(self, layout: Layout) -> Bool {
+pub spec fn Loop.frees_last_uses(self, layout: Layout) -> Bool {
   (every index in @freed { index < @stage }) and every index, slot in layout.slots {
     @freed.has(index) == (slot.placement.is_buffered and index < @stage == slot.last_use)
   }
 }
 
 // Whether there's one loop for each buffered stage before `end`, in order, and no other.
-spec fn are_in_order(loops: [Loop], layout: Layout, end: Int) -> Bool {
+pub spec fn are_in_order(loops: [Loop], layout: Layout, end: Int) -> Bool {
   (every at in 1..loops.size { loops[at - 1].stage < loops[at].stage })
     and (every each in loops { each.stage < end })
     and every index, slot in layout.slots {

@@ -6,6 +6,7 @@ import ./cells { Cell, Tally }
 import ./geometry { Region, Shape, Span }
 import ./grid { Grid, Inputs }
 import ./meaning
+import ./outline { Loop }
 import ./plan { Layout, Plan }
 import ./program { Expr, Read }
 import ./whole
@@ -18,6 +19,7 @@ pub fn run(plan: Plan, inputs: Inputs) -> Grid {
   claim meaning.is_right(result, program, inputs, last)
 
   Shape { width, height } = plan.layout.output_shape()
+  loops = outline.loops(plan)
   var output = Grid(plan.layout.output_shape().region())
   var top = 0
   while top < height {
@@ -27,7 +29,7 @@ pub fn run(plan: Plan, inputs: Inputs) -> Grid {
       invariant meaning.is_right_so_far(output, program, inputs, last, left, top, rows.end)
 
       columns = Span { start: left, end: min(left + plan.tile.width, width) }
-      output.paste(compute_tile(plan, inputs, Region { columns, rows }))
+      output.paste(compute_tile(plan, loops, inputs, Region { columns, rows }))
       left = columns.end
     }
 
@@ -55,7 +57,9 @@ type Workspace {
   step: Size = 0,
 }
 
-fn compute_tile(plan: Plan, inputs: Inputs, tile: Region) -> Grid {
+fn compute_tile(plan: Plan, loops: [Loop], inputs: Inputs, tile: Region) -> Grid {
+  proved require outline.are_in_order(loops, plan.layout, plan.layout.slots.size)
+  proved require every each in loops { each.frees_last_uses(plan.layout) }
   proved require is_tile_of(plan.layout, inputs, tile)
   proved require tile.columns.size() <= plan.tile.width and tile.rows.size() <= plan.tile.height
   claim result.region == tile
@@ -63,23 +67,20 @@ fn compute_tile(plan: Plan, inputs: Inputs, tile: Region) -> Grid {
 
   layout = plan.layout
   var workspace = Workspace { layout, inputs, tile, buffers: List.filled(layout.slots.size, none) }
-  for step, slot in layout.slots {
+  proof each_is_used_later(layout)
+  for at, each in loops {
     invariant workspace.tile == tile
       and identical(workspace.layout, layout)
       and identical(workspace.inputs, inputs)
-    invariant workspace.is_ready_for(step)
-    invariant every index, buffer in workspace.buffers {
-      if buffer is some(grid) { workspace.is_complete(index, grid) }
-    }
+    invariant workspace.is_done_before(if at == 0 { 0 } else { loops[at - 1].stage + 1 })
 
-    invariant every index in step..layout.slots.size { workspace.buffers[index] is none }
-
-    if not slot.placement.is_buffered { continue }
-    workspace.advance(step)
+    step = each.stage
+    workspace.step = step
+    proof no_loop_is_skipped(workspace, loops, at)
     buffer = workspace.fill_buffer()
     workspace.buffers[step] = buffer
 
-    // This is when the tile holds the most, since `advance` only frees.
+    // This is when the tile holds the most, since the rest of the step only frees.
     proof fits_estimate(workspace, plan)
     holds(proof_only(workspace.bytes() <= plan.peak_bytes <= plan.budget))
 
@@ -88,6 +89,8 @@ fn compute_tile(plan: Plan, inputs: Inputs, tile: Region) -> Grid {
     holds(
       proof_only(if is_full(plan, tile) { workspace.bytes() == layout.estimate(step, plan.tile) })
     )
+
+    workspace.free(each.freed)
   }
 
   workspace.buffers[layout.program.output_index()].take() else panic("the output has a buffer")
@@ -98,21 +101,14 @@ fn holds(fact: ProofOnly<Bool>) {
   proved require fact
 }
 
-// Frees the buffers that no loop from `step` on will read.
-fn Workspace.advance(edit self, step: Size) {
-  claim identical(self, Workspace { ..old self, step, buffers: @buffers })
+fn Workspace.free(edit self, freed: [Size]) {
+  claim identical(self, Workspace { ..old self, buffers: @buffers })
     and @buffers.size == (old @buffers).size
   claim every index, buffer in @buffers {
-    identical(
-      buffer,
-      if index < step and not @layout.is_held(index, step) { none } else { (old @buffers)[index] },
-    )
+    identical(buffer, if freed.has(index) { none } else { (old @buffers)[index] })
   }
 
-  @step = step
-  for index in 0..step {
-    if not @layout.is_held(index, step) { @buffers[index] = none }
-  }
+  for index in freed { @buffers[index] = none }
 }
 
 // A buffer only joins the others once this has computed all of its cells.

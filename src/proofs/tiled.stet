@@ -26,6 +26,29 @@ spec fn Workspace.is_ready_for(self, step: Int) -> Bool {
     }
 }
 
+// Whether the loops before `step` have run, and have left just the buffers that are still wanted.
+spec fn Workspace.is_done_before(self, step: Int) -> Bool {
+  @buffers.size == @layout.slots.size and every index, slot in @layout.slots {
+    is_wanted = step <= slot.last_use or index == @layout.slots.size - 1
+    (@buffers[index] is not none) == (slot.placement.is_buffered and index < step and is_wanted)
+      and if @buffers[index] is some(buffer) { @is_complete(index, buffer) }
+  }
+}
+
+proof fn each_is_used_later(layout: Layout) {
+  claim every index in 0..layout.slots.size - 1 { layout.slots[index].last_use > index } by {
+    prove layout.program.is_read(index)
+  }
+}
+
+// Only inlined stages lie between two loops, and nothing is freed at those.
+proof fn no_loop_is_skipped(workspace: Workspace, loops: [Loop], at: Size) {
+  require outline.are_in_order(loops, workspace.layout, workspace.layout.slots.size)
+  require at < loops.size
+  require workspace.is_done_before(if at == 0 { 0 } else { loops[at - 1].stage + 1 })
+  claim workspace.is_done_before(loops[at].stage)
+}
+
 spec fn Workspace.needs(self, index: Size, x: Int, y: Int) -> Bool {
   @layout.needs.get(index) is some(need) and need.has(@tile, x, y)
 }
