@@ -1,6 +1,5 @@
-// The bounds, edge tests and frees of a plan's printed loops, as data. tiled.stet follows this list
-// of loops and frees, and the rest is proved here to be what it runs, so that loops.stet only has
-// to spell them.
+// The bounds, edge tests and frees of a plan's loops, as data. tiled.stet follows these loops and
+// frees, and the rest is proved here to be what it runs, so that loops.stet only has to spell them.
 part proofs/outline
 
 import ./arithmetic

@@ -33,13 +33,18 @@ pub BadOverride is Shown {
 // stage whose loop reads this one, directly or through inlined stages.
 pub data Slot { placement: Placement, last_use: Size }
 
-// Whether each stage from `first` on has its sources for as long as its formula may be evaluated.
+// Whether each stage from `first` on has its sources for as long as its formula may be evaluated:
+// in its own loop if it has a buffer, and otherwise in those that read it. This doesn't call
+// `last_run`, or a slip there could pad the estimate and leave `frees_soonest` true.
 pub spec fn keeps_sources(slots: [Slot], program: Program, first: Int) -> Bool {
   slots.size == program.stages.size and every index, stage in program.stages {
     slots[index].last_use >= index
       and if index >= first {
         every read in stage.reads {
-          read.source < index and slots[read.source].last_use >= slots[index].last_run(index)
+          read.source < index
+            and slots[read.source].last_use >= index
+            and (slots[index].placement.is_buffered
+              or slots[read.source].last_use >= slots[index].last_use)
         }
       }
   }
