@@ -22,6 +22,12 @@ pub type Layout {
   claim schedule.end_at_loops(@slots) and @program.uses_every_stage()
 
 pub fn Layout.new(take program: Program, input_shape: Shape, overrides: Overrides) -> Layout {
+  claim if succeeds {
+    identical(result.program, old program)
+      and result.input_shape == input_shape
+      and schedule.follows_overrides(result.slots, result.program, overrides)
+  }
+
   needs = borders.infer(program, input_shape)
   slots = schedule.decide(program, overrides)
   Layout { program, input_shape, needs, slots }

@@ -71,8 +71,21 @@ pub spec fn end_at_loops(slots: [Slot]) -> Bool {
   }
 }
 
+// Whether each formula between the inputs and the output is placed as the user asked.
+pub spec fn follows_overrides(slots: [Slot], program: Program, overrides: Overrides) -> Bool {
+  slots.size == program.stages.size and every index, stage in program.stages {
+    if stage.body is :formula(_) and index < slots.size - 1 {
+      is_buffered = slots[index].placement.is_buffered
+      (if overrides.buffered.has(stage.name) { is_buffered })
+        and (if overrides.inlined.has(stage.name) { not is_buffered })
+    }
+  }
+}
+
 // Returns a Slot for each stage.
 pub fn decide(program: Program, overrides: Overrides) -> List<Slot> {
+  claim if overrides.inlined.is_empty() and overrides.buffered.is_empty() { succeeds }
+  claim if succeeds { follows_overrides(result, program, overrides) }
   claim if succeeds {
     keeps_sources(result, program, 0) and frees_soonest(result, program)
   }
@@ -84,6 +97,10 @@ pub fn decide(program: Program, overrides: Overrides) -> List<Slot> {
 }
 
 fn validate(program: Program, overrides: Overrides) {
+  claim if succeeds {
+    every name in overrides.inlined { not overrides.buffered.has(name) }
+  }
+
   for name in overrides.inlined + overrides.buffered {
     index =
       program.stages.find_where(stage => stage.name == name) else fail BadOverride.unknown(name)
@@ -100,6 +117,15 @@ type Reuse = unread | once | repeated
 
 fn placements(program: Program, overrides: Overrides) -> List<Placement> {
   claim result.size == program.stages.size and result[program.output_index()] is :output
+  claim every index, stage in program.stages {
+    if stage.body is :formula(_) and index < result.size - 1 {
+      if overrides.buffered.has(stage.name) {
+        result[index].is_buffered
+      } else if overrides.inlined.has(stage.name) {
+        not result[index].is_buffered
+      }
+    }
+  }
 
   var placed = List.filled(program.stages.size, Placement.output)
   var reuse = List.filled(program.stages.size, Reuse.unread)
@@ -140,6 +166,7 @@ fn slots(program: Program, placed: [Placement]) -> List<Slot> {
   require placed.size == program.stages.size
   claim keeps_sources(result, program, 0)
   claim frees_soonest(result, program)
+  claim every index, slot in result { slot.placement == placed[index] }
   claim if program.uses_every_stage() and placed[program.output_index()] is :output {
     end_at_loops(result)
   }
