@@ -103,17 +103,18 @@ The proofs are for every program, grid, tile size and choice of inlining, and co
 - Every cell that's read from a buffer has already been computed.
 - Arithmetic, comparisons and logic on a missing cell are missing, and so is an `if` whose condition is. A missing cell has no effect on a window, and `fill` changes only missing cells.
 - A number that's too large for a cell becomes an overflow. An operator only drops one where no number in its place would have changed the result, and a window never does. An overflow in the output always fails the run, which then prints nothing on standard output.
-- In a grid file that's accepted, each cell is what its word says.
+- In a grid file that's accepted, each cell is what its word says. The grids keep the order of their files on the command line.
 
-Parsing formulas, picking out a grid file's rows, pairing the files with the inputs, and that valid files are accepted are only tested.
+Parsing formulas, which includes numbering the inputs, picking out a file's lines and a grid's rows, and that valid files are accepted are only tested.
 
 **Memory.** These are proved:
 - A requested tile is accepted if its estimate fits the budget, and refused if it doesn't. The cells in a tile's buffers never take more than the estimate, which is within the budget.
 - The estimate isn't padded: a full tile whose regions aren't cut off by an edge takes exactly that much. No border could be narrower and still take in what's read (and the tile, for `nearest`), and no buffer could be freed after an earlier loop. A tile at an edge may take less, and on a small grid every tile may be one.
 - With no `--tile`, the tile is the largest square that fits, cut down to the output. It's only refused if no tile of any shape has an estimate that fits.
 - A refusal has the tile's true estimate, and the tile that it suggests is the largest square that fits.
+- The plan that's run or printed has the budget and the tile that were asked for, and follows `--inline` and `--buffer`. `plan` prints the table and the loops of one plan, for the size that it was given.
 
-These hold for whichever stages are inlined. Choosing those, reading the options, and the text of the table and of refusals are only tested. The budget covers the buffers' cells and nothing else.
+These hold for whichever stages are inlined, and a tile that's refused may fit with others. The default choice of those, parsing the command line, and the text of the table and of refusals are only tested. The budget covers the buffers' cells and nothing else.
 
 **The printed loops.** These are proved of the numbers and names that go into them (src/outline.stet and src/loops.stet):
 - There's a loop for each buffered stage, in the order of a run. It fills the region that a run does, in a buffer of the size that the estimate counts, and the same buffers are held meanwhile.

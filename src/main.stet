@@ -92,6 +92,15 @@ fn read_program(file: cli.File) -> Program {
 }
 
 fn read_inputs(program: Program, files: [cli.File]) -> Inputs {
+  // The grids keep the order of their files, so two dates are never swapped.
+  claim if succeeds {
+    result.grids.size == files.size == program.inputs.size and every index, file in files {
+      any read_grid(source) returned grid {
+        source.text() == file.text() and identical(grid, result.grids[index])
+      }
+    }
+  }
+
   if files.size != program.inputs.size {
     names = program.inputs.join(", ")
     message = "expected a grid for each input ({names}), but got {files.size}"
@@ -117,14 +126,19 @@ fn read_grid(file: cli.File) -> Grid {
   }
 }
 
-fn make_plan(take program: Program, input_shape: Shape, tiling: Tiling) -> Plan {
-  // The plan is for the budget and the tile on the command line.
-  claim if succeeds {
-    result.budget == tiling.budget.bytes and match tiling.tile {
-      some(tile) => result.tile == tile.limited_to(result.layout.output_shape())
-      none => result.layout.is_largest(result.tile, result.budget)
+// Whether a plan has the budget, the tile and the placements that are on the command line.
+spec fn is_as_asked(plan: Plan, tiling: Tiling) -> Bool {
+  overrides = Overrides { inlined: tiling.inlined, buffered: tiling.buffered }
+  plan.budget == tiling.budget.bytes
+    and schedule.follows_overrides(plan.layout.slots, plan.layout.program, overrides)
+    and match tiling.tile {
+      some(tile) => plan.tile == tile.limited_to(plan.layout.output_shape())
+      none => plan.layout.is_largest(plan.tile, plan.budget)
     }
-  }
+}
+
+fn make_plan(take program: Program, input_shape: Shape, tiling: Tiling) -> Plan {
+  claim if succeeds { is_as_asked(result, tiling) }
 
   overrides = Overrides { inlined: tiling.inlined, buffered: tiling.buffered }
   layout = Layout(program, input_shape, overrides) catch e {
@@ -173,14 +187,27 @@ fn execute(command: Command) -> Text {
     }
   }
 
-  // `run` can't get around the budget, and `plan` prints loops that were accepted for it.
-  claim if command is :run(_, _, tiling) {
-    whole.run never called
-      and every tiled.run(plan, _) returned _ { plan.budget == tiling.budget.bytes }
+  // Those inputs are the grid files on the command line, in its order.
+  claim if command is :run(_, grids, _) | :whole(_, grids) {
+    every read_inputs(_, files) returned _ { identical(files, grids) }
   }
 
-  claim if command is :plan(_, _, tiling) {
-    every loops.print(plan) returned _ { plan.budget == tiling.budget.bytes }
+  // `run` can't get around the budget or the other options.
+  claim if command is :run(_, _, tiling) {
+    whole.run never called and every tiled.run(plan, _) returned _ { is_as_asked(plan, tiling) }
+  }
+
+  // `plan` prints the table and the loops of one plan, which is for the program that was read, and
+  // the size and the options that it was given.
+  claim if succeeds and command is :plan(_, input_shape, tiling) {
+    any loops.print(plan) returned code {
+      is_as_asked(plan, tiling)
+        and plan.layout.input_shape == input_shape
+        and (any read_program(_) returned program { identical(plan.layout.program, program) })
+        and any report.describe(described) returned summary {
+          identical(described, plan) and result == "{summary}\n{code}"
+        }
+    }
   }
 
   match command {
@@ -214,6 +241,9 @@ fn main() -> u8 {
   claim if result == 0 {
     every execute(_) returned text { io.printed() == text }
   }
+
+  // The command that's given is the one that's carried out.
+  claim after cli.read<Command>(_) returned command { execute(command) called }
 
   command = cli.read<Command>("tiles") catch e { return cli.report(e) }
   text = execute(command) catch e {
