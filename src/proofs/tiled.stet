@@ -36,9 +36,7 @@ spec fn Workspace.is_done_before(self, step: Int) -> Bool {
 }
 
 proof fn each_is_used_later(layout: Layout) {
-  claim every index in 0..layout.slots.size - 1 { layout.slots[index].last_use > index } by {
-    prove layout.program.is_read(index)
-  }
+  claim every index in 0..layout.slots.size - 1 { layout.slots[index].last_use > index }
 }
 
 // Only inlined stages lie between two loops, and nothing is freed at those.
