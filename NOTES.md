@@ -4,6 +4,11 @@
 - **Does the budget cover the input and output grids?** The spec speaks of a tile's buffers, and runs only small grids. So the budget covers what one tile holds: its piece of each input, its buffered stages and its piece of the output. `run` also holds the whole input and output grids, outside the budget.
 - **What lies past the edge of a grid?** The spec doesn't say. A cell there is missing, at every stage, unless a read asks for the `nearest` cell.
 - **Does one missing cell spoil a neighborhood?** Here it doesn't: a window or a block is reduced over the cells that are present. Arithmetic on a missing cell is missing.
+- **Should the budget decide what's inlined?** It doesn't, so a tile may be refused, even with "no tile fits", where other choices would fit. README.md's example needs 67 MB for a tile of 512, and 50 MB with `--buffer change`. The alternative is to search the choices before refusing, which may repeat work.
+- **Should the estimate be tighter?** It can refuse a tile that would have fitted, in two cases. On a grid so small that every tile touches an edge, buffers still count at full size. And a long shift with `nearest` stretches its region back to the tile, so one cell of `a[1000, 1000, nearest]` needs 4 MB. The alternative is to size each tile's buffers separately, with no single border for a stage.
+- **Should `mean(a)` be refused?** With no window or block, it's a window of one cell, so `a - mean(a)` is 0 wherever `a` is present. Someone may expect the whole grid's mean. The other four reducers are the same.
+- **Should `#` in a grid file need a space after it?** Any `#` starts a comment, so a row that begins with a spreadsheet's `#N/A` is skipped, and the rows below move up.
+- **Will a `nearest` window ever be far larger than the grid?** Each of its cells is visited, as the printed loops say, so one of 60,001x60,001 takes about 8 seconds for each output cell. The alternative is to weight the cells at the edge.
 
 ## Rules that must always hold
 1. Tiling never changes my answer. Tiled output equals whole-grid output cell for cell, including edges and missing values, whatever the tile size and whichever stages are inlined.
@@ -16,7 +21,7 @@
 ## Other rules
 - A stage is inlined if a tile reads each of its cells only once, or if it only copies a cell. One that reduces resolution is buffered. The budget doesn't change these choices, so when no tile fits, `--inline` and `--buffer` are left to the user.
 - An input is loaded just before the first formula that reads it, and a buffer is freed after the last loop that reads it. The estimate is the most that's held at once, with each buffer at its full size.
-- A border is a rectangle around all that's read. A stage that's only read at an offset has a negative border on one side, unless that read uses `nearest`, when its region also takes in the tile.
+- A border is a rectangle around all that's read. A stage that's only read at an offset has a negative border on one side, unless that read uses `nearest`, when its region is stretched to take in the first of its cells under each cell of the tile.
 - A tile that's larger than the output is cut down to it before it's checked against the budget.
 - In a budget, KB, MB and GB are powers of 1,000, and KiB, MiB and GiB are powers of 1,024.
 - A stage or an input that the output doesn't use isn't computed, and gets a warning. An unused input still needs its grid file.
@@ -25,4 +30,4 @@
 - Grid files may have blank lines and `#` comments.
 - Files are UTF-8, with or without a byte-order mark, and a line ends in LF, CR LF or CR.
 - In the printed loops, a stage named like one of their own words or one of Python's keywords, such as `u`, `mean` or `lambda`, gets an underscore after it. So does such a word that ends in underscores already.
-- An offset or a block's side is at most 30,000, so that a window's sum fits in 64 bits. A file has at most 10,000 terms, nested at most 200 deep, so that it fits on the stack. All the blocks on the way to a stage can't multiply to more than a billion cells a side.
+- An offset or a block's side is at most 30,000, so that a window's sum fits in 64 bits. A file has at most 10,000 terms, nested at most 200 deep, so that it fits on the stack. The formula is one level, and each pair of parentheses, part of an `if` and operand after an operator adds one. All the blocks on the way to a stage can't multiply to more than a billion cells a side.
