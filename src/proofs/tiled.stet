@@ -45,6 +45,17 @@ proof fn no_loop_is_skipped(workspace: Workspace, loops: [Loop], at: Size) {
   require at < loops.size
   require workspace.is_done_before(if at == 0 { 0 } else { loops[at - 1].stage + 1 })
   claim workspace.is_done_before(loops[at].stage)
+
+  // The loops are in order, so a stage in the gap could be neither an earlier one's nor a later's.
+  done = if at == 0 { 0 } else { loops[at - 1].stage + 1 }
+  prove every other, each in loops {
+    if other < at { each.stage < done } else { each.stage >= loops[at].stage }
+  }
+
+  // So it has no buffer.
+  prove every index in done..loops[at].stage {
+    not workspace.layout.slots[index].placement.is_buffered
+  }
 }
 
 spec fn Workspace.needs(self, index: Size, x: Int, y: Int) -> Bool {
