@@ -116,6 +116,30 @@ test "a mistake has the same line number with any line ending" with scenarios {
   })
 }
 
+test "a grid is refused if a word only begins with #" with scenarios {
+  (command, grid_file, line) = each(
+    ("whole f a", "1 2\n#N/A 4\n5 6\n", 2),
+    ("run f a --budget 1KB", "1 #N/A\n3 #N/A\n", 1),
+    ("whole f a", "#heights\n1 2\n3 4\n", 1),
+    ("whole f a", "1 2\r3\r\r#N/A #N/A\r", 4),
+  )
+
+  advice = "a missing cell is written as a dot, and a comment needs a space after its #"
+  with_tool(() => {
+    write_file("f", "input a\nb = a + 0\n")
+    write_file("a", grid_file)
+    expect run_command(command) == refusal(1, "a: line {line}: {advice}")
+  })
+}
+
+test "a real comment may hold anything, and a formula's needs no space" with scenarios {
+  with_tool(() => {
+    write_file("f", "input a #one date\nb = a + 0\n")
+    write_file("a", "# track 15, #N/A removed\n1 2 # good\n#\r\n3 .#\tcloud\n5 6 #")
+    expect run_command("whole f a") == CommandResult { stdout: "1 2\n3 .\n5 6\n" }
+  })
+}
+
 test "a mistake in a file exits with 1" with scenarios {
   with_tool(() => {
     write_file("small", "1 50000\n")
