@@ -52,15 +52,44 @@ spec fn is_row_of(row: [u8], grid: Grid, y: Int) -> Bool {
     and every x, word in row.word_list() { cell_in(word) == grid.cell(x, y) }
 }
 
-// Returns each row with its line number. Skips blank lines, and comments that begin with #.
+// Returns each row with its line number. Skips blank lines and comments.
 fn rows_in(text: Str) -> List<(Int, Str)> {
+  // No row or cell is lost.
+  claim if succeeds and text.lines() returns lines { are_rows_of(result, lines) }
+
+  lines = text.lines()
   var rows = List<(Int, Str)>()
-  for index, line in text.lines() {
+  for index, line in lines {
+    invariant are_rows_of(rows, lines[..index])
+
     (row, _) = line.cut('#')
     if not row.is_blank() { rows.push((index + 1, row)) }
   }
 
   rows
+}
+
+// Whether the rows are the lines, in order, with nothing left out but comments and blanks.
+spec fn are_rows_of(rows: [(Int, Str)], lines: [Str]) -> Bool {
+  (every y in 1..rows.size { rows[y - 1].0 < rows[y].0 })
+    and (every (number, row) in rows {
+      1 <= number <= lines.size and is_all_of(row, lines[number - 1])
+    })
+    and every index, line in lines {
+      has_no_cells(line) or any (number, _) in rows { number == index + 1 }
+    }
+}
+
+// Whether a line is this start of it, and at most a comment.
+spec fn is_all_of(start: [u8], line: [u8]) -> Bool {
+  if not line.starts_with(start) { return false }
+  rest = line[start.size..]
+  rest == "" or rest == "#" or rest.starts_with("# ") or rest.starts_with("#\t")
+}
+
+spec fn has_no_cells(line: [u8]) -> Bool {
+  (start, _) = line.cut('#')
+  is_all_of(start, line) and every n in utf8_chars(start) { is_blank_char(n) }
 }
 
 fn shape_of(rows: [(Int, Str)]) -> Shape {
