@@ -7,7 +7,6 @@
 - **Should the budget decide what's inlined?** It doesn't, so a tile may be refused, even with "no tile fits", where other choices would fit. README.md's example needs 67 MB for a tile of 512, and 50 MB with `--buffer change`. The alternative is to search the choices before refusing, which may repeat work.
 - **Should the estimate be tighter?** It can refuse a tile that would have fitted, in two cases. On a grid so small that every tile touches an edge, buffers still count at full size. And a long shift with `nearest` stretches its region back to the tile, so one cell of `a[1000, 1000, nearest]` needs 4 MB. The alternative is to size each tile's buffers separately, with no single border for a stage.
 - **Should `mean(a)` be refused?** With no window or block, it's a window of one cell, so `a - mean(a)` is 0 wherever `a` is present. Someone may expect the whole grid's mean. The other four reducers are the same.
-- **Should `#` in a grid file need a space after it?** Any `#` starts a comment, so a row that begins with a spreadsheet's `#N/A` is skipped, and the rows below move up.
 - **Will a `nearest` window ever be far larger than the grid?** Each of its cells is visited, as the printed loops say, so one of 60,001x60,001 takes about 8 seconds for each output cell. The alternative is to weight the cells at the edge.
 
 ## Rules that must always hold
@@ -17,6 +16,7 @@
 4. A masked cell is never used as a measurement, unless my formula fills it in.
 5. A number that's too large for a cell is never wrapped, clamped or passed off as missing.
 6. The loops that are printed are the loops that are run.
+7. A grid file that's accepted has lost no row or cell to a word that only begins with `#`.
 
 ## Other rules
 - A stage is inlined if a tile reads each of its cells only once, or if it only copies a cell. One that reduces resolution is buffered. The budget doesn't change these choices, so when no tile fits, `--inline` and `--buffer` are left to the user.
@@ -27,7 +27,7 @@
 - A stage or an input that the output doesn't use isn't computed, and gets a warning. An unused input still needs its grid file.
 - An overflow doesn't fail a run if it's in a branch that isn't taken, or if an operator combines it with a missing cell.
 - A command that fails prints nothing on standard output.
-- Grid files may have blank lines and `#` comments.
+- A grid file that's refused for a `#` is refused at the first such line, ahead of any other complaint about its rows or cells. Files are checked one at a time, in the order of the command line.
 - Files are UTF-8, with or without a byte-order mark, and a line ends in LF, CR LF or CR.
 - In the printed loops, a stage named like one of their own words or one of Python's keywords, such as `u`, `mean` or `lambda`, gets an underscore after it. So does such a word that ends in underscores already.
 - An offset or a block's side is at most 30,000, so that a window's sum fits in 64 bits. A file has at most 10,000 terms, nested at most 200 deep, so that it fits on the stack. The formula is one level, and each pair of parentheses, part of an `if` and operand after an operator adds one. All the blocks on the way to a stage can't multiply to more than a billion cells a side.

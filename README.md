@@ -84,7 +84,7 @@ Arithmetic, comparisons and logic on a missing cell are missing. Windows and blo
 
 Cells go from -2,147,483,646 to 2,147,483,646. If an output cell depends on a number outside that range, the run fails and names the cell.
 
-A grid file has a line for each row, with spaces between the cells and `.` for a missing one. All inputs have the same size.
+A grid file has a line for each row, with spaces between the cells and `.` for a missing one. All inputs have the same size. Blank lines are skipped. The first `#` on a line starts a comment if a space, a tab or the end of the line follows it. Otherwise, as in a spreadsheet's `#N/A`, the file is refused.
 
 ## Reading a plan
 Left, Right, Top and Bottom are the extra border that a stage needs around the tile, in its own cells. The loops are pseudocode in Python's syntax, whose operators treat cells as formulas do.
@@ -103,9 +103,9 @@ The proofs are for every program, grid, tile size and choice of inlining, and co
 - Every cell that's read from a buffer has already been computed.
 - Arithmetic, comparisons and logic on a missing cell are missing, and so is an `if` whose condition is. A missing cell has no effect on a window, and `fill` changes only missing cells.
 - A number that's too large for a cell becomes an overflow. An operator only drops one where no number in its place would have changed the result, and a window never does. An overflow in the output always fails the run, which then prints nothing on standard output.
-- In a grid file that's accepted, each cell is what its word says. The grids keep the order of their files on the command line.
+- In a grid file that's accepted, the rows are its lines in order, less only comments and blank lines, and each cell is what its word says. So nothing is lost to a word that only begins with `#`. The grids keep the order of their files on the command line.
 
-Parsing formulas, which includes numbering the inputs, picking out a file's lines and a grid's rows, and that valid files are accepted are only tested.
+Parsing formulas, which includes numbering the inputs, evening out a file's line endings, which mistake is reported, and that valid files are accepted are only tested.
 
 **Memory.** These are proved:
 - A requested tile is accepted if its estimate fits the budget, and refused if it doesn't. The cells in a tile's buffers never take more than the estimate, which is within the budget.

@@ -7,6 +7,7 @@ import ./grid { Grid }
 pub type BadGrid =
   | empty
   | too_large
+  | bad_comment(line: Int)
   | bad_cell(line: Int, position: Int)
   | ragged(line: Int, found: Int, expected: Int)
 
@@ -15,6 +16,8 @@ pub BadGrid is Shown {
     match self {
       :empty => "the grid has no cells"
       :too_large => "the grid has a side of more than {geometry.max_side.with_commas()} cells"
+      :bad_comment(line) =>
+        "line {line}: a missing cell is written as a dot, and a comment needs a space after its #"
       :bad_cell(line, position) => {
         limit = cells.max_value.with_commas()
         "line {line}: cell {position} must be a dot or a whole number from -{limit} to {limit}"
@@ -62,7 +65,11 @@ fn rows_in(text: Str) -> List<(Int, Str)> {
   for index, line in lines {
     invariant are_rows_of(rows, lines[..index])
 
-    (row, _) = line.cut('#')
+    (row, after_mark) = line.cut('#')
+    if after_mark?.bytes.first() is some(next) and next != ' ' and next != '\t' {
+      fail BadGrid.bad_comment(index + 1)
+    }
+
     if not row.is_blank() { rows.push((index + 1, row)) }
   }
 

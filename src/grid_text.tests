@@ -1,3 +1,5 @@
+import sim
+
 expect format(parse("# heights\r\n1\t. -30\r\n\r\n+4 5 6  # last row"))
   == "  1   . -30\n  4   5   6\n"
 
@@ -7,6 +9,41 @@ test "a grid that isn't a rectangle of cells is refused" {
   expect parse("1 2\n3 4.5\n") fails BadGrid.bad_cell(2, 2)
   expect parse("2147483646 2147483647") fails BadGrid.bad_cell(1, 2)
   expect parse("-2147483646 -2147483647") fails BadGrid.bad_cell(1, 2)
+}
+
+test "only a space, a tab or the end of the line makes a # a comment" {
+  rest = each("N/A", "#", "# 3", "3", ".", "\u{b}", "\u{c}", "\u{a0}3", "\u{200b}", "é")
+  start = each("", " ", "1 ", "1 2", "1 2 ")
+  expect parse("1 2\n{start}#{rest}\n") fails BadGrid.bad_comment(2)
+  expect parse("1 2\n{start}#{rest} # note") fails BadGrid.bad_comment(2)
+}
+
+test "the first false comment is the first complaint, and real ones change nothing" (_seed: u32) {
+  var text = "", plain = "", false_lines = List<Int>()
+  for line in 1..=Sim.below(6) {
+    row: Text = sim.one_of(["", " ", "1 2", "3 . ", "4", "5 6.5"])
+    is_false = Sim.below(5) == 0
+    comment: Text = if is_false {
+      sim.one_of(["#N/A", "#N/A 4", "## 7", "#8 # 9"])
+    } else {
+      sim.one_of(["", "#", "# 7 8", "#\t#N/A", "# ##"])
+    }
+
+    if is_false { false_lines.push(line) }
+    text.add("{row}{comment}\n")
+    plain.add("{row}\n")
+  }
+
+  if false_lines.first() is some(line) {
+    expect parse(text) fails BadGrid.bad_comment(line)
+  } else {
+    expect outcome(text) == outcome(plain)
+  }
+}
+
+fn outcome(text: Str) -> Text {
+  grid = parse(text) catch e { return "{e}" }
+  format(grid)
 }
 
 test "an overflow is never written" {
