@@ -140,6 +140,30 @@ test "a real comment may hold anything, and a formula's needs no space" with sce
   })
 }
 
+test "a function of a bare name is refused, even in a stage that isn't used" with scenarios {
+  (command, stages, place, function) = each(
+    ("run f a --budget 1KB", "b = a - mean(a)", "2:9", "mean"),
+    ("whole f a", "b = a - mean(a)", "2:9", "mean"),
+    ("plan f 10x10 --budget 1KB", "seen = count(a)\nb = a + 1", "2:8", "count"),
+  )
+
+  window = "a window, such as {function}(a[-1..1, -1..1])"
+  block = "a block, such as {function}(a by 4)"
+  with_tool(() => {
+    write_file("f", "input a\n{stages}\n")
+    write_file("a", "1 2\n3 10\n")
+    expect run_command(command) == refusal(1, "f:{place}: `{function}` needs {window}, or {block}")
+  })
+}
+
+test "a function may take one cell that's spelled out" with scenarios {
+  with_tool(() => {
+    write_file("f", "input a\nb = mean(a[0, 0]) + count(a[1, 0]) + sum(a by 1)\n")
+    write_file("a", "1 2\n. 10\n")
+    expect run_command("run f a --budget 1KB") == CommandResult { stdout: " 3  4\n . 20\n" }
+  })
+}
+
 test "a mistake in a file exits with 1" with scenarios {
   with_tool(() => {
     write_file("small", "1 50000\n")
