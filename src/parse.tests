@@ -1,3 +1,5 @@
+import sim
+
 fn last_stage(formulas: Str) -> Stage {
   parsed = parse("input a, b\n{formulas}")
   parsed.stages[parsed.output_index()]
@@ -38,6 +40,37 @@ test "cells, windows and blocks are all reads" {
   expect coarse.scale == Shape { width: 12, height: 6 }
   expect coarse.reads[0].columns == Reach { step: 4, low: 0, high: 3 }
   expect coarse.reads[0].rows == Reach { step: 2, low: 0, high: 1 }
+}
+
+// What may follow a grid's name, with the number of cells that it spells out.
+const extents: List<(Text, Int)> = [
+  ("", 0),
+  ("[0, 0]", 1),
+  ("[2, -1, nearest]", 1),
+  ("[-1..1, 0..1]", 6),
+  (" by 1", 1),
+  (" by 3x2", 6),
+]
+
+fn any_gap() -> Text { sim.one_of(["", " ", "\n", " # [0, 0] by 2\n"]) }
+
+test "a function reduces the cells that are spelled out, and is refused with none" (
+  reducer: Reducer,
+  _seed: u32,
+) {
+  grid: Text = sim.one_of(["a", "doubled", "by", "mean"])
+  (extent, cell_count) = sim.one_of(extents)
+  call = "{reducer}{any_gap()}({any_gap()}{grid}{any_gap()}{extent}{any_gap()})"
+  formula: Text = sim.one_of([call, "1 - ({call})", "abs({call})", "if 0 then {call} else 1"])
+  stages = "doubled = a * 2\nby = b\nmean = b\nc = {formula}"
+  if cell_count == 0 {
+    expect mistake(stages).contains("`{reducer}` needs a window")
+    expect mistake("{stages}\nout = a") == mistake(stages)
+  } else {
+    Read { columns, rows, reducer: found, .. } = last_stage(stages).reads[0]
+    expect found == reducer
+    expect (columns.high - columns.low + 1) * (rows.high - rows.low + 1) == cell_count
+  }
 }
 
 expect last_stage("order = a\nmean = order\nnote = mean(mean by 2)").name == "note"
