@@ -6,7 +6,6 @@
 - **Does one missing cell spoil a neighborhood?** Here it doesn't: a window or a block is reduced over the cells that are present. Arithmetic on a missing cell is missing.
 - **Should the budget decide what's inlined?** It doesn't, so a tile may be refused, even with "no tile fits", where other choices would fit. README.md's example needs 67 MB for a tile of 512, and 50 MB with `--buffer change`. The alternative is to search the choices before refusing, which may repeat work.
 - **Should the estimate be tighter?** It can refuse a tile that would have fitted, in two cases. On a grid so small that every tile touches an edge, buffers still count at full size. And a long shift with `nearest` stretches its region back to the tile, so one cell of `a[1000, 1000, nearest]` needs 4 MB. The alternative is to size each tile's buffers separately, with no single border for a stage.
-- **Should `mean(a)` be refused?** With no window or block, it's a window of one cell, so `a - mean(a)` is 0 wherever `a` is present. Someone may expect the whole grid's mean. The other four reducers are the same.
 - **Will a `nearest` window ever be far larger than the grid?** Each of its cells is visited, as the printed loops say, so one of 60,001x60,001 takes about 8 seconds for each output cell. The alternative is to weight the cells at the edge.
 
 ## Rules that must always hold

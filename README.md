@@ -78,6 +78,8 @@ A file has `input` lines and `name = formula` lines. A formula may use the names
 | `if c then a else b` | Missing if `c` is. |
 | `missing`, `is_missing(a)`, `fill(a, b)` | A missing cell, a test for one, and `a` with `b` in its gaps. |
 
+The five functions need a window or a block, so `mean(a)` is a mistake, even in a stage that the output doesn't use. One cell is allowed if it's spelled out, as in `mean(a[0, 0])` or `sum(a by 1)`.
+
 From the loosest to the tightest, operators bind in this order: `if`, `or`, `and`, `not`, comparisons, `+ -`, `* /`, and a minus sign.
 
 Arithmetic, comparisons and logic on a missing cell are missing. Windows and blocks skip missing cells, so smoothing gives a masked cell its neighbors' mean. If no cell is present they're missing, and `count` is 0. `mean` rounds halves away from zero.

@@ -172,7 +172,16 @@ fn Parser.expression_before(edit self, closer: Str) -> Expr {
 fn Parser.call(edit self, function: Str, start: Size) -> Expr {
   if Reducer.from_name(function) is some(reducer) {
     source_start = @next_offset()
-    source = @source(@name("the name of a grid"), source_start)
+    name = @name("the name of a grid")
+    source = @source(name, source_start)
+
+    // As a window of one cell, `mean(a)` would pass for the mean of the whole grid.
+    if @eat(")") {
+      window = "a window, such as {function}({name}[-1..1, -1..1])"
+      block = "a block, such as {function}({name} by 4)"
+      fail @scanner.error_at(start, "`{function}` needs {window}, or {block}")
+    }
+
     read = if @eat("by") { @block(source) } else { @window(source) }
     @require_token(")")
     return @add_read(Read { ..read, reducer }, source_start)

@@ -327,7 +327,7 @@ EVERY_WORD = """
     {1} = abs({0}[1, 1, nearest]) + is_missing({0}[-1, 1])
     {2} = fill({1}[1, 0], 3) - least({1}, {0})
     out = if not {2} > 5 or {0} and 1 then greatest(mean({1}[-1..1, 0, nearest]), sum({2}[0, 0..1]))
-        else min({0}[0..1, 0]) * max({1}[0, -1..0]) + count({2}) + fill(missing, 1)
+        else min({0}[0..1, 0]) * max({1}[0, -1..0]) + count({2}[0, 0]) + fill(missing, 1)
 """
 
 
