@@ -55,6 +55,20 @@ test "a tile that's over the budget exits with 3" with scenarios {
   })
 }
 
+test "no tile fits is said only of the stages that are inlined" with scenarios {
+  advice = "no tile fits with this choice of inlined stages; --inline or --buffer may change that"
+  with_tool(() => {
+    write_file("f", "input a, b, c\nd = a + b\ne = d + c\n")
+    write_file("a", "1 2\n")
+    write_file("b", "10 .\n")
+    write_file("c", "100 200\n")
+    expect run_command("run f a b c --budget 12 --buffer d")
+      == CommandResult { stdout: "111   .\n" }
+    expect run_command("run f a b c --budget 12")
+      == refusal(3, "a tile of 1x1 needs 16 bytes, but the budget is 12; {advice}")
+  })
+}
+
 expect Budget.read("2MB") == Budget { bytes: 2_000_000 }
 expect Budget.read("2MiB") == Budget { bytes: 2 << 20 }
 
