@@ -69,6 +69,38 @@ test "no tile fits is said only of the stages that are inlined" with scenarios {
   })
 }
 
+// Every way to place the stages d and e.
+fn placements() -> List<Text> {
+  ["", "--inline d", "--buffer d"].flat_map(d => ["{d}", "{d} --inline e", "{d} --buffer e"])
+}
+
+fn runs(command: Str) -> Bool { run_command(command).exit_code == 0 }
+
+test "a refusal shows the way to any job that would run" (_seed: u32) with scenarios {
+  with_tool(() => {
+    d: Text = sim.one_of(["a + b", "sum(a[0..1, 0]) + b", "mean(a[-1..1, -1..1]) - b"])
+    e: Text = sim.one_of(["d + c", "max(d[0, 0..1]) + c"])
+    out: Text = sim.one_of(["e", "sum(e[-1..1, 0])", "sum(e by 2)"])
+    write_file("f", "input a, b, c\nd = {d}\ne = {e}\nout = {out}\n")
+
+    job = "plan f 20x20 --budget {8 + Sim.below(120)}"
+    placement = sim.one_of(placements())
+    tile: Text = sim.one_of(["", "--tile 1", "--tile 5x2"])
+    outcome = run_command("{job} {placement} {tile}")
+    if outcome.exit_code == 0 { return }
+    expect outcome.exit_code == 3
+
+    if outcome.stderr.strip_suffix(" would fit\n") is some(advice) {
+      expect runs("{job} {placement} --tile {advice.cut_last(' ').1 else ""}")
+    } else {
+      expect not runs("{job} {placement} --tile 1")
+      if placements().any(other => runs("{job} {other}")) {
+        expect outcome.stderr.contains("--inline") and outcome.stderr.contains("--buffer")
+      }
+    }
+  })
+}
+
 expect Budget.read("2MB") == Budget { bytes: 2_000_000 }
 expect Budget.read("2MiB") == Budget { bytes: 2 << 20 }
 
