@@ -4,7 +4,6 @@
 - **Does the budget cover the input and output grids?** The spec speaks of a tile's buffers, and runs only small grids. So the budget covers what one tile holds: its piece of each input, its buffered stages and its piece of the output. `run` also holds the whole input and output grids, outside the budget.
 - **What lies past the edge of a grid?** The spec doesn't say. A cell there is missing, at every stage, unless a read asks for the `nearest` cell.
 - **Does one missing cell spoil a neighborhood?** Here it doesn't: a window or a block is reduced over the cells that are present. Arithmetic on a missing cell is missing.
-- **Should the budget decide what's inlined?** It doesn't, so a tile may be refused, even with "no tile fits", where other choices would fit. README.md's example needs 67 MB for a tile of 512, and 50 MB with `--buffer change`. The alternative is to search the choices before refusing, which may repeat work.
 - **Should the estimate be tighter?** It can refuse a tile that would have fitted, in two cases. On a grid so small that every tile touches an edge, buffers still count at full size. And a long shift with `nearest` stretches its region back to the tile, so one cell of `a[1000, 1000, nearest]` needs 4 MB. The alternative is to size each tile's buffers separately, with no single border for a stage.
 - **Will a `nearest` window ever be far larger than the grid?** Each of its cells is visited, as the printed loops say, so one of 60,001x60,001 takes about 8 seconds for each output cell. The alternative is to weight the cells at the edge.
 
@@ -18,7 +17,8 @@
 7. A grid file that's accepted has lost no row or cell to a word that only begins with `#`.
 
 ## Other rules
-- A stage is inlined if a tile reads each of its cells only once, or if it only copies a cell. One that reduces resolution is buffered. The budget doesn't change these choices, so when no tile fits, `--inline` and `--buffer` are left to the user.
+- A stage is inlined if a tile reads each of its cells only once, or if it only copies a cell. One that reduces resolution is buffered. The budget doesn't change these choices, so a tile may be refused where other choices would fit. README.md's example needs 67 MB for a tile of 512, and 50 MB with `--buffer change`.
+- A refusal that has no tile to suggest says that none fits with this choice of inlined stages, and that `--inline` or `--buffer` may change that. It doesn't search the other choices.
 - An input is loaded just before the first formula that reads it, and a buffer is freed after the last loop that reads it. The estimate is the most that's held at once, with each buffer at its full size.
 - A border is a rectangle around all that's read. A stage that's only read at an offset has a negative border on one side, unless that read uses `nearest`, when its region is stretched to take in the first of its cells under each cell of the tile.
 - A tile that's larger than the output is cut down to it before it's checked against the budget.

@@ -153,7 +153,7 @@ fn make_plan(take program: Program, input_shape: Shape, tiling: Tiling) -> Plan 
 fn over_budget_message(refusal: OverBudget, budget: Budget) -> Text {
   advice = match refusal.largest_tile {
     some(tile) => "a tile of {tile} would fit"
-    none => "no tile fits"
+    none => "no tile fits with this choice of inlined stages; --inline or --buffer may change that"
   }
 
   (needed, allowed) = ("{refusal.bytes}".with_commas(), budget.bytes.with_commas())

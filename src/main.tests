@@ -45,18 +45,20 @@ test "plan needs no grids, and chooses a tile for the budget" with scenarios {
   })
 }
 
+const no_tile_fits =
+  "no tile fits with this choice of inlined stages; --inline or --buffer may change that"
+
 test "a tile that's over the budget exits with 3" with scenarios {
   with_tool(() => {
     expect run_command("run f a b --budget 108 --tile 2").exit_code == 0
     expect run_command("run f a b --budget 107 --tile 2")
       == refusal(3, "a tile of 2x2 needs 108 bytes, but the budget is 107; a tile of 1x1 would fit")
     expect run_command("run f a b --budget 71")
-      == refusal(3, "a tile of 1x1 needs 72 bytes, but the budget is 71; no tile fits")
+      == refusal(3, "a tile of 1x1 needs 72 bytes, but the budget is 71; {no_tile_fits}")
   })
 }
 
 test "no tile fits is said only of the stages that are inlined" with scenarios {
-  advice = "no tile fits with this choice of inlined stages; --inline or --buffer may change that"
   with_tool(() => {
     write_file("f", "input a, b, c\nd = a + b\ne = d + c\n")
     write_file("a", "1 2\n")
@@ -65,7 +67,7 @@ test "no tile fits is said only of the stages that are inlined" with scenarios {
     expect run_command("run f a b c --budget 12 --buffer d")
       == CommandResult { stdout: "111   .\n" }
     expect run_command("run f a b c --budget 12")
-      == refusal(3, "a tile of 1x1 needs 16 bytes, but the budget is 12; {advice}")
+      == refusal(3, "a tile of 1x1 needs 16 bytes, but the budget is 12; {no_tile_fits}")
   })
 }
 

@@ -27,7 +27,7 @@ expect_exit 0 "$PROGRAM" run formulas grid --budget 20
 diff expected out
 
 expect_exit 3 "$PROGRAM" run formulas grid --budget 19
-expect_text err 'no tile fits'
+expect_text err 'no tile fits with this choice of inlined stages'
 
 expect_exit 2 "$PROGRAM" whole formulas missing
 expect_text err 'no such file or folder'
