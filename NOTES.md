@@ -1,12 +1,5 @@
 # Notes
 
-## Open questions about the spec
-- **Does the budget cover the input and output grids?** The spec speaks of a tile's buffers, and runs only small grids. So the budget covers what one tile holds: its piece of each input, its buffered stages and its piece of the output. `run` also holds the whole input and output grids, outside the budget.
-- **What lies past the edge of a grid?** The spec doesn't say. A cell there is missing, at every stage, unless a read asks for the `nearest` cell.
-- **Does one missing cell spoil a neighborhood?** Here it doesn't: a window or a block is reduced over the cells that are present. Arithmetic on a missing cell is missing.
-- **Should the estimate be tighter?** It can refuse a tile that would have fitted, in two cases. On a grid so small that every tile touches an edge, buffers still count at full size. And a long shift with `nearest` stretches its region back to the tile, so one cell of `a[1000, 1000, nearest]` needs 4 MB. The alternative is to size each tile's buffers separately, with no single border for a stage.
-- **Will a `nearest` window ever be far larger than the grid?** Each of its cells is visited, as the printed loops say, so one of 60,001x60,001 takes about 8 seconds for each output cell. The alternative is to weight the cells at the edge.
-
 ## Rules that must always hold
 1. Tiling never changes my answer. Tiled output equals whole-grid output cell for cell, including edges and missing values, whatever the tile size and whichever stages are inlined.
 2. Every cell that's read from a buffer has already been computed.
@@ -19,8 +12,9 @@
 ## Other rules
 - A stage is inlined if a tile reads each of its cells only once, or if it only copies a cell. One that reduces resolution is buffered. The budget doesn't change these choices, so a tile may be refused where other choices would fit. README.md's example needs 67 MB for a tile of 512, and 50 MB with `--buffer change`.
 - A refusal that has no tile to suggest says that none fits with this choice of inlined stages, and that `--inline` or `--buffer` may change that. It doesn't search the other choices.
-- An input is loaded just before the first formula that reads it, and a buffer is freed after the last loop that reads it. The estimate is the most that's held at once, with each buffer at its full size.
-- A border is a rectangle around all that's read. A stage that's only read at an offset has a negative border on one side, unless that read uses `nearest`, when its region is stretched to take in the first of its cells under each cell of the tile.
+- An input is loaded just before the first formula that reads it, and a buffer is freed after the last loop that reads it. The estimate is the most that's held at once, with each buffer at its full size, even on a grid so small that every tile touches an edge. So it can refuse a tile that would have fitted.
+- A border is a rectangle around all that's read. A stage that's only read at an offset has a negative border on one side, unless that read uses `nearest`, when its region is stretched to take in the first of its cells under each cell of the tile. The estimate counts all of that, so one cell of `a[1000, 1000, nearest]` needs 4 MB.
+- A `nearest` window visits each of its cells, as the printed loops say, so one that's far larger than the grid is slow. One of 60,001x60,001 takes about 8 seconds for each output cell.
 - A tile that's larger than the output is cut down to it before it's checked against the budget.
 - In a budget, KB, MB and GB are powers of 1,000, and KiB, MiB and GiB are powers of 1,024.
 - A stage or an input that the output doesn't use isn't computed, and gets a warning. An unused input still needs its grid file.

@@ -57,7 +57,7 @@ examples/movement.tiles subtracts two dates, masks bad cells, smooths, and reduc
 
 | Option of `plan` and `run` | Meaning |
 |-|-|
-| `--budget BYTES` | Required. It covers one tile's buffers, at 4 bytes a cell. `run` also holds the whole input and output grids and their text, outside the budget. |
+| `--budget BYTES` | Required. It covers one tile's buffers, at 4 bytes a cell, and doesn't steer what's inlined. `run` also holds the whole input and output grids and their text, outside the budget. |
 | `--tile WxH` | In output cells, or one number for a square. The default is the largest square that fits. |
 | `--inline STAGE`, `--buffer STAGE` | Overrides the choice for a stage. Inlining one that a window reads saves its buffer, and repeats its work. |
 
@@ -112,7 +112,7 @@ Parsing formulas, which includes numbering the inputs, evening out a file's line
 **Memory.** These are proved:
 - A requested tile is accepted if its estimate fits the budget, and refused if it doesn't. The cells in a tile's buffers never take more than the estimate, which is within the budget.
 - The estimate isn't padded: a full tile whose regions aren't cut off by an edge takes exactly that much. No border could be narrower and still take in what's read (and the tile, for `nearest`), and no buffer could be freed after an earlier loop. A tile at an edge may take less, and on a small grid every tile may be one.
-- With no `--tile`, the tile is the largest square that fits, cut down to the output. It's only refused if no tile of any shape has an estimate that fits.
+- With no `--tile`, the tile is the largest square that fits, cut down to the output. It's only refused if no tile of any shape has an estimate that fits, with the same stages inlined.
 - A refusal has the tile's true estimate, and the tile that it suggests is the largest square that fits.
 - The plan that's run or printed has the budget and the tile that were asked for, and follows `--inline` and `--buffer`. `plan` prints the table and the loops of one plan, for the size that it was given.
 
