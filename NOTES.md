@@ -8,19 +8,23 @@
 5. A number that's too large for a cell is never wrapped, clamped or passed off as missing.
 6. The loops that are printed are the loops that are run.
 7. A grid file that's accepted has lost no row or cell to a word that only begins with `#`.
+8. A blended cell lies between the least and the greatest of the cells that it's made from, and is missing exactly where the spread one is.
+9. A tile never cuts through a cell of any stage that the output uses.
 
 ## Other rules
-- A stage is inlined if a tile reads each of its cells only once, or if it only copies a cell. One that reduces resolution is buffered. The budget doesn't change these choices, so a tile may be refused where other choices would fit. README.md's example needs 67 MB for a tile of 512, and 50 MB with `--buffer change`.
+- A stage is inlined if a tile reads each of its cells only once, or if it only copies a cell. A cell that feeds several finer ones is read more than once. A stage that's just a `spread` only copies a cell, and so does one that's just a `blend` by 1. One that reduces resolution is buffered, even if it also spreads or blends. The budget doesn't change these choices, so a tile may be refused where other choices would fit. README.md's example needs 67 MB for a tile of 512, and 50 MB with `--buffer change`.
 - A refusal that has no tile to suggest says that none fits with this choice of inlined stages, and that `--inline` or `--buffer` may change that. It doesn't search the other choices.
 - An input is loaded just before the first formula that reads it, and a buffer is freed after the last loop that reads it. The estimate is the most that's held at once, with each buffer at its full size, even on a grid so small that every tile touches an edge. So it can refuse a tile that would have fitted.
-- A border is a rectangle around all that's read. A stage that's only read at an offset has a negative border on one side, unless that read uses `nearest`, when its region is stretched to take in the first of its cells under each cell of the tile. The estimate counts all of that, so one cell of `a[1000, 1000, nearest]` needs 4 MB.
+- A border is a rectangle around all that's read. A stage that's only read at an offset has a negative border on one side, unless that read uses `nearest`, when its region is stretched to take in the first of its cells under each grain of the tile. The estimate counts all of that, so one cell of `a[1000, 1000, nearest]` needs 4 MB.
 - A `nearest` window visits each of its cells, as the printed loops say, so one that's far larger than the grid is slow. One of 60,001x60,001 takes about 8 seconds for each output cell.
-- A tile that's larger than the output is cut down to it before it's checked against the budget.
+- Each side of a tile is rounded up to a multiple of the grain's, and then cut down to the output, before it's checked against the budget. So the largest square that fits may not be square: with a grain of 12x6, one of 13 becomes 24x18.
+- Where the output ends partway through a grain, the last tile's borders are measured from the end of that grain.
+- `plan` and `run` refuse a grain of more than a billion input cells a side, ahead of a wrong `--inline` or `--buffer`. `whole` has no tiles, and accepts it.
 - In a budget, KB, MB and GB are powers of 1,000, and KiB, MiB and GiB are powers of 1,024.
 - A stage or an input that the output doesn't use isn't computed, and gets a warning. An unused input still needs its grid file.
 - An overflow doesn't fail a run if it's in a branch that isn't taken, or if an operator combines it with a missing cell.
 - A command that fails prints nothing on standard output.
 - A grid file that's refused for a `#` is refused at the first such line, ahead of any other complaint about its rows or cells. Files are checked one at a time, in the order of the command line.
 - Files are UTF-8, with or without a byte-order mark, and a line ends in LF, CR LF or CR.
-- In the printed loops, a stage named like one of their own words or one of Python's keywords, such as `u`, `mean` or `lambda`, gets an underscore after it. So does such a word that ends in underscores already.
-- An offset or a block's side is at most 30,000, so that a window's sum fits in 64 bits. A file has at most 10,000 terms, nested at most 200 deep, so that it fits on the stack. The formula is one level, and each pair of parentheses, part of an `if` and operand after an operator adds one. All the blocks on the way to a stage can't multiply to more than a billion cells a side.
+- In the printed loops, a stage named like one of their own words or one of Python's keywords, such as `u`, `mean`, `blend` or `lambda`, gets an underscore after it. So does such a word that ends in underscores already.
+- An offset, or a side after `by`, is at most 30,000, so that a window's sum and a blend's fit in 64 bits. A file has at most 10,000 terms, nested at most 200 deep, so that it fits on the stack. The formula is one level, and each pair of parentheses, part of an `if` and operand after an operator adds one. No stage's cell can be more than a billion input cells a side.
