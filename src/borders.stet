@@ -15,6 +15,8 @@ pub fn Footprint.after(self) -> Int { @high + 1 - @step }
 
 // The footprint on a source, of a stage with this footprint that reads it.
 fn Footprint.through(self, reach: Reach, edge: Edge) -> Footprint {
+  require reach.parts == 1  // A spread can't be tiled yet.
+
   step = @step * reach.step
   low = @low * reach.step + reach.low
   high = @high * reach.step + reach.high

@@ -4,7 +4,7 @@ import ./arithmetic
 import ./cells { Cell }
 import ./geometry
 import ./grid { Grid, Inputs }
-import ./program { Edge, Expr, Program, Read }
+import ./program { Edge, Expr, Program, Reach, Read }
 
 // Whether each cell of a grid, or of a piece of one, is the right one for the stage at `index`.
 pub spec fn is_right(grid: Grid, program: Program, inputs: Inputs, index: Int) -> Bool {
@@ -150,11 +150,19 @@ pub spec fn window(program: Program, inputs: Inputs, read: Read, x: Int, y: Int)
     source: read.source,
     width,
     height,
-    left: bound(x * read.columns.step + read.columns.low, read.edge, width),
-    right: bound(x * read.columns.step + read.columns.high + 1, read.edge, width),
-    top: bound(y * read.rows.step + read.rows.low, read.edge, height),
-    bottom: bound(y * read.rows.step + read.rows.high + 1, read.edge, height),
+    left: bound(first_read(read.columns, x), read.edge, width),
+    right: bound(last_read(read.columns, x) + 1, read.edge, width),
+    top: bound(first_read(read.rows, y), read.edge, height),
+    bottom: bound(last_read(read.rows, y) + 1, read.edge, height),
   }
+}
+
+pub spec fn first_read(reach: Reach, at: Int) -> Int {
+  (at * reach.step + reach.low).floor_div(reach.parts)
+}
+
+pub spec fn last_read(reach: Reach, at: Int) -> Int {
+  (at * reach.step + reach.high).floor_div(reach.parts)
 }
 
 spec fn bound(at: Int, edge: Edge, side: Int) -> Int {

@@ -188,6 +188,7 @@ fn Parser.call(edit self, function: Str, start: Size) -> Expr {
   }
 
   match function {
+    "spread" => @refinement(function, start)
     "abs" => :unary(:abs, @expression_before(")"))
     "is_missing" => :unary(:is_missing, @expression_before(")"))
     "fill" => :fill(@expression_before(","), @expression_before(")"))
@@ -195,6 +196,21 @@ fn Parser.call(edit self, function: Str, start: Size) -> Expr {
     "greatest" => :binary(:greatest, @expression_before(","), @expression_before(")"))
     else => fail @scanner.error_at(start, "there's no function called `{function}`")
   }
+}
+
+// Parses the rest of `spread(c by 4)`.
+fn Parser.refinement(edit self, function: Str, start: Size) -> Expr {
+  source_start = @next_offset()
+  name = @name("the name of a grid")
+  source = @source(name, source_start)
+  if not @eat("by") {
+    fail @scanner.error_at(start, "`{function}` needs `by`, as in {function}({name} by 4)")
+  }
+
+  (width, height) = @sides()
+  @require_token(")")
+  read = Read { source, columns: Reach { parts: width }, rows: Reach { parts: height } }
+  @add_read(read, source_start)
 }
 
 fn Parser.source(self, name: Str, start: Size) -> Size {
@@ -229,9 +245,13 @@ fn Parser.offsets(edit self) -> Reach {
 }
 
 // Parses `4` or `4x2`.
-fn Parser.block(edit self, source: Size) -> Read {
+fn Parser.sides(edit self) -> (Step, Step) {
   width = Step(@number(1, program.max_reach))
-  height = if @scanner.eat("x") { Step(@number(1, program.max_reach)) } else { width }
+  (width, if @scanner.eat("x") { Step(@number(1, program.max_reach)) } else { width })
+}
+
+fn Parser.block(edit self, source: Size) -> Read {
+  (width, height) = @sides()
   Read {
     source,
     columns: Reach { step: width, high: width - 1 },
@@ -240,15 +260,25 @@ fn Parser.block(edit self, source: Size) -> Read {
 }
 
 fn Parser.add_read(edit self, read: Read, start: Size) -> Expr {
+  Read { columns, rows, .. } = read
   source = @stages[read.source]
-  width = Side.of(source.scale.width * read.columns.step)
-  height = Side.of(source.scale.height * read.rows.step)
+  if source.scale.width % columns.parts != 0 or source.scale.height % rows.parts != 0 {
+    split = "cells of {source.scale} can't be split by {columns.parts}x{rows.parts}"
+    fail @scanner.error_at(start, "{split}, since each must be a whole number of input cells")
+  }
+
+  width = Side.of(source.scale.width / columns.parts * columns.step)
+  height = Side.of(source.scale.height / rows.parts * rows.step)
   (some(scale_x), some(scale_y)) = (width, height)
     else fail @scanner.error_at(start, "a cell would be wider or taller than the largest grid")
 
   scale = Shape { width: scale_x, height: scale_y }
   if @scale is some(earlier) and earlier != scale {
-    fail @scanner.error_at(start, "the formula mixes cells of {earlier} with cells of {scale}")
+    advice = "a block makes cells coarser, and `spread` or `blend` makes them finer"
+    fail @scanner.error_at(
+      start,
+      "the formula mixes cells of {earlier} with cells of {scale}; {advice}",
+    )
   }
 
   @scale = scale

@@ -91,8 +91,32 @@ test "each mistake is named, with its place" {
   expect mistake("c = sum(a[1..0, 0])") == "2:11: a range must go from low to high"
   expect mistake("c = a[0, 0, wrap]") == "2:13: expected `nearest`"
   expect mistake("k = 1\nc = sum(k by 2)") == "3:9: `k` is a constant, not a grid"
-  expect mistake("c = a - mean(a by 2)") == "2:14: the formula mixes cells of 1x1 with cells of 2x2"
 }
+
+test "mixing resolutions is a mistake, which says how to match them" {
+  advice = "a block makes cells coarser, and `spread` or `blend` makes them finer"
+  expect mistake("c = a - mean(a by 2)")
+    == "2:14: the formula mixes cells of 1x1 with cells of 2x2; {advice}"
+  expect mistake("c = mean(a by 4)\nd = a - spread(c by 4x2)")
+    == "3:16: the formula mixes cells of 1x1 with cells of 1x2; {advice}"
+}
+
+test "a finer grid needs sides that leave whole input cells, even if it isn't used" {
+  (function, rest) = ("spread", each("", "\nout = a"))
+  coarse = "c = mean(a by 4x6)\nd = {function}"
+  needs_by = "3:5: `{function}` needs `by`, as in {function}(c by 4)"
+  expect mistake("{coarse}({each("c", "c[0, 0]", "c 4", "c + 1")}){rest}") == needs_by
+
+  at = 6 + function.size
+  whole = "since each must be a whole number of input cells"
+  expect mistake("{coarse}(c by 3){rest}") == "3:{at}: cells of 4x6 can't be split by 3x3, {whole}"
+  expect mistake("{coarse}(c by 4){rest}") == "3:{at}: cells of 4x6 can't be split by 4x4, {whole}"
+  expect mistake("{coarse}(a by 2){rest}") == "3:{at}: cells of 1x1 can't be split by 2x2, {whole}"
+  expect mistake("{coarse}(c by 0){rest}") == "3:{at + 5}: expected a whole number from 1 to 30,000"
+  expect last_stage("{coarse}(c by 2x6)").scale == Shape { width: 2, height: 1 }
+}
+
+expect last_stage("spread = sum(a by 2)\nblend = spread(spread by 2)").name == "blend"
 
 test "each limit is enforced" {
   expect mistake("c = a[30001, 0]") == "2:7: expected a whole number from -30,000 to 30,000"

@@ -8,9 +8,11 @@ pub const max_reach = 30_000
 pub type Offset = Int where -max_reach <= it <= max_reach
 pub type Step = Int where 1 <= it <= max_reach
 
-// Along one axis, the cell at `at` reads from `at * step + low` to `at * step + high`, inclusive.
-// A neighborhood has a step of 1, and a block's step is its side.
-pub data Reach { step: Step = 1, low: Offset = 0, high: Offset = 0 } where low <= high
+// Along one axis, each of a source's cells is split into `parts`, and the cell at `at` reads those
+// that have the parts from `at * step + low` to `at * step + high`, inclusive. A block's side is
+// its step, and a spread's is its parts. Both are 1 for a neighborhood.
+pub data Reach { step: Step = 1, parts: Step = 1, low: Offset = 0, high: Offset = 0 }
+  where low <= high
 
 // What a read finds past the edge of its source.
 pub type Edge = missing | nearest
@@ -25,7 +27,8 @@ pub data Read {
   reducer: Reducer = :max,
 }
 
-// Whether the read just gives one cell of a source that has the reader's own scale.
+// Whether the read just gives one cell of a source that has the reader's own scale, or a coarser
+// one.
 pub fn Read.is_one_cell(self) -> Bool {
   @reducer is not :count
     and [@columns, @rows].all(reach => reach.step == 1 and reach.low == reach.high)
@@ -34,8 +37,15 @@ pub fn Read.is_one_cell(self) -> Bool {
 // The coordinates that the cell at `at` reads along one axis, in a source with this side. Missing
 // cells don't count in a window, so those past the edge are left out.
 pub fn Reach.span(self, at: Int, edge: Edge, side: Side) -> Span {
-  span = Span { start: at * @step + @low, end: at * @step + @high + 1 }
+  span = Span { start: @cell_of(at * @step + @low), end: @cell_of(at * @step + @high) + 1 }
   if edge is :missing { span.clipped(side) } else { span }
+}
+
+// The source's cell that has this part. Most reads don't split cells, and are spared the division.
+pub fn Reach.cell_of(self, part: Int) -> Int {
+  claim result == part.floor_div(@parts)
+
+  if @parts == 1 { part } else { part.floor_div(@parts) }
 }
 
 pub type Expr =
@@ -63,8 +73,10 @@ pub fn is_well_formed(stages: [Stage]) -> Bool {
   every index, stage in stages {
     stage.reads.all(read => {
       read.source < index
-        and stage.scale.width == stages[read.source].scale.width * read.columns.step
-        and stage.scale.height == stages[read.source].scale.height * read.rows.step
+        and stage.scale.width * read.columns.parts
+          == stages[read.source].scale.width * read.columns.step
+        and stage.scale.height * read.rows.parts
+          == stages[read.source].scale.height * read.rows.step
     })
   }
 }

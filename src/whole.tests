@@ -34,6 +34,13 @@ test "a block at the edge may be partial" {
   expect computed("b = mean(a by 2x1)", ". . 5") == ". 5"
 }
 
+test "spread gives each cell the coarse one that it lies in, and restores the size" {
+  expect computed("b = sum(a by 2)\nc = spread(b by 2)", nine) == "7 7 9; 7 7 9; 15 15 9"
+  expect computed("b = sum(a by 2)\nc = spread(b by 1x2)", nine) == "7 9; 7 9; 15 9"
+  expect computed("b = max(a by 4x1)\nc = spread(b by 4x1)", "1 2 3 4 . . . . 9 8")
+    == "4 4 4 4 . . . . 9 9"
+}
+
 test "each stage has its own edge, and isn't extended past it" {
   expect computed("b = fill(a, 0)\nc = b[1, 0]", "1 . 3") == "0 3 ."
   expect computed("b = a[1, 0]\nc = b[-1, 0]", "1 2 3") == ". 2 3"
