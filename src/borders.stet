@@ -1,12 +1,18 @@
-// Works backward from a tile of the output to the region that it needs of each stage.
+// Works backward from a tile of the output to the region that it needs of each stage. A tile's
+// place and size are counted in grains here.
 part proofs/borders
 
 import ./geometry { Region, Shape, Side, Span }
+import ./grains
+import ./meaning
 import ./program { Edge, Program, Reach, Read }
 
-// Along one axis, the output cell at `at` needs a stage's cells from `at * step + low` to
+// Along one axis, the grain at `at` needs a stage's cells from `at * step + low` to
 // `at * step + high`, inclusive. That's the same for every tile, so it's only inferred once.
 pub data Footprint { step: Int = 1, low: Int = 0, high: Int = 0 } where step >= 1, low <= high
+
+// The output's footprint, if a grain has this side.
+fn Footprint.of_output(side: Side) -> Footprint { Footprint { step: side, high: side - 1 } }
 
 // The extra cells that are needed on each side of those that lie under a tile. A stage that's only
 // read at an offset has a negative border on one side.
@@ -15,11 +21,9 @@ pub fn Footprint.after(self) -> Int { @high + 1 - @step }
 
 // The footprint on a source, of a stage with this footprint that reads it.
 fn Footprint.through(self, reach: Reach, edge: Edge) -> Footprint {
-  require reach.parts == 1  // A spread can't be tiled yet.
-
-  step = @step * reach.step
-  low = @low * reach.step + reach.low
-  high = @high * reach.step + reach.high
+  step = @step * reach.step / reach.parts  // A grain is a whole number of the source's cells.
+  low = reach.cell_of(@low * reach.step + reach.low)
+  high = reach.cell_of(@high * reach.step + reach.high)
   match edge {
     :missing => Footprint { step, low, high }
     // A read past the edge comes back to the edge, which may be as near as the tile itself.
@@ -111,9 +115,9 @@ pub spec fn Need.most_cells(self, tile: Shape) -> Int {
 
 // Whether a source's footprint takes in all that's read of it, by a stage with footprint `reader`.
 pub spec fn Footprint.covers(self, reader: Footprint, reach: Reach, edge: Edge) -> Bool {
-  @step == reader.step * reach.step
-    and @low <= reader.low * reach.step + reach.low
-    and @high >= reader.high * reach.step + reach.high
+  @step * reach.parts == reader.step * reach.step
+    and @low * reach.parts <= reader.low * reach.step + reach.low
+    and (@high + 1) * reach.parts > reader.high * reach.step + reach.high
     and (edge is :missing or @low <= 0 <= @high)
 }
 
@@ -122,22 +126,34 @@ pub spec fn Need.covers(self, reader: Need, read: Read) -> Bool {
     and @rows.covers(reader.rows, read.rows, read.edge)
 }
 
-// Whether a need has the shape of the stage at `index`, and the steps from the output to it.
-pub spec fn Need.is_for(self, program: Program, input_shape: Shape, index: Size) -> Bool {
+// Whether a need has the shape of the stage at `index`, and steps that are a grain of its cells.
+pub spec fn Need.is_for(
+  self,
+  program: Program,
+  input_shape: Shape,
+  grain: Shape,
+  index: Size,
+) -> Bool {
   stage = program.stages.get(index) else return false
   output = program.stages[program.output_index()]
   @shape == input_shape.reduced_by(stage.scale)
-    and @columns.step * stage.scale.width == output.scale.width
-    and @rows.step * stage.scale.height == output.scale.height
+    and @columns.step * stage.scale.width == grain.width * output.scale.width
+    and @rows.step * stage.scale.height == grain.height * output.scale.height
+}
+
+spec fn Need.is_just_the_tile(self) -> Bool {
+  @columns.low == 0
+    and @columns.high == @columns.step - 1
+    and @rows.low == 0
+    and @rows.high == @rows.step - 1
 }
 
 // Whether the output's region is the tile, and each other region holds all that's read of it.
-pub spec fn are_enough(needs: [Need], program: Program, input_shape: Shape) -> Bool {
+pub spec fn are_enough(needs: [Need], program: Program, input_shape: Shape, grain: Shape) -> Bool {
   needs.size == program.stages.size
-    and needs[program.output_index()].columns == Footprint {}
-    and needs[program.output_index()].rows == Footprint {}
+    and needs[program.output_index()].is_just_the_tile()
     and every index, stage in program.stages {
-      needs[index].is_for(program, input_shape, index) and every read in stage.reads {
+      needs[index].is_for(program, input_shape, grain, index) and every read in stage.reads {
         read.source < index and needs[read.source].covers(needs[index], read)
       }
     }
@@ -151,43 +167,54 @@ spec fn Need.is_within(self, other: Need) -> Bool {
 }
 
 // Whether no side of any border could be narrower, and still be enough.
-pub spec fn are_narrowest(needs: [Need], program: Program, input_shape: Shape) -> Bool {
+pub spec fn are_narrowest(
+  needs: [Need],
+  program: Program,
+  input_shape: Shape,
+  grain: Shape,
+) -> Bool {
   every others: List<Need> {
-    if are_enough(others, program, input_shape) {
+    if are_enough(others, program, input_shape, grain) {
       every index, need in needs { others.get(index) is some(other) and need.is_within(other) }
     }
   }
 }
 
 // Returns a Need for each stage.
-pub fn infer(program: Program, input_shape: Shape) -> List<Need> {
-  claim are_enough(result, program, input_shape)
-  claim are_narrowest(result, program, input_shape)
+pub fn infer(program: Program, input_shape: Shape, grain: Shape) -> List<Need> {
+  proved require grains.is_grain(grain, program)
+  claim are_enough(result, program, input_shape, grain)
+  claim are_narrowest(result, program, input_shape, grain)
   claim program.uses_every_stage()  // Otherwise this panics.
 
   output = program.output_index()
   var needs = List<Need?>.filled(program.stages.size, none)
   shape = program.shape_of(output, input_shape)
-  needs[output] = Need { shape, columns: Footprint {}, rows: Footprint {} }
+  needs[output] = Need {
+    shape,
+    columns: Footprint.of_output(grain.width),
+    rows: Footprint.of_output(grain.height),
+  }
 
   // All of a stage's readers come after it, so its need is complete by the time that it's reached.
   for index, stage in reverse program.stages {
-    invariant is_inferred_from(index, needs, program, input_shape)
-    invariant are_narrowest_so_far(needs, program, input_shape)
+    invariant is_inferred_from(index, needs, program, input_shape, grain)
+    invariant are_narrowest_so_far(needs, program, input_shape, grain)
     invariant are_read(needs, program)
     invariant every later in index..output { program.is_read(later) }
 
     reader = needs[index] else panic("the output depends on every stage")
     for position, read in stage.reads {
-      invariant is_inferred_from(index + 1, needs, program, input_shape) and needs[index] == reader
+      invariant is_inferred_from(index + 1, needs, program, input_shape, grain)
+        and needs[index] == reader
       invariant every earlier in stage.reads[..position] { is_covered(needs, reader, earlier) }
-      invariant are_narrowest_so_far(needs, program, input_shape)
+      invariant are_narrowest_so_far(needs, program, input_shape, grain)
       invariant are_read(needs, program)
 
       need = reader.through(read, program.shape_of(read.source, input_shape))
-      prove need.is_for(program, input_shape, read.source) and need.covers(reader, read)
+      prove need.is_for(program, input_shape, grain, read.source) and need.covers(reader, read)
       prove every others: List<Need> {
-        if are_enough(others, program, input_shape) { need.is_within(others[read.source]) }
+        if are_enough(others, program, input_shape, grain) { need.is_within(others[read.source]) }
       } by {
         through_is_narrowest(reader, others[index], others[read.source], read, need.shape)
       }

@@ -1,7 +1,8 @@
 import ./parse
 
 fn needs_of(formulas: Str) -> List<Need> {
-  infer(parse.parse("input a\n{formulas}"), Shape { width: 100, height: 50 })
+  program = parse.parse("input a\n{formulas}")
+  infer(program, Shape { width: 100, height: 50 }, grains.find(program))
 }
 
 // The borders of the input, as left, right, top and bottom.
@@ -30,6 +31,18 @@ test "a border of coarse cells is wider in fine ones" {
 test "a shift moves the region, unless it may come back to the edge" {
   expect border("b = a[7, -2]") == [-7, 7, 2, -2]
   expect border("b = a[7, -2, nearest]") == [0, 7, 2, 0]
+}
+
+test "a border of fine cells takes in each coarse cell that it touches" {
+  spread = "b = mean(a by 4x2)\nc = spread(b by 4x2)"
+  expect border(spread) == [0, 0, 0, 0]
+  expect border("{spread}\nd = sum(c[-1..4, -3..0])") == [4, 4, 4, 0]
+  expect border("{spread}\nd = c[5, -2]") == [-4, 8, 2, -2]
+  expect border("{spread}\nd = c + a[-1, 1]") == [1, 0, 0, 1]
+}
+
+test "nearest only stretches a region to the first cell of each grain" {
+  expect border("b = a[-7, 7, nearest]\nc = sum(b by 4)\nd = spread(c by 4)") == [7, -3, 0, 7]
 }
 
 test "a region stops at the edge of its grid" {

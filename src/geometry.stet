@@ -32,14 +32,6 @@ pub fn Shape.reduced_by(self, block: Shape) -> Shape {
   Shape { width: @width.ceil_div(block.width), height: @height.ceil_div(block.height) }
 }
 
-pub fn Shape.limited_to(self, limit: Shape) -> Shape {
-  claim result.width <= limit.width and result.height <= limit.height
-  claim result.width == @width or result.width == limit.width < @width
-  claim result.height == @height or result.height == limit.height < @height
-
-  Shape { width: min(@width, limit.width), height: min(@height, limit.height) }
-}
-
 pub fn Shape.region(self) -> Region {
   Region { columns: Span { start: 0, end: @width }, rows: Span { start: 0, end: @height } }
 }

@@ -5,6 +5,7 @@ import settings
 import system
 import ./cells
 import ./geometry { Shape }
+import ./grains
 import ./grid { Grid, Inputs }
 import ./grid_text
 import ./loops
@@ -132,7 +133,7 @@ spec fn is_as_asked(plan: Plan, tiling: Tiling) -> Bool {
   plan.budget == tiling.budget.bytes
     and schedule.follows_overrides(plan.layout.slots, plan.layout.program, overrides)
     and match tiling.tile {
-      some(tile) => plan.tile == tile.limited_to(plan.layout.output_shape())
+      some(tile) => plan.tile == plan.layout.rounded(tile)
       none => plan.layout.is_largest(plan.tile, plan.budget)
     }
 }
@@ -142,7 +143,12 @@ fn make_plan(take program: Program, input_shape: Shape, tiling: Tiling) -> Plan 
 
   overrides = Overrides { inlined: tiling.inlined, buffered: tiling.buffered }
   layout = Layout(program, input_shape, overrides) catch e {
-    fail Failure { problem: :bad_command, message: "{e}" }
+    problem: Problem = match e {
+      grains.TooLarge(_) => :bad_input
+      schedule.BadOverride(_) => :bad_command
+    }
+
+    fail Failure { problem, message: "{e}" }
   }
 
   Plan(layout, tiling.tile, tiling.budget.bytes) catch e {

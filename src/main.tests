@@ -103,6 +103,48 @@ test "a refusal shows the way to any job that would run" (_seed: u32) with scena
   })
 }
 
+fn expect_both_ways(stages: Str, options: Str, grid_file: Str, stdout: Str) {
+  write_file("f", "input a\n{stages}\n")
+  write_file("a", grid_file)
+  expect run_command("run f a {options}") == CommandResult { stdout }
+  expect run_command("whole f a") == CommandResult { stdout }
+}
+
+test "spread brings a coarse grid back to fine cells" with scenarios {
+  with_tool(() => {
+    expect_both_ways(
+      "c = mean(a by 2)\nd = a - spread(c by 2)",
+      "--budget 36 --tile 1",
+      " 1  3 10  .  7\n 5  7 20 30  9\n .  . -4 -5  6\n",
+      " -3  -1 -10   .  -1\n  1   3   0  10   1\n  .   .   1   0   0\n",
+    )
+  })
+}
+
+test "a grain that's too large is refused, except by whole" with scenarios {
+  with_tool(() => {
+    coarse = "b = max(a by 30000)\nc = max(b by 30000)\nd = spread(c by 30000)"
+    write_file("f", "input a\n{coarse}\ne = spread(d by 30000)\nf = max(e by 7x3)\n")
+    too_large =
+      "the grain is more than 1,000,000,000 input cells a side, so the formulas can't be tiled"
+    expect run_command("plan f 10 --budget 1KB") == refusal(1, too_large)
+    expect run_command("run f b --budget 1KB --inline nothing") == refusal(1, too_large)
+    expect run_command("whole f b") == CommandResult { stdout: "99\n" }
+  })
+}
+
+test "a spread that would cut input cells is refused, even in a stage that isn't used"
+    with scenarios {
+  with_tool(() => {
+    write_file("f", "input a\nc = mean(a by 4)\nidle = spread(c by 3)\nd = spread(c by 4)\n")
+    write_file("a", "1 2 3 4\n")
+    expect run_command("whole f a") == refusal(
+      1,
+      "f:3:15: cells of 4x4 can't be split by 3x3, since each must be a whole number of input cells",
+    )
+  })
+}
+
 expect Budget.read("2MB") == Budget { bytes: 2_000_000 }
 expect Budget.read("2MiB") == Budget { bytes: 2 << 20 }
 

@@ -31,8 +31,9 @@ pub data Loop { stage: Size, capacity: Shape, columns: Range, rows: Range, freed
 // that the estimate counts.
 spec fn Loop.fills_its_region(self, plan: Plan) -> Bool {
   need = plan.layout.needs.get(@stage) else return false
-  @capacity.width == need.columns.most_cells(plan.tile.width, need.shape.width)
-    and @capacity.height == need.rows.most_cells(plan.tile.height, need.shape.height)
+  full = plan.layout.in_grains(plan.tile)
+  @capacity.width == need.columns.most_cells(full.width, need.shape.width)
+    and @capacity.height == need.rows.most_cells(full.height, need.shape.height)
     and every tile: Region {
       every region: Region {
         need.is_region(region, tile)
@@ -85,7 +86,7 @@ fn loop_for(plan: Plan, step: Size) -> Loop {
 
   Loop {
     stage: step,
-    capacity: need.capacity(plan.tile),
+    capacity: layout.capacity(step, plan.tile),
     columns: footprint_range(need.columns, need.shape.width),
     rows: footprint_range(need.rows, need.shape.height),
     freed,
@@ -179,6 +180,7 @@ pub fn access(layout: Layout, index: Size, position: Size) -> Access {
   read = layout.program.stages[index].reads[position]
   Shape { width, height } = layout.needs[read.source].shape
   proof windows_have_shape(layout, read)
+  if read.columns.parts > 1 or read.rows.parts > 1 { panic("a spread can't be printed yet") }
   if not read.is_one_cell() {
     return :window(
       read.reducer,

@@ -3,6 +3,7 @@ part proofs/plan
 
 import ./borders { Need }
 import ./geometry { Shape, Side }
+import ./grains
 import ./grid
 import ./program { Program }
 import ./schedule { Overrides, Slot }
@@ -11,13 +12,15 @@ import ./schedule { Overrides, Slot }
 pub type Layout {
   pub readonly program: Program,
   pub readonly input_shape: Shape,
+  pub readonly grain: Shape,
   pub readonly needs: List<Need>,
   pub readonly slots: List<Slot>,
 }
-  claim borders.are_enough(@needs, @program, @input_shape)
+  claim grains.is_grain(@grain, @program)
+  claim borders.are_enough(@needs, @program, @input_shape, @grain)
   claim schedule.keeps_sources(@slots, @program, 0)
   // Nothing makes the estimate larger than it has to be.
-  claim borders.are_narrowest(@needs, @program, @input_shape)
+  claim borders.are_narrowest(@needs, @program, @input_shape, @grain)
   claim schedule.frees_soonest(@slots, @program)
   claim schedule.end_at_loops(@slots) and @program.uses_every_stage()
 
@@ -28,16 +31,25 @@ pub fn Layout.new(take program: Program, input_shape: Shape, overrides: Override
       and schedule.follows_overrides(result.slots, result.program, overrides)
   }
 
-  needs = borders.infer(program, input_shape)
+  grain = grains.find(program)
+  needs = borders.infer(program, input_shape, grain)
   slots = schedule.decide(program, overrides)
-  Layout { program, input_shape, needs, slots }
+  Layout { program, input_shape, grain, needs, slots }
 }
 
 pub fn Layout.output_shape(self) -> Shape { @needs[@program.output_index()].shape }
 
+// The grains that it takes to cover this many output cells.
+pub fn Layout.in_grains(self, shape: Shape) -> Shape { shape.reduced_by(@grain) }
+
+// A shape that can hold a stage's region, for any tile of this size.
+pub fn Layout.capacity(self, index: Size, tile: Shape) -> Shape {
+  @needs[index].capacity(@in_grains(tile))
+}
+
 // The most that a stage's buffer takes, if it has one.
 pub fn Layout.buffer_bytes(self, index: Size, tile: Shape) -> Int {
-  capacity = @needs[index].capacity(tile)
+  capacity = @capacity(index, tile)
   capacity.width * capacity.height * grid.bytes_per_cell
 }
 
@@ -49,7 +61,7 @@ pub fn Layout.is_held(self, index: Size, step: Size) -> Bool {
 pub spec fn Layout.share(self, index: Int, step: Size, tile: Shape) -> Int {
   slot = @slots.get(index) else return 0
   if slot.placement.is_buffered and index <= step <= slot.last_use {
-    @needs[index].most_cells(tile) * grid.bytes_per_cell
+    @needs[index].most_cells(@in_grains(tile)) * grid.bytes_per_cell
   } else {
     0
   }
@@ -106,22 +118,40 @@ pub spec fn Layout.is_reached(self, bytes: Int, tile: Shape) -> Bool {
   }
 }
 
-// A square, cut down to the output's shape.
-pub spec fn Layout.square(self, side: Side) -> Shape {
+// A tile that's rounded up to whole grains, and then cut down to the output's shape.
+pub spec fn Layout.rounded(self, tile: Shape) -> Shape {
   output = @output_shape()
-  Shape { width: min(side, output.width), height: min(side, output.height) }
+  Shape {
+    width: min(tile.width.ceil_div(@grain.width) * @grain.width, output.width),
+    height: min(tile.height.ceil_div(@grain.height) * @grain.height, output.height),
+  }
+}
+
+fn Layout.round(self, tile: Shape) -> Shape {
+  claim result == @rounded(tile)
+
+  output = @output_shape()
+  Shape {
+    width: min(tile.width.round_up(@grain.width), output.width),
+    height: min(tile.height.round_up(@grain.height), output.height),
+  }
+}
+
+pub spec fn Layout.square(self, side: Side) -> Shape {
+  @rounded(Shape { width: side, height: side })
 }
 
 // Whether this is the largest square that fits. If it's none, no tile of any shape may fit.
 pub spec fn Layout.is_largest(self, found: Shape?, budget: Int) -> Bool {
   tile = found else return every other: Shape { not @fits(other, budget) }
-  side = max(tile.width, tile.height)
-  tile == @square(side) and @fits(tile, budget) and every other: Side {
-    if other > side and @fits(@square(other), budget) { @square(other) == tile }
+  @fits(tile, budget) and any side: Side {
+    tile == @square(side) and every other: Side {
+      if other > side and @fits(@square(other), budget) { @square(other) == tile }
+    }
   }
 }
 
-// The largest square tile that fits the budget, cut down to the output's shape.
+// The largest square tile that fits the budget, once it's rounded.
 pub fn Layout.largest_tile(self, budget: Int) -> Shape? {
   claim @is_largest(result, budget)
 
@@ -139,7 +169,7 @@ pub fn Layout.largest_tile(self, budget: Int) -> Shape? {
     invariant high == max(output.width, output.height) or not @fits(@square(high + 1), budget)
 
     side = (low + high) / 2
-    tile = Shape { width: side, height: side }.limited_to(output)
+    tile = @round(Shape { width: side, height: side })
     if @peak_bytes(tile) <= budget { (best, low) = (tile, side + 1) } else { high = side - 1 }
   }
 
@@ -157,6 +187,9 @@ pub type Plan {
   claim @layout.is_peak(@peak_bytes, @tile)
   claim @layout.is_reached(@peak_bytes, @tile)
   claim @peak_bytes <= @budget
+  // A side is a whole number of grains, unless it's the output's whole side.
+  claim @tile.width % @layout.grain.width == 0 or @tile.width == @layout.output_shape().width
+  claim @tile.height % @layout.grain.height == 0 or @tile.height == @layout.output_shape().height
 
 pub data OverBudget { tile: Shape, bytes: i128, largest_tile: Shape? }
 
@@ -168,8 +201,8 @@ pub fn Plan.new(take layout: Layout, requested: Shape?, budget: Int) -> Plan {
 
   // A requested tile is refused only if its estimate is over the budget, and is never swapped.
   claim if requested is some(shape) {
-    limited = shape.limited_to((old layout).output_shape())
-    if (old layout).fits(limited, budget) { succeeds and result.tile == limited } else { fails }
+    rounded = (old layout).rounded(shape)
+    if (old layout).fits(rounded, budget) { succeeds and result.tile == rounded } else { fails }
   }
 
   // Otherwise it's the largest square, and a refusal means that no tile of any shape fits.
@@ -186,12 +219,11 @@ pub fn Plan.new(take layout: Layout, requested: Shape?, budget: Int) -> Plan {
     (old layout).is_peak(bytes, tile)
       and bytes > budget
       and (old layout).is_largest(largest_tile, budget)
-      and tile
-        == (requested else Shape { width: 1, height: 1 }).limited_to((old layout).output_shape())
+      and tile == (old layout).rounded(requested else Shape { width: 1, height: 1 })
   }
 
   wanted = requested else layout.largest_tile(budget) else Shape { width: 1, height: 1 }
-  tile = wanted.limited_to(layout.output_shape())
+  tile = layout.round(wanted)
   bytes = layout.peak_bytes(tile)
   if bytes > budget {
     fail OverBudget { tile, bytes, largest_tile: layout.largest_tile(budget) }

@@ -52,3 +52,34 @@ test "an estimate that's too large for an Int is still exact" {
   expect layout.peak_bytes(largest) == 12_000_000_000_000_000_000
   expect Plan(layout, largest, Int.max_value()) fails OverBudget { .. }
 }
+
+// The grain is 12x6.
+const two_blocks = "p = max(a by 4x2)\nq = min(a by 6x3)\nd = spread(p by 4x2) - spread(q by 6x3)"
+
+test "a tile is rounded up to whole grains, and then cut down to the output" {
+  (asked, given) = each(
+    (shape(1, 1), shape(12, 6)),
+    (shape(24, 7), shape(24, 12)),
+    (shape(97, 1), shape(100, 6)),
+    (shape(geometry.max_side, geometry.max_side), shape(100, 60)),
+  )
+
+  expect Plan(layout_of(two_blocks), asked, 1 << 30).tile == given
+}
+
+test "with a grain, the chosen tile is the largest square that fits once it's rounded" (
+  budget: u16,
+) {
+  layout = layout_of(two_blocks)
+  var expected: Shape? = none
+  for side in 1..=100 {
+    tile = shape(min((side + 11) / 12 * 12, 100), min((side + 5) / 6 * 6, 60))
+    if layout.peak_bytes(tile) <= budget { expected = tile }
+  }
+
+  if expected is some(tile) {
+    expect Plan(layout, none, budget).tile == tile
+  } else {
+    expect Plan(layout, none, budget) fails OverBudget { bytes: 340, largest_tile: none, .. }
+  }
+}

@@ -30,7 +30,7 @@ fn stage_row(plan: Plan, index: Size) -> List<Text> {
     "{need.columns.after()}",
     "{need.rows.before()}",
     "{need.rows.after()}",
-    if placement.is_buffered { "{need.capacity(plan.tile)}" } else { "inlined" },
+    if placement.is_buffered { "{plan.layout.capacity(index, plan.tile)}" } else { "inlined" },
     if placement.is_buffered {
       plan.layout.buffer_bytes(index, plan.tile).with_commas()
     } else {

@@ -18,17 +18,28 @@ pub fn run(plan: Plan, inputs: Inputs) -> Grid {
   claim result.region == plan.layout.output_shape().region()
   claim meaning.is_right(result, program, inputs, last)
 
-  Shape { width, height } = plan.layout.output_shape()
+  // Tiles are counted in grains, so none can cut through a coarse cell.
+  Shape { width, height } = plan.layout.in_grains(plan.layout.output_shape())
+  tile = plan.layout.in_grains(plan.tile)
+  spec grain = plan.layout.grain
   loops = outline.loops(plan)
   var output = Grid(plan.layout.output_shape().region())
   var top = 0
   while top < height {
-    rows = Span { start: top, end: min(top + plan.tile.height, height) }
+    rows = Span { start: top, end: min(top + tile.height, height) }
     var left = 0
     while left < width {
-      invariant meaning.is_right_so_far(output, program, inputs, last, left, top, rows.end)
+      invariant meaning.is_right_so_far(
+        output,
+        program,
+        inputs,
+        last,
+        left * grain.width,
+        top * grain.height,
+        rows.end * grain.height,
+      )
 
-      columns = Span { start: left, end: min(left + plan.tile.width, width) }
+      columns = Span { start: left, end: min(left + tile.width, width) }
       output.paste(compute_tile(plan, loops, inputs, Region { columns, rows }))
       left = columns.end
     }
@@ -48,7 +59,8 @@ pub fn matches_whole_grid(plan: Plan, inputs: Inputs, x: Int, y: Int) -> ProofOn
   proof_only(tiled.region == untiled.region and tiled.cell(x, y) == untiled.cell(x, y))
 }
 
-// All that one tile's loops can see. `step` is the stage whose buffer is being filled.
+// All that one tile's loops can see. `tile` is in grains, and `step` is the stage whose buffer is
+// being filled.
 type Workspace {
   layout: read Layout,
   inputs: read Inputs,
@@ -61,8 +73,9 @@ fn compute_tile(plan: Plan, loops: [Loop], inputs: Inputs, tile: Region) -> Grid
   proved require outline.are_in_order(loops, plan.layout, plan.layout.slots.size)
   proved require every each in loops { each.frees_last_uses(plan.layout) }
   proved require is_tile_of(plan.layout, inputs, tile)
-  proved require tile.columns.size() <= plan.tile.width and tile.rows.size() <= plan.tile.height
-  claim result.region == tile
+  spec full = plan.layout.in_grains(plan.tile)
+  proved require tile.columns.size() <= full.width and tile.rows.size() <= full.height
+  claim is_under(result.region, plan.layout, tile)
   claim meaning.is_right(result, plan.layout.program, inputs, plan.layout.program.output_index())
 
   layout = plan.layout

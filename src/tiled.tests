@@ -37,6 +37,15 @@ test "every tile size and every placement gives the whole grid's answer" {
   }
 }
 
+test "the last tile has all that it reads, though it ends partway through a grain" {
+  formulas = "input a\nb = sum(a by 4x1)\nc = spread(b by 4x1)\nd = c[{each(-9..=9)}, 0{each("", ", nearest")}]"
+  grid = grid_text.parse("1 2 3 4 5 6 7 8 9 10 11")
+  inputs = Inputs { shape: grid.region.shape(), grids: [grid] }
+  for width in [1, 5, 11] {
+    expect_same_as_whole(formulas, inputs, Shape { width, height: 1 }, Overrides {})
+  }
+}
+
 fn any_offsets(width: Int) -> Text {
   low = if Sim.below(8) == 0 { Sim.below(25) - 12 } else { Sim.below(5) - 2 }
   "{low}..{low + Sim.below(width)}"
@@ -57,12 +66,27 @@ fn any_formula(names: [Text]) -> Text {
   sim.one_of([a, "{a} - {b}", "{a} * {b}", "fill({a}, {b})", "if {a} > 0 then {b} else -1"])
 }
 
+fn any_divisor(number: Int) -> Int {
+  sim.one_of(List.filled_by(number, index => index + 1).filter(each => number % each == 0))
+}
+
 // Each formula reads the stages since the last change of scale.
 fn any_formulas() -> Text {
   var formulas = "input a, b\n", names: List<Text> = ["a", "b"]
-  for index in 0..=Sim.below(6) {
-    if Sim.below(4) == 0 {
-      block = "by {1 + Sim.below(3)}x{1 + Sim.below(3)}"
+  var scale_x = 1, scale_y = 1
+  for index in 0..=Sim.below(8) {
+    if scale_x * scale_y > 1 and Sim.below(3) == 0 {
+      (width, height) = (any_divisor(scale_x), any_divisor(scale_y))
+      (scale_x, scale_y) = (scale_x / width, scale_y / height)
+      sides = "by {width}x{height}"
+      formulas.add("s{index} = spread({names[names.size - 1]} {sides})")
+      formulas.add(" - 2 * spread({sim.one_of(names)} {sides})\n")
+      names.clear()
+      if scale_x * scale_y == 1 { names.push("a") }
+    } else if Sim.below(4) == 0 {
+      (width, height) = (1 + Sim.below(3), 1 + Sim.below(3))
+      (scale_x, scale_y) = (scale_x * width, scale_y * height)
+      block = "by {width}x{height}"
       formulas.add("s{index} = sum({names[names.size - 1]} {block})")
       formulas.add(" + count({sim.one_of(names)} {block})\n")
       names.clear()
@@ -89,7 +113,7 @@ fn any_grid(shape: Shape) -> Grid {
 
 test "random programs give the whole grid's answer" (_seed: u32) {
   formulas = any_formulas()
-  shape = Shape { width: 1 + Sim.below(9), height: 1 + Sim.below(9) }
+  shape = Shape { width: 1 + Sim.below(14), height: 1 + Sim.below(14) }
   tile = Shape { width: 1 + Sim.below(4), height: 1 + Sim.below(4) }
   stages = parse.parse(formulas).stages
   var overrides = Overrides {}

@@ -28,14 +28,22 @@ pub proof fn has_what_is_read(
   require source.covers(reader, reach, edge)
   require 0 <= tile.start < tile.end, tile.start * source.step < side
   require tile.start * reader.step + reader.low <= at <= (tile.end - 1) * reader.step + reader.high
-  require at * reach.step + reach.low <= read_at <= at * reach.step + reach.high
+  require meaning.first_read(reach, at) <= read_at <= meaning.last_read(reach, at)
   require edge is :nearest or 0 <= read_at < side
   claim source.has(tile, side, max(0, min(read_at, side - 1)))
 }
 
-// A cell of the output lies over at least one cell of each stage, even at a partial block.
-pub proof fn starts_on_grid(at: Int, step: Int, scale: Side, output_scale: Side, input_side: Side) {
-  require step >= 1, step * scale == output_scale, 0 <= at < input_side.ceil_div(output_scale)
+// A grain of the output lies over at least one cell of each stage, even if it's a partial one.
+pub proof fn starts_on_grid(
+  at: Int,
+  step: Int,
+  scale: Side,
+  grain: Side,
+  output_scale: Side,
+  input_side: Side,
+) {
+  require step >= 1, step * scale == grain * output_scale
+  require 0 <= at * grain < input_side.ceil_div(output_scale)
   claim at * step < input_side.ceil_div(scale)
 }
 
@@ -46,13 +54,18 @@ spec fn is_covered(needs: [Need?], reader: Need?, read: Read) -> Bool {
 }
 
 // What holds once the reads of the stages from `done` on have been counted.
-spec fn is_inferred_from(done: Int, needs: [Need?], program: Program, input_shape: Shape) -> Bool {
+spec fn is_inferred_from(
+  done: Int,
+  needs: [Need?],
+  program: Program,
+  input_shape: Shape,
+  grain: Shape,
+) -> Bool {
   needs.size == program.stages.size
     and needs[program.output_index()] is some(output)
-    and output.columns == Footprint {}
-    and output.rows == Footprint {}
+    and output.is_just_the_tile()
     and every index, stage in program.stages {
-      (if needs[index] is some(need) { need.is_for(program, input_shape, index) })
+      (if needs[index] is some(need) { need.is_for(program, input_shape, grain, index) })
         and if index >= done {
           every read in stage.reads { is_covered(needs, needs[index], read) }
         }
@@ -71,9 +84,14 @@ pub proof fn capacity_grows(need: Need, tile: Shape, larger: Shape) {
     <= need.rows.most_cells(larger.height, need.shape.height)
 }
 
-spec fn are_narrowest_so_far(needs: [Need?], program: Program, input_shape: Shape) -> Bool {
+spec fn are_narrowest_so_far(
+  needs: [Need?],
+  program: Program,
+  input_shape: Shape,
+  grain: Shape,
+) -> Bool {
   every others: List<Need> {
-    if are_enough(others, program, input_shape) {
+    if are_enough(others, program, input_shape, grain) {
       every index, found in needs {
         if found is some(need) { others.get(index) is some(other) and need.is_within(other) }
       }

@@ -21,7 +21,7 @@ proof fn estimate_grows(layout: Layout, step: Size, tile: Shape, larger: Shape) 
   prove every index in 0..layout.slots.size {
     layout.share(index, step, tile) <= layout.share(index, step, larger)
   } by {
-    borders.capacity_grows(layout.needs[index], tile, larger)
+    borders.capacity_grows(layout.needs[index], layout.in_grains(tile), layout.in_grains(larger))
   }
 }
 

@@ -2,10 +2,19 @@
 part of tiled
 
 spec fn is_tile_of(layout: Layout, inputs: Inputs, tile: Region) -> Bool {
-  output = layout.output_shape()
+  output = layout.in_grains(layout.output_shape())
   inputs.shape == layout.input_shape
     and 0 <= tile.columns.start < tile.columns.end <= output.width
     and 0 <= tile.rows.start < tile.rows.end <= output.height
+}
+
+// Whether a region is the output cells of a tile's grains.
+spec fn is_under(region: Region, layout: Layout, tile: Region) -> Bool {
+  output = layout.output_shape()
+  region.columns.start == tile.columns.start * layout.grain.width
+    and region.columns.end == min(tile.columns.end * layout.grain.width, output.width)
+    and region.rows.start == tile.rows.start * layout.grain.height
+    and region.rows.end == min(tile.rows.end * layout.grain.height, output.height)
 }
 
 // Whether a grid holds all that the tile needs of a stage, fully computed.
@@ -83,13 +92,16 @@ proof fn window_is_needed(workspace: Workspace, index: Size, read: Read, x: Int,
   scale = layout.program.stages[read.source].scale
   output_scale = layout.program.stages[layout.program.output_index()].scale
   area = meaning.window(layout.program, inputs, read, x, y)
-  prove source.covers(reader, read) and source.is_for(layout.program, inputs.shape, read.source)
+  prove source.covers(reader, read)
+    and source.is_for(layout.program, inputs.shape, layout.grain, read.source)
   prove area.width == source.shape.width and area.height == source.shape.height
   borders.starts_on_grid(
-    tile.columns.start, source.columns.step, scale.width, output_scale.width, inputs.shape.width,
+    tile.columns.start, source.columns.step, scale.width, layout.grain.width, output_scale.width,
+    inputs.shape.width,
   )
   borders.starts_on_grid(
-    tile.rows.start, source.rows.step, scale.height, output_scale.height, inputs.shape.height,
+    tile.rows.start, source.rows.step, scale.height, layout.grain.height, output_scale.height,
+    inputs.shape.height,
   )
   prove every u in area.left..area.right {
     source.columns.has(tile.columns, area.width, meaning.nearest(u, area.width))
@@ -127,8 +139,11 @@ spec fn Workspace.bytes(self) -> Int {
 proof fn fits_estimate(workspace: Workspace, plan: Plan) {
   require identical(workspace.layout, plan.layout), workspace.step < plan.layout.slots.size
   require workspace.buffers.size == plan.layout.slots.size
-  require workspace.tile.columns.end - workspace.tile.columns.start <= plan.tile.width
-  require workspace.tile.rows.end - workspace.tile.rows.start <= plan.tile.height
+
+  spec full = plan.layout.in_grains(plan.tile)
+
+  require workspace.tile.columns.end - workspace.tile.columns.start <= full.width
+  require workspace.tile.rows.end - workspace.tile.rows.start <= full.height
   require every index, buffer in workspace.buffers {
     if buffer is some(grid) {
       plan.layout.is_held(index, workspace.step) and workspace.is_complete(index, grid)
@@ -141,7 +156,7 @@ proof fn fits_estimate(workspace: Workspace, plan: Plan) {
     bytes_of(workspace.buffers[index]) <= plan.layout.share(index, workspace.step, plan.tile)
   } by {
     if workspace.buffers[index] is some(grid) {
-      borders.fits_capacity(plan.layout.needs[index], grid.region, workspace.tile, plan.tile)
+      borders.fits_capacity(plan.layout.needs[index], grid.region, workspace.tile, full)
     }
   }
 
@@ -150,8 +165,9 @@ proof fn fits_estimate(workspace: Workspace, plan: Plan) {
 
 // Whether a tile has the plan's size, and none of its regions is cut off by an edge.
 spec fn is_full(plan: Plan, tile: Region) -> Bool {
-  tile.columns.end - tile.columns.start == plan.tile.width
-    and tile.rows.end - tile.rows.start == plan.tile.height
+  full = plan.layout.in_grains(plan.tile)
+  tile.columns.end - tile.columns.start == full.width
+    and tile.rows.end - tile.rows.start == full.height
     and every need in plan.layout.needs { need.is_clear_of_edges(tile) }
 }
 
@@ -171,7 +187,12 @@ proof fn fills_estimate(workspace: Workspace, plan: Plan) {
       bytes_of(workspace.buffers[index]) == plan.layout.share(index, workspace.step, plan.tile)
     } by {
       if workspace.buffers[index] is some(grid) {
-        borders.fills_capacity(plan.layout.needs[index], grid.region, workspace.tile, plan.tile)
+        borders.fills_capacity(
+          plan.layout.needs[index],
+          grid.region,
+          workspace.tile,
+          plan.layout.in_grains(plan.tile),
+        )
       }
     }
   }

@@ -1,0 +1,51 @@
+// The grain is the smallest rectangle of output cells that's also a whole number of cells of every
+// stage. Tiles are made of whole grains, so that none cuts through a coarse cell.
+import ./geometry { Shape, Side }
+import ./program { Program }
+
+pub data TooLarge {}
+
+pub TooLarge is Shown {
+  fn text(self) -> Text {
+    limit = geometry.max_side.with_commas()
+    "the grain is more than {limit} input cells a side, so the formulas can't be tiled"
+  }
+}
+
+// Whether a rectangle of this many input cells is a whole number of cells of every stage.
+pub spec fn is_whole(program: Program, width: Int, height: Int) -> Bool {
+  every stage in program.stages {
+    width % stage.scale.width == 0 and height % stage.scale.height == 0
+  }
+}
+
+// Whether a rectangle of output cells is the grain.
+pub spec fn is_grain(grain: Shape, program: Program) -> Bool {
+  scale = program.stages[program.output_index()].scale
+  (width, height) = (grain.width * scale.width, grain.height * scale.height)
+  is_whole(program, width, height) and every other: Shape {
+    if is_whole(program, other.width, other.height) {
+      width <= other.width and height <= other.height
+    }
+  }
+}
+
+// Returns the grain, in output cells.
+pub fn find(program: Program) -> Shape {
+  claim if succeeds { is_grain(result, program) }
+
+  // It's refused just when it's more than a billion input cells a side.
+  claim fails == every other: Shape { not is_whole(program, other.width, other.height) }
+
+  var common = Shape { width: 1, height: 1 }
+  for stage in program.stages {
+    common = Shape {
+      width: least_multiple(common.width, stage.scale.width) else fail TooLarge {},
+      height: least_multiple(common.height, stage.scale.height) else fail TooLarge {},
+    }
+  }
+
+  common.reduced_by(program.stages[program.output_index()].scale)
+}
+
+fn least_multiple(a: Side, b: Side) -> Side? { Side.of(a / a.gcd(b) * b) }
