@@ -17,9 +17,13 @@ pub fn print(plan: Plan) -> Text {
   }
 
   if not text.is_empty() { text.add("\n") }
-  output = layout.output_shape()
-  text.add("for y0, y1 in tiles({output.height}, {plan.tile.height}):\n")
-  text.add("  for x0, x1 in tiles({output.width}, {plan.tile.width}):\n")
+  if layout.has_coarse_grain() {
+    text.add("# x0, x1, y0 and y1 count grains of {layout.grain}.\n")
+  }
+
+  (output, tile) = (layout.in_grains(layout.output_shape()), layout.in_grains(plan.tile))
+  text.add("for y0, y1 in tiles({output.height}, {tile.height}):\n")
+  text.add("  for x0, x1 in tiles({output.width}, {tile.width}):\n")
   for fill in outline.loops(plan) { text.add(loop_code(layout, fill)) }
 
   name = name_of(layout, layout.program.output_index())
@@ -40,7 +44,13 @@ fn loop_code(layout: Layout, fill: Loop) -> Text {
 }
 
 fn range_code(range: Range, first: Str, last: Str) -> Text {
-  bounds = "{linear(range.step, first, range.start)}, {linear(range.step, last, range.end)}"
+  end = if range.parts == 1 {
+    linear(range.step, last, range.end)
+  } else {
+    "{divided(range.step, last, range.end - 1, range.parts)} + 1"
+  }
+
+  bounds = "{divided(range.step, first, range.start, range.parts)}, {end}"
   match range.edge {
     :missing => "clip({bounds}, {range.side})"
     :nearest => "range({bounds})"
@@ -51,6 +61,12 @@ fn linear(factor: Int, variable: Str, offset: Int) -> Text {
   product = if factor == 1 { "{variable}" } else { "{factor}*{variable}" }
   if offset == 0 { return product }
   "{product} {if offset < 0 { "-" } else { "+" }} {offset.abs()}"
+}
+
+fn divided(factor: Int, variable: Str, offset: Int, divisor: Int) -> Text {
+  dividend = linear(factor, variable, offset)
+  if divisor == 1 { return dividend }
+  if offset == 0 { "{dividend} // {divisor}" } else { "({dividend}) // {divisor}" }
 }
 
 fn stage_code(layout: Layout, index: Size) -> Text {
@@ -134,7 +150,7 @@ fn read_code(layout: Layout, index: Size, position: Size) -> Code {
 fn one_cell_code(layout: Layout, source: Size, columns: Shift, rows: Shift) -> Code {
   var coordinates = List<Text>(), tests = List<Text>()
   for (axis, shift) in [("x", columns), ("y", rows)] {
-    var at = linear(1, axis, shift.offset)
+    var at = divided(1, axis, shift.offset, shift.parts)
     match shift.guard {
       :unneeded => {}
       :not_negative => tests.push("{at} >= 0")

@@ -35,6 +35,34 @@ test "each buffer is filled over its region, and freed after its last reader" {
     """
 }
 
+test "with a grain, the loops over tiles count grains" {
+  layout = layout_of("b = sum(a by 3x1)\nc = spread(b by 3x1)\nd = c[-1, 0]")
+  expect print(Plan(layout, Shape { width: 10, height: 8 }, 3000)) == """
+    def c(x, y): return b[x // 3, y]  # inlined
+
+    # x0, x1, y0 and y1 count grains of 3x1.
+    for y0, y1 in tiles(40, 8):
+      for x0, x1 in tiles(34, 4):
+        a = buffer(15, 8)
+        for y in clip(y0, y1, 40):
+          for x in clip(3*x0 - 3, 3*x1, 100):
+            a[x, y] = load("a", x, y)
+        b = buffer(5, 8)
+        for y in clip(y0, y1, 40):
+          for x in clip(x0 - 1, x1, 34):
+            b[x, y] = sum(a[u, v] for v in clip(y, y + 1, 40) for u in clip(3*x, 3*x + 3, 100))
+        del a
+        d = buffer(12, 8)
+        for y in clip(y0, y1, 40):
+          for x in clip(3*x0, 3*x1, 100):
+            d[x, y] = c(x - 1, y) if x - 1 >= 0 else missing
+        del b
+        store(d)
+        del d
+
+    """
+}
+
 test "a read says what it does at the edge" {
   expect code_of("a[2, -1]") == "a[x + 2, y - 1] if x + 2 < 100 and y - 1 >= 0 else missing"
   expect code_of("a[0, 3, nearest]") == "a[x, nearest(y + 3, 40)]"

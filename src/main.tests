@@ -121,6 +121,24 @@ test "spread brings a coarse grid back to fine cells" with scenarios {
   })
 }
 
+test "plans and refusals give the tile in whole grains" with scenarios {
+  with_tool(() => {
+    blocks = "idle = mean(a by 7)\np = max(a by 4x2)\nq = min(a by 6x3)"
+    write_file("f", "input a\n{blocks}\nd = spread(p by 4x2) - spread(q by 6x3)\n")
+    expect run_command("plan f 1000x1000 --budget 1MB --tile 13").stdout.starts_with("""
+      Inputs of 1000x1000 give an output of 1000x1000, in 2,352 tiles of 24x18.
+      The grain is 12x6, so that no tile cuts through a coarse cell.
+
+      """)
+
+    warning = "warning: the output doesn't use `idle`\ntiles:"
+    expect run_command("plan f 1000x1000 --budget 339") == refusal(
+      3,
+      "{warning} a tile of 12x6 needs 340 bytes, but the budget is 339; {no_tile_fits}",
+    )
+  })
+}
+
 test "a grain that's too large is refused, except by whole" with scenarios {
   with_tool(() => {
     coarse = "b = max(a by 30000)\nc = max(b by 30000)\nd = spread(c by 30000)"

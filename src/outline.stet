@@ -9,19 +9,34 @@ import ./geometry { Region, Shape, Side, Span }
 import ./grid { Inputs }
 import ./meaning
 import ./plan { Layout, Plan }
-import ./program { Edge, Program, Reach, Read }
+import ./program { Edge, Program, Reach, Read, Step }
 
-// The coordinates from `step * first + start` up to `step * last + end`. With a missing edge
-// they're clipped to the grid, and otherwise each stands for the nearest one that's on it.
-pub data Range { step: Int, start: Int, end: Int, side: Side, edge: Edge = :missing }
+// The coordinates from `step * first + start` up to `step * last + end`, or if each cell is split
+// into `parts`, those of the cells that have these parts. With a missing edge they're clipped to
+// the grid, and otherwise each stands for the nearest one that's on it.
+pub data Range {
+  step: Int,
+  parts: Step = 1,
+  start: Int,
+  end: Int,
+  side: Side,
+  edge: Edge = :missing,
+}
 
-spec fn Range.bound(self, at: Int, offset: Int) -> Int {
-  unclipped = @step * at + offset
+spec fn Range.start_at(self, first: Int) -> Int {
+  @bound((@step * first + @start).floor_div(@parts))
+}
+
+spec fn Range.end_at(self, last: Int) -> Int {
+  @bound((@step * last + @end - 1).floor_div(@parts) + 1)
+}
+
+spec fn Range.bound(self, unclipped: Int) -> Int {
   if @edge is :missing { max(0, min(unclipped, @side)) } else { unclipped }
 }
 
 spec fn Range.gives(self, span: Span, tile: Span) -> Bool {
-  span.start == @bound(tile.start, @start) and span.end == @bound(tile.end, @end)
+  span.start == @start_at(tile.start) and span.end == @end_at(tile.end)
 }
 
 // Makes a buffer for a stage and fills it, and then frees the buffers of some earlier stages.
@@ -113,14 +128,15 @@ pub proof fn same_buffers_are_held(plan: Plan, current: Loop, index: Size) {
   prove index == plan.layout.program.output_index() or slot.last_use > index
 }
 
-// A coordinate that's moved by an offset, and what's done in case that leaves the grid.
-pub data Shift { offset: Int, guard: Guard }
+// A coordinate that's moved by an offset and divided by `parts`, and what's done in case that
+// leaves the grid.
+pub data Shift { offset: Int, parts: Step, guard: Guard }
 
 pub type Guard = unneeded | not_negative | below(Side) | nearest(Side)
 
 // The coordinate that's read. It's none if a test fails, which gives a missing cell.
 spec fn Shift.from(self, at: Int) -> Int? {
-  moved = at + @offset
+  moved = (at + @offset).floor_div(@parts)
   match @guard {
     :unneeded => moved
     :not_negative => if moved >= 0 { moved } else { none }
@@ -143,10 +159,10 @@ spec fn Access.value(self, program: Program, inputs: Inputs, source: Size, x: In
         source,
         width: columns.side,
         height: rows.side,
-        left: columns.bound(x, columns.start),
-        right: columns.bound(x, columns.end),
-        top: rows.bound(y, rows.start),
-        bottom: rows.bound(y, rows.end),
+        left: columns.start_at(x),
+        right: columns.end_at(x),
+        top: rows.start_at(y),
+        bottom: rows.end_at(y),
       }
 
       arithmetic.reduce(reducer, meaning.rows_above(program, inputs, area, area.bottom))
@@ -180,7 +196,6 @@ pub fn access(layout: Layout, index: Size, position: Size) -> Access {
   read = layout.program.stages[index].reads[position]
   Shape { width, height } = layout.needs[read.source].shape
   proof windows_have_shape(layout, read)
-  if read.columns.parts > 1 or read.rows.parts > 1 { panic("a spread can't be printed yet") }
   if not read.is_one_cell() {
     return :window(
       read.reducer,
@@ -189,24 +204,24 @@ pub fn access(layout: Layout, index: Size, position: Size) -> Access {
     )
   }
 
-  prove layout.needs[index].shape == layout.needs[read.source].shape
-  columns = shift(read.columns.low, read.edge, width)
-  rows = shift(read.rows.low, read.edge, height)
-  proof one_cell_is_right(layout, read, columns, rows)
+  columns = shift(read.columns, read.edge, width)
+  rows = shift(read.rows, read.edge, height)
+  proof one_cell_is_right(layout, read, layout.needs[index].shape, columns, rows)
   :one_cell(columns, rows)
 }
 
 fn window_range(reach: Reach, edge: Edge, side: Side) -> Range {
-  Range { step: reach.step, start: reach.low, end: reach.high + 1, side, edge }
+  Range { step: reach.step, parts: reach.parts, start: reach.low, end: reach.high + 1, side, edge }
 }
 
-fn shift(offset: Int, edge: Edge, side: Side) -> Shift {
+fn shift(reach: Reach, edge: Edge, side: Side) -> Shift {
   // No access of one cell is ever off the grid.
-  claim every at in 0..side {
+  claim every at in 0..side * reach.parts {
     if result.from(at) is some(moved) { 0 <= moved < side }
   }
 
-  if offset == 0 { return Shift { offset, guard: :unneeded } }
-  if edge is :nearest { return Shift { offset, guard: :nearest(side) } }
-  Shift { offset, guard: if offset < 0 { :not_negative } else { :below(side) } }
+  Reach { low: offset, parts, .. } = reach
+  if offset == 0 { return Shift { offset, parts, guard: :unneeded } }
+  if edge is :nearest { return Shift { offset, parts, guard: :nearest(side) } }
+  Shift { offset, parts, guard: if offset < 0 { :not_negative } else { :below(side) } }
 }

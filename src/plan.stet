@@ -39,6 +39,8 @@ pub fn Layout.new(take program: Program, input_shape: Shape, overrides: Override
 
 pub fn Layout.output_shape(self) -> Shape { @needs[@program.output_index()].shape }
 
+pub fn Layout.has_coarse_grain(self) -> Bool { @grain != Shape { width: 1, height: 1 } }
+
 // The grains that it takes to cover this many output cells.
 pub fn Layout.in_grains(self, shape: Shape) -> Shape { shape.reduced_by(@grain) }
 

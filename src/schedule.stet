@@ -158,7 +158,9 @@ fn place(stage: Stage, reuse: Reuse, overrides: Overrides) -> Placement {
 // Whether two cells of the reader can read the same cell.
 fn rereads(read: Read) -> Bool {
   [read.columns, read.rows].any(reach => {
-    reach.high - reach.low >= reach.step or (read.edge is :nearest and reach.low != 0)
+    reach.parts > 1
+      or reach.high - reach.low >= reach.step
+      or (read.edge is :nearest and reach.low != 0)
   })
 }
 

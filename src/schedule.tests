@@ -25,6 +25,14 @@ test "a copy is inlined, and a reduction is buffered" {
   expect placed("b = mean(a by 2)\nc = b + 1") == [:reduction]
 }
 
+test "a cell that feeds several finer ones is read more than once, and a spread is a copy" {
+  coarse = "b = sum(a by 2)\nc = b + 1"
+  expect placed("{coarse}\nd = spread(c by {each("2", "1x2", "2x1")})") == [:reduction, :reread]
+  expect placed("{coarse}\nd = spread(c by 1)") == [:reduction, :read_once]
+  expect placed("{coarse}\nd = spread(c by 2)\ne = d * d") == [:reduction, :reread, :plain_copy]
+  expect placed("{coarse}\nd = spread(c by 2) + 1\ne = d * d") == [:reduction, :reread, :reread]
+}
+
 test "an override also changes how often earlier stages are read" {
   formulas = "b = a + 1\nc = b * 2\nd = sum(c[-1..1, 0])"
   expect placed(formulas) == [:read_once, :reread]

@@ -16,20 +16,22 @@ proof fn windows_have_shape(layout: Layout, read: Read) {
   }
 }
 
-proof fn one_cell_is_right(layout: Layout, read: Read, columns: Shift, rows: Shift) {
+proof fn one_cell_is_right(layout: Layout, read: Read, reader: Shape, columns: Shift, rows: Shift) {
   require read.source < layout.needs.size, read.is_one_cell()
 
   spec shape = layout.needs[read.source].shape
 
-  require columns == shift(read.columns.low, read.edge, shape.width)
-  require rows == shift(read.rows.low, read.edge, shape.height)
+  require reader.width <= shape.width * read.columns.parts
+  require reader.height <= shape.height * read.rows.parts
+  require columns == shift(read.columns, read.edge, shape.width)
+  require rows == shift(read.rows, read.edge, shape.height)
 
-  claim Access.one_cell(columns, rows).is_right(layout, read, shape)
+  claim Access.one_cell(columns, rows).is_right(layout, read, reader)
 
   windows_have_shape(layout, read)
   prove every inputs: Inputs {
-    every y in 0..shape.height {
-      every x in 0..shape.width {
+    every y in 0..reader.height {
+      every x in 0..reader.width {
         if inputs.shape == layout.input_shape {
           Access.one_cell(columns, rows).value(layout.program, inputs, read.source, x, y)
             == meaning.reduction(layout.program, inputs, read, x, y)
