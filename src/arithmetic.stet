@@ -109,6 +109,29 @@ pub spec fn reduce(reducer: Reducer, window: [Cell]) -> Cell {
   })
 }
 
+// Twice a coarse cell's weight along one axis, which is its side less the distance between its
+// center and the fine cell's. A partial block has the center of a full one.
+pub spec fn weight(side: Int, fine: Int, coarse: Int) -> Int {
+  2 * side - magnitude((2 * coarse + 1) * side - (2 * fine + 1))
+}
+
+// The value of `blend`, for a fine cell that lies in `own` and reads cells with these weights.
+pub spec fn blend(own: Cell, read: [Cell], weights: [Int]) -> Cell {
+  if own is :missing { return :missing }
+  if read.has(:overflow) { return :overflow }
+  exact(rounded(weighted_total(read, weights), present_weight(read, weights)))
+}
+
+pub spec fn weighted_total(read: [Cell], weights: [Int]) -> Int {
+  range_list(0, read.size)
+    .sum(at => if read[at] is :number(value) { value * (weights.get(at) else 0) } else { 0 })
+}
+
+pub spec fn present_weight(read: [Cell], weights: [Int]) -> Int {
+  range_list(0, read.size)
+    .sum(at => if read[at] is :number(_) { weights.get(at) else 0 } else { 0 })
+}
+
 // The whole number that's nearest to `total / count`, or of two, the one that's further from zero.
 pub spec fn rounded(total: Int, count: Int) -> Int {
   claim if count > 0 {

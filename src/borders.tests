@@ -41,6 +41,12 @@ test "a border of fine cells takes in each coarse cell that it touches" {
   expect border("{spread}\nd = c + a[-1, 1]") == [1, 0, 0, 1]
 }
 
+test "a blend needs one more coarse cell on each side that it splits" {
+  expect border("b = mean(a by 4x3)\nc = blend(b by 4x3)") == [4, 4, 3, 3]
+  expect border("b = mean(a by 4x3)\nc = blend(b by 4x1)") == [4, 4, 0, 0]
+  expect border("b = mean(a by 4x3)\nc = blend(b by 4x3)\nd = sum(c[-2..3, -2..3])") == [4, 8, 3, 6]
+}
+
 test "nearest only stretches a region to the first cell of each grain" {
   expect border("b = a[-7, 7, nearest]\nc = sum(b by 4)\nd = spread(c by 4)") == [7, -3, 0, 7]
 }

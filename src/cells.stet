@@ -194,6 +194,25 @@ pub fn Tally.reduce(self, reducer: Reducer) -> Cell {
   }
 }
 
+// The value of `blend`, at a fine cell that lies in `own`, which is one of the cells that are
+// `read`.
+pub fn blend(own: Cell, read: [Cell], weights: [Int]) -> Cell {
+  require weights.size == read.size
+  claim result == arithmetic.blend(own, read, weights)
+
+  if own is :missing { return :missing }
+  if read.has(:overflow) { return :overflow }
+  var total = 0, total_weight = 0
+  for index, cell in read {
+    if cell is :number(value) {
+      total += weights[index] * value
+      total_weight += weights[index]
+    }
+  }
+
+  of_int(rounded_quotient(total, total_weight))
+}
+
 // Rounds halves away from zero, so that smoothing favors neither uplift nor subsidence.
 fn rounded_quotient(total: Int, count: Size) -> Int {
   require count > 0

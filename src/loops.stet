@@ -139,10 +139,14 @@ fn read_code(layout: Layout, index: Size, position: Size) -> Code {
   source = layout.program.stages[index].reads[position].source
   match outline.access(layout, index, position) {
     :one_cell(columns, rows) => one_cell_code(layout, source, columns, rows)
-    :window(reducer, columns, rows) => {
+    :window(combiner, columns, rows) => {
       cell = cell_code(layout, source, kept_on_grid("u", columns), kept_on_grid("v", rows))
       (vs, us) = (range_code(rows, "y", "y"), range_code(columns, "x", "x"))
-      Code { text: "{reducer.name}({cell} for v in {vs} for u in {us})" }
+      window = "{cell} for v in {vs} for u in {us}"
+      match combiner {
+        :reduce(reducer) => Code { text: "{reducer.name}({window})" }
+        :blend => Code { text: "blend(x, y, {columns.parts}, {rows.parts}, \{(u, v): {window}})" }
+      }
     }
   }
 }
@@ -177,7 +181,7 @@ fn cell_code(layout: Layout, index: Size, x: Str, y: Str) -> Text {
 
 const own_words = """
   x y u v x0 x1 y0 y1 tiles buffer clip range nearest load store
-  missing mean sum min max count abs is_missing fill least greatest
+  missing mean sum min max count abs is_missing fill least greatest blend
   """
 
 // Python's syntax doesn't let these be assigned to.

@@ -70,6 +70,12 @@ test "a read says what it does at the edge" {
     == "min(a[nearest(u, 100), nearest(v, 40)] for v in range(y, y + 1) for u in range(x - 1, x + 2))"
 }
 
+test "a blend shows the coarse cells that it reads" {
+  (vs, us) = ("clip(y, y + 1, 40)", "clip((x - 2) // 4, (x + 2) // 4 + 1, 25)")
+  expect stage_code(layout_of("blend = sum(a by 4x1)\nc = blend(blend by 4x1)"), 2)
+    == "blend(x, y, 4, 1, \{(u, v): blend_[u, v] for v in {vs} for u in {us}})"
+}
+
 test "parentheses are kept where they matter" {
   expect code_of("((a + 1)) * k - (3 - 4) + (5 * 6)") == "(a[x, y] + 1) * -2 - (3 - 4) + 5 * 6"
   expect code_of("(a < 1) == (not 2 or 3)") == "(a[x, y] < 1) == (not 2 or 3)"

@@ -2,7 +2,7 @@
 // use this. Both ways of running a program are proved to give these cells.
 import ./arithmetic
 import ./cells { Cell }
-import ./geometry
+import ./geometry { Shape }
 import ./grid { Grid, Inputs }
 import ./program { Edge, Expr, Program, Reach, Read }
 
@@ -143,7 +143,7 @@ pub spec data Window {
 }
 
 pub spec fn window(program: Program, inputs: Inputs, read: Read, x: Int, y: Int) -> Window {
-  scale = program.stages.get(read.source)?.scale else geometry.Shape { width: 1, height: 1 }
+  scale = program.stages.get(read.source)?.scale else Shape { width: 1, height: 1 }
   width = (inputs.shape.width + scale.width - 1) / scale.width
   height = (inputs.shape.height + scale.height - 1) / scale.height
   Window {
@@ -175,7 +175,58 @@ pub spec fn reduction(program: Program, inputs: Inputs, read: Read, x: Int, y: I
   decreases (read.source + 1, 2, 0)
 
   area = window(program, inputs, read, x, y)
-  arithmetic.reduce(read.reducer, rows_above(program, inputs, area, area.bottom))
+  match read.combiner {
+    :reduce(reducer) => arithmetic.reduce(reducer, rows_above(program, inputs, area, area.bottom))
+    :blend => blended(program, inputs, area, read.parts(), x, y)
+  }
+}
+
+// A fine cell's blend of a window that's at most 2x2, whose cells each cover `sides` fine ones.
+pub spec fn blended(
+  program: Program,
+  inputs: Inputs,
+  area: Window,
+  sides: Shape,
+  x: Int,
+  y: Int,
+) -> Cell {
+  decreases (max(area.source, 0) + 1, 1, 0)
+
+  Window { left, top, .. } = area
+  own = cell(program, inputs, area.source, x / sides.width, y / sides.height)
+  read = [
+    cell_in(program, inputs, area, left, top),
+    cell_in(program, inputs, area, left + 1, top),
+    cell_in(program, inputs, area, left, top + 1),
+    cell_in(program, inputs, area, left + 1, top + 1),
+  ]
+
+  arithmetic.blend(own, read, weights(sides, left, top, x, y))
+}
+
+// The weights of the 2x2 coarse cells from (`left`, `top`), in reading order.
+pub spec fn weights(sides: Shape, left: Int, top: Int, x: Int, y: Int) -> [Int] {
+  [
+    weight(sides, left, top, x, y),
+    weight(sides, left + 1, top, x, y),
+    weight(sides, left, top + 1, x, y),
+    weight(sides, left + 1, top + 1, x, y),
+  ]
+}
+
+spec fn weight(sides: Shape, u: Int, v: Int, x: Int, y: Int) -> Int {
+  arithmetic.weight(sides.width, x, u) * arithmetic.weight(sides.height, y, v)
+}
+
+// A cell that's outside the window isn't read, and is skipped as a missing one is.
+pub spec fn cell_in(program: Program, inputs: Inputs, area: Window, u: Int, v: Int) -> Cell {
+  decreases (max(area.source, 0) + 1, 0, 0)
+
+  if area.left <= u < area.right and area.top <= v < area.bottom {
+    cell(program, inputs, area.source, u, v)
+  } else {
+    :missing
+  }
 }
 
 // The cells of a window's rows above `v`, in reading order.

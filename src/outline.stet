@@ -9,7 +9,7 @@ import ./geometry { Region, Shape, Side, Span }
 import ./grid { Inputs }
 import ./meaning
 import ./plan { Layout, Plan }
-import ./program { Edge, Program, Reach, Read, Step }
+import ./program { Combiner, Edge, Program, Reach, Read, Step }
 
 // The coordinates from `step * first + start` up to `step * last + end`, or if each cell is split
 // into `parts`, those of the cells that have these parts. With a missing edge they're clipped to
@@ -146,7 +146,7 @@ spec fn Shift.from(self, at: Int) -> Int? {
 }
 
 // How the loops read a source. Each case has its columns first, and then its rows.
-pub type Access = one_cell(Shift, Shift) | window(Reducer, Range, Range)
+pub type Access = one_cell(Shift, Shift) | window(Combiner, Range, Range)
 
 spec fn Access.value(self, program: Program, inputs: Inputs, source: Size, x: Int, y: Int) -> Cell {
   match self {
@@ -154,7 +154,7 @@ spec fn Access.value(self, program: Program, inputs: Inputs, source: Size, x: In
       (some(u), some(v)) = (columns.from(x), rows.from(y)) else return :missing
       meaning.cell(program, inputs, source, u, v)
     }
-    :window(reducer, columns, rows) => {
+    :window(combiner, columns, rows) => {
       area = meaning.Window {
         source,
         width: columns.side,
@@ -165,7 +165,18 @@ spec fn Access.value(self, program: Program, inputs: Inputs, source: Size, x: In
         bottom: rows.end_at(y),
       }
 
-      arithmetic.reduce(reducer, meaning.rows_above(program, inputs, area, area.bottom))
+      match combiner {
+        :reduce(reducer) =>
+          arithmetic.reduce(reducer, meaning.rows_above(program, inputs, area, area.bottom))
+        :blend => meaning.blended(
+          program,
+          inputs,
+          area,
+          Shape { width: columns.parts, height: rows.parts },
+          x,
+          y,
+        )
+      }
     }
   }
 }
@@ -198,7 +209,7 @@ pub fn access(layout: Layout, index: Size, position: Size) -> Access {
   proof windows_have_shape(layout, read)
   if not read.is_one_cell() {
     return :window(
-      read.reducer,
+      read.combiner,
       window_range(read.columns, read.edge, width),
       window_range(read.rows, read.edge, height),
     )

@@ -184,11 +184,11 @@ fn Parser.call(edit self, function: Str, start: Size) -> Expr {
 
     read = if @eat("by") { @block(source) } else { @window(source) }
     @require_token(")")
-    return @add_read(Read { ..read, reducer }, source_start)
+    return @add_read(Read { ..read, combiner: :reduce(reducer) }, source_start)
   }
 
   match function {
-    "spread" => @refinement(function, start)
+    "spread" | "blend" => @refinement(function, start)
     "abs" => :unary(:abs, @expression_before(")"))
     "is_missing" => :unary(:is_missing, @expression_before(")"))
     "fill" => :fill(@expression_before(","), @expression_before(")"))
@@ -198,7 +198,7 @@ fn Parser.call(edit self, function: Str, start: Size) -> Expr {
   }
 }
 
-// Parses the rest of `spread(c by 4)`.
+// Parses the rest of `spread(c by 4)` or `blend(c by 4x2)`.
 fn Parser.refinement(edit self, function: Str, start: Size) -> Expr {
   source_start = @next_offset()
   name = @name("the name of a grid")
@@ -209,7 +209,14 @@ fn Parser.refinement(edit self, function: Str, start: Size) -> Expr {
 
   (width, height) = @sides()
   @require_token(")")
-  read = Read { source, columns: Reach { parts: width }, rows: Reach { parts: height } }
+
+  // A blend by 1 reads nothing but its own cell, so it's a copy like the spread.
+  read = if function == "spread" or width * height == 1 {
+    Read { source, columns: Reach { parts: width }, rows: Reach { parts: height } }
+  } else {
+    Read { source, columns: Reach.of_blend(width), rows: Reach.of_blend(height), combiner: :blend }
+  }
+
   @add_read(read, source_start)
 }
 

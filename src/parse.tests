@@ -33,7 +33,12 @@ test "cells, windows and blocks are all reads" {
   expect last_stage("c = a + b[2, -1] + sum(b[-1..+1, 0, nearest])").reads == [
     Read { source: 0 },
     Read { source: 1, columns: Reach { low: 2, high: 2 }, rows: Reach { low: -1, high: -1 } },
-    Read { source: 1, columns: Reach { low: -1, high: 1 }, edge: :nearest, reducer: :sum },
+    Read {
+      source: 1,
+      columns: Reach { low: -1, high: 1 },
+      edge: :nearest,
+      combiner: :reduce(:sum),
+    },
   ]
 
   coarse = last_stage("c = mean(a by 3)\nd = min(c by 4x2)")
@@ -67,8 +72,8 @@ test "a function reduces the cells that are spelled out, and is refused with non
     expect mistake(stages).contains("`{reducer}` needs a window")
     expect mistake("{stages}\nout = a") == mistake(stages)
   } else {
-    Read { columns, rows, reducer: found, .. } = last_stage(stages).reads[0]
-    expect found == reducer
+    Read { columns, rows, combiner, .. } = last_stage(stages).reads[0]
+    expect combiner == :reduce(reducer)
     expect (columns.high - columns.low + 1) * (rows.high - rows.low + 1) == cell_count
   }
 }
@@ -102,7 +107,7 @@ test "mixing resolutions is a mistake, which says how to match them" {
 }
 
 test "a finer grid needs sides that leave whole input cells, even if it isn't used" {
-  (function, rest) = ("spread", each("", "\nout = a"))
+  (function, rest) = (each("spread", "blend"), each("", "\nout = a"))
   coarse = "c = mean(a by 4x6)\nd = {function}"
   needs_by = "3:5: `{function}` needs `by`, as in {function}(c by 4)"
   expect mistake("{coarse}({each("c", "c[0, 0]", "c 4", "c + 1")}){rest}") == needs_by
@@ -117,6 +122,7 @@ test "a finer grid needs sides that leave whole input cells, even if it isn't us
 }
 
 expect last_stage("spread = sum(a by 2)\nblend = spread(spread by 2)").name == "blend"
+expect last_stage("blend = sum(a by 2)\nspread = blend(blend by 2)").name == "spread"
 
 test "each limit is enforced" {
   expect mistake("c = a[30001, 0]") == "2:7: expected a whole number from -30,000 to 30,000"

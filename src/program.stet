@@ -1,6 +1,6 @@
 // A formula file, once it's parsed: a list of stages, each of which reads only earlier ones.
 import ./cells { Binary, Cell, Reducer, Unary }
-import ./geometry { Shape, Side, Span }
+import ./geometry { Region, Shape, Side, Span }
 
 // This keeps a window small enough that the sum of its cells fits in an Int.
 pub const max_reach = 30_000
@@ -10,27 +10,52 @@ pub type Step = Int where 1 <= it <= max_reach
 
 // Along one axis, each of a source's cells is split into `parts`, and the cell at `at` reads those
 // that have the parts from `at * step + low` to `at * step + high`, inclusive. A block's side is
-// its step, and a spread's is its parts. Both are 1 for a neighborhood.
+// its step, and a spread's or a blend's is its parts. Both are 1 for a neighborhood.
 pub data Reach { step: Step = 1, parts: Step = 1, low: Offset = 0, high: Offset = 0 }
   where low <= high
+
+// A blend's reach, if a coarse cell has this side. The cells whose centers are less than a side
+// from a fine cell's are those that have a part within half a side of it.
+pub fn Reach.of_blend(side: Step) -> Reach {
+  Reach { parts: side, low: -(side / 2), high: side / 2 }
+}
 
 // What a read finds past the edge of its source.
 pub type Edge = missing | nearest
 
-// Every use of another stage reduces a window of its cells. By default, the window is the one cell
+// How a read makes one cell from those of its window.
+pub type Combiner = reduce(Reducer) | blend
+
+// Every use of another stage combines a window of its cells. By default, the window is the one cell
 // at the same place, which is its own maximum.
 pub data Read {
   source: Size,
   columns: Reach = Reach {},
   rows: Reach = Reach {},
   edge: Edge = :missing,
-  reducer: Reducer = :max,
+  combiner: Combiner = :reduce(:max),
+}
+  where combiner is not :blend
+    or (edge is :missing
+      and columns == Reach.of_blend(columns.parts)
+      and rows == Reach.of_blend(rows.parts))
+
+// The reader's cells that one of the source's is split into.
+pub fn Read.parts(self) -> Shape { Shape { width: @columns.parts, height: @rows.parts } }
+
+// The cells that a blend reads for one fine cell, in a source of this shape.
+pub fn Read.area(self, x: Int, y: Int, source: Shape) -> Region {
+  Region {
+    columns: @columns.span(x, @edge, source.width),
+    rows: @rows.span(y, @edge, source.height),
+  }
 }
 
 // Whether the read just gives one cell of a source that has the reader's own scale, or a coarser
 // one.
 pub fn Read.is_one_cell(self) -> Bool {
-  @reducer is not :count
+  @combiner is :reduce(reducer)
+    and reducer is not :count
     and [@columns, @rows].all(reach => reach.step == 1 and reach.low == reach.high)
 }
 

@@ -33,6 +33,13 @@ test "a cell that feeds several finer ones is read more than once, and a spread 
   expect placed("{coarse}\nd = spread(c by 2) + 1\ne = d * d") == [:reduction, :reread, :reread]
 }
 
+test "a blend is more than a copy, unless it's by 1" {
+  coarse = "b = sum(a by 2)\nc = b + 1"
+  expect placed("{coarse}\nd = blend(c by 2)\ne = d * d") == [:reduction, :reread, :reread]
+  expect placed("{coarse}\nd = blend(c by 2)\ne = d + 1") == [:reduction, :reread, :read_once]
+  expect placed("{coarse}\nd = blend(c by 1)\ne = d + 1") == [:reduction, :read_once, :plain_copy]
+}
+
 test "an override also changes how often earlier stages are read" {
   formulas = "b = a + 1\nc = b * 2\nd = sum(c[-1..1, 0])"
   expect placed(formulas) == [:read_once, :reread]

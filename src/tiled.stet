@@ -1,6 +1,7 @@
 // Runs a plan's loops, one tile of the output at a time.
 part proofs/tiled
 
+import ./blend
 import ./borders
 import ./cells { Cell, Tally }
 import ./geometry { Region, Shape, Span }
@@ -179,6 +180,8 @@ fn Workspace.reduce(self, index: Size, read: Read, x: Int, y: Int) -> Cell {
   proved require @may_compute(index, x, y) and @layout.program.stages[index].reads.has(read)
   claim result == meaning.reduction(@layout.program, @inputs, read, x, y)
 
+  :reduce(reducer) = read.combiner else return @interpolate(index, read, x, y)
+
   // The edge is that of the source's whole grid, and never that of its buffer.
   Shape { width, height } = @layout.needs[read.source].shape
   columns = read.columns.span(x, read.edge, width)
@@ -203,7 +206,35 @@ fn Workspace.reduce(self, index: Size, read: Read, x: Int, y: Int) -> Cell {
     }
   }
 
-  tally.reduce(read.reducer)
+  tally.reduce(reducer)
+}
+
+fn Workspace.interpolate(self, index: Size, read: Read, x: Int, y: Int) -> Cell {
+  proved require @may_compute(index, x, y) and @layout.program.stages[index].reads.has(read)
+  proved require read.combiner is :blend
+  claim result == meaning.reduction(@layout.program, @inputs, read, x, y)
+
+  area = read.area(x, y, @layout.needs[read.source].shape)
+  proof window_is_needed(self, index, read, x, y)
+  (left, top) = (area.columns.start, area.rows.start)
+  corners = [
+    @fetch_in(read.source, area, left, top),
+    @fetch_in(read.source, area, left + 1, top),
+    @fetch_in(read.source, area, left, top + 1),
+    @fetch_in(read.source, area, left + 1, top + 1),
+  ]
+
+  blend.at(corners, area, read.parts(), x, y)
+}
+
+fn Workspace.fetch_in(self, index: Size, area: Region, x: Int, y: Int) -> Cell {
+  proved require @is_ready_for(@step)
+    and (if area.has(x, y) { @needs(index, x, y) })
+    and index < @step <= @layout.slots[index].last_use
+  claim result
+    == if area.has(x, y) { meaning.cell(@layout.program, @inputs, index, x, y) } else { :missing }
+
+  if area.has(x, y) { @fetch(index, x, y) } else { :missing }
 }
 
 fn Workspace.fetch(self, index: Size, x: Int, y: Int) -> Cell {

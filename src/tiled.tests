@@ -66,6 +66,8 @@ fn any_formula(names: [Text]) -> Text {
   sim.one_of([a, "{a} - {b}", "{a} * {b}", "fill({a}, {b})", "if {a} > 0 then {b} else -1"])
 }
 
+fn any_refinement() -> Text { sim.one_of(["spread", "blend"]) }
+
 fn any_divisor(number: Int) -> Int {
   sim.one_of(List.filled_by(number, index => index + 1).filter(each => number % each == 0))
 }
@@ -79,8 +81,8 @@ fn any_formulas() -> Text {
       (width, height) = (any_divisor(scale_x), any_divisor(scale_y))
       (scale_x, scale_y) = (scale_x / width, scale_y / height)
       sides = "by {width}x{height}"
-      formulas.add("s{index} = spread({names[names.size - 1]} {sides})")
-      formulas.add(" - 2 * spread({sim.one_of(names)} {sides})\n")
+      formulas.add("s{index} = {any_refinement()}({names[names.size - 1]} {sides})")
+      formulas.add(" - 2 * {any_refinement()}({sim.one_of(names)} {sides})\n")
       names.clear()
       if scale_x * scale_y == 1 { names.push("a") }
     } else if Sim.below(4) == 0 {

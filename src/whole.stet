@@ -1,7 +1,8 @@
 // Computes each stage over its whole grid, one after another. This is the plain way, which keeps a
 // copy of every stage, and gives the answer that tiling has to match.
+import ./blend
 import ./cells { Cell, Tally }
-import ./geometry { Shape }
+import ./geometry { Region, Shape }
 import ./grid { Grid, Inputs }
 import ./meaning
 import ./program { Expr, Program, Read }
@@ -85,6 +86,7 @@ fn reduce(program: Program, inputs: Inputs, earlier: [Grid], read: Read, x: Int,
   proved require are_right(program, inputs, earlier)
   claim result == meaning.reduction(program, inputs, read, x, y)
 
+  :reduce(reducer) = read.combiner else return interpolate(program, inputs, earlier, read, x, y)
   source = earlier[read.source]
   Shape { width, height } = program.shape_of(read.source, inputs.shape)
   columns = read.columns.span(x, read.edge, width)
@@ -103,5 +105,33 @@ fn reduce(program: Program, inputs: Inputs, earlier: [Grid], read: Read, x: Int,
     }
   }
 
-  tally.reduce(read.reducer)
+  tally.reduce(reducer)
+}
+
+fn interpolate(
+  program: Program,
+  inputs: Inputs,
+  earlier: [Grid],
+  read: Read,
+  x: Int,
+  y: Int,
+) -> Cell {
+  proved require are_right(program, inputs, earlier) and read.combiner is :blend
+  claim result == meaning.reduction(program, inputs, read, x, y)
+
+  source = earlier[read.source]
+  area = read.area(x, y, program.shape_of(read.source, inputs.shape))
+  (left, top) = (area.columns.start, area.rows.start)
+  corners = [
+    cell_in(source, area, left, top),
+    cell_in(source, area, left + 1, top),
+    cell_in(source, area, left, top + 1),
+    cell_in(source, area, left + 1, top + 1),
+  ]
+
+  blend.at(corners, area, read.parts(), x, y)
+}
+
+fn cell_in(source: Grid, area: Region, u: Int, v: Int) -> Cell {
+  if area.has(u, v) { source.at(u, v) } else { :missing }
 }

@@ -41,6 +41,38 @@ test "spread gives each cell the coarse one that it lies in, and restores the si
     == "4 4 4 4 . . . . 9 9"
 }
 
+test "blend weighs the nearest coarse cells by the distance to their centers" {
+  expect computed("b = max(a by 2x1)\nc = blend(b by 2x1)", "0 0 8 8 0 0") == "0 2 6 6 2 0"
+  expect computed("b = max(a by 1x3)\nc = blend(b by 1x3)", "0; 0; 0; 9") == "0; 0; 3; 6"
+  expect computed("b = max(a by 2)\nc = blend(b by 2)", "0 0 0; 0 0 0; 0 0 16")
+    == "0 0 0; 0 1 3; 0 3 9"
+  expect computed("b = blend(a by 1)", nine) == nine
+}
+
+test "blend rounds once, and halves away from zero" {
+  expect computed("b = max(a by 2x1)\nc = blend(b by 2x1)", "0 0 2 2") == "0 1 2 2"
+  expect computed("b = min(a by 2x1)\nc = blend(b by 2x1)", "0 0 -2 -2") == "0 -1 -2 -2"
+  expect computed("b = max(a by 2)\nc = blend(b by 2)", "0 0 2; 0 0 0; 0 0 0")
+    == "0 1 2; 0 0 1; 0 0 0"
+}
+
+test "blend skips a missing neighbor, and never fills a missing cell" {
+  expect computed("b = max(a by 2x1)\nc = blend(b by 2x1)", "4 4 . . 8 8") == "4 4 . . 8 8"
+}
+
+test "blend passes on an overflow that it reads, unless its own cell is missing" {
+  blended = "b = sum(a by 3x1)\nc = blend(b by 3x1)"
+  large = "2147483646 2147483646 9"
+  expect computed(blended, "1 2 3 {large}") fails grid_text.Overflow { x: 2, y: 0 }
+  expect computed("{blended}\nd = if a < 3 then c else 0", "1 2 3 {large}") == "6 6 0 0 0 0"
+  expect computed("{blended}\nd = if fill(a, 0) then 0 else c", ". . . {large}") == ". . . 0 0 0"
+}
+
+test "the largest blend of the largest cells is exact" {
+  cell = each("2147483646", "-2147483646")
+  expect computed("b = max(a by 30000)\nc = blend(b by 30000)", cell) == cell
+}
+
 test "each stage has its own edge, and isn't extended past it" {
   expect computed("b = fill(a, 0)\nc = b[1, 0]", "1 . 3") == "0 3 ."
   expect computed("b = a[1, 0]\nc = b[-1, 0]", "1 2 3") == ". 2 3"

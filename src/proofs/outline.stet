@@ -40,7 +40,9 @@ proof fn one_cell_is_right(layout: Layout, read: Read, reader: Shape, columns: S
     }
   } by {
     area = meaning.window(layout.program, inputs, read, x, y)
-    one_cell_is_its_own_reduction(layout.program, inputs, area, read.reducer)
+    if read.combiner is :reduce(reducer) {
+      one_cell_is_its_own_reduction(layout.program, inputs, area, reducer)
+    }
   }
 }
 
