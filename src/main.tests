@@ -121,6 +121,72 @@ test "spread brings a coarse grid back to fine cells" with scenarios {
   })
 }
 
+test "blend takes a broad trend out of a grid, at any resolution" with scenarios {
+  with_tool(() => {
+    expect_both_ways(
+      "regional = mean(a by 4x1)\nlocal = a - blend(regional by 4x1)",
+      "--budget 1KB --tile 3",
+      "  0   8  16  24  32  90  -2  56  64  72  80  88  96 104\n",
+      "-12  -4   0   0   0  50 -50   0   0   0   1   3   5   7\n",
+    )
+    expect_both_ways(
+      "c = max(a by 2x3)\nd = blend(c by 2x3)",
+      "--budget 1KB --tile 1",
+      "-10 . . . 40\n. . . . .\n. . . . .\n. -3 -9 . 12\n. . . . .\n",
+      """
+        -10 -10   .   .  40
+        -10 -10   .   .  40
+         -8  -8   .   .  27
+         -5  -6  -8   1  16
+         -3  -5  -8  -4   7
+
+        """,
+    )
+    expect_both_ways(
+      """
+        spread = sum(a by 4x2)
+        blend = blend(spread by 2)
+        fine = spread(blend by 2x1) + a[-1, 0, nearest]
+        out = min(fine by 3x1) - 1
+        """,
+      "--budget 1KB --tile 1 --inline spread",
+      """
+        -3  0  3  6 -2  1  4  7 -1  2  5 -3  0  3
+         2  5 -3  0  3  6 -2  1  .  7 -1  2  5 -3
+         6 -2  1  4  7 -1  2  5 -3  0  3  6 -2  1
+        """,
+      " 6 13 16 11  3\n11  8 12  6  6\n 8 11 11  5 -1\n",
+    )
+  })
+}
+
+test "an overflow that's blended fails a run, at the first cell that reads it" with scenarios {
+  with_tool(() => {
+    write_file("f", "input a\nc = sum(a by 3x1)\nd = blend(c by 3x1)\n")
+    write_file("a", "1 2 3 2147483646 2147483646 1\n")
+    expect run_command("run f a --budget 1KB --tile 1") == refusal(
+      1,
+      "the output at x = 2, y = 0 needs a number outside -2,147,483,646 to 2,147,483,646",
+    )
+  })
+}
+
+test "a trend's borders count toward the budget" with scenarios {
+  with_tool(() => {
+    trend = "regional = mean(change by 100)\nlocal = change - blend(regional by 100)"
+    write_file("f", "input before, after\nchange = after - before\n{trend}\n")
+    needs = "needs 69,120,000 bytes, but the budget is 67,108,864"
+    expect run_command("plan f 40000x30000 --budget 64MiB --tile 2101")
+      == refusal(3, "a tile of 2200x2200 {needs}; a tile of 2100x2100 would fit")
+
+    rows = run_command("plan f 40000x30000 --budget 64MiB").stdout
+      .lines()
+      .map(line => line.words().list().join(" "))
+    expect rows.any(row => row.starts_with("change 40000x30000 100 100 100 100 2300x2300 "))
+    expect rows.any(row => row.starts_with("regional 400x300 1 1 1 1 23x23 "))
+  })
+}
+
 test "plans and refusals give the tile in whole grains" with scenarios {
   with_tool(() => {
     blocks = "idle = mean(a by 7)\np = max(a by 4x2)\nq = min(a by 6x3)"

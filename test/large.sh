@@ -25,11 +25,45 @@ same_both_ways formulas million
 "$PROGRAM" plan formulas 1000000000x1000000000 --budget 1000PB > plan
 grep -q 'an output of 250000000x250000000' plan
 
+cat > trend <<'END'
+input a
+regional = mean(a by 25x20)
+broad = max(regional by 2)
+local = a - blend(regional by 25x20) + spread(broad by 50x40)
+END
+"$PROGRAM" whole trend million > whole
+"$PROGRAM" run trend million --budget 200KB > tiled
+test -s whole
+cmp whole tiled
+
+# This has the largest grain, and borders far larger than the grid.
+cat > widest <<'END'
+input a
+b = mean(a by 25000)
+c = mean(b by 20000)
+d = mean(c by 2)
+e = blend(d by 20000)
+f = sum(d[-30000..30000, -30000..30000])
+g = e - blend(f by 20000)
+h = blend(g by 25000)
+i = a - blend(h by 2)
+END
+"$PROGRAM" plan widest 1000000000 --budget 9000PB > plan
+grep -q 'The grain is 1000000000x1000000000' plan
+
 # Each of these nests 10,000 terms in one expression, once it's inlined.
 printf '1 2 3\n4 . 6\n' > small
 awk 'BEGIN { print "input s0"; for (i = 0; i < 10000; i++) print "s" i + 1 " = s" i }' > stages
 awk 'BEGIN { print "input a\nb = a"; for (i = 1; i < 10000; i++) print "+ a" }' > terms
-for file in stages terms; do
+awk 'BEGIN { print "input s0"; for (i = 0; i < 10000; i++) print "s" i + 1 " = blend(s" i " by 1)" }' > copies
+for file in stages terms copies; do
   same_both_ways "$file" small
   "$PROGRAM" plan "$file" 1000000000 --budget 1GB > plan
 done
+
+# This goes down and up 5,000 times, and each blend adds 2 cells to the input's border.
+awk 'BEGIN { print "input s0"
+  for (i = 0; i < 10000; i++) print "s" i + 1 " = " (i % 2 ? "blend" : "max") "(s" i " by 2)" }' > scales
+same_both_ways scales small
+"$PROGRAM" plan scales 1000000000 --budget 3GB > plan
+grep -Eq '^s0 +1000000000x1000000000( +10000){4} ' plan

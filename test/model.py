@@ -7,6 +7,7 @@ computed, a write past their size, and any more memory than the estimate.
 """
 import ast
 import keyword
+import math
 import operator
 import os
 import random
@@ -44,9 +45,32 @@ def reducer(function, if_empty=MISSING):
     return apply
 
 
-def mean(cells):
-    exact = Fraction(sum(cells), len(cells))
+def rounded(exact):
     return int(exact + Fraction(1 if exact > 0 else -1, 2))
+
+
+def mean(cells):
+    return rounded(Fraction(sum(cells), len(cells)))
+
+
+def weight(fine, coarse, side):
+    """This is scaled up to a whole number, since fractions are slow."""
+    return int(10 * (side - abs(fine + 0.5 - (coarse + 0.5) * side)))
+
+
+def weights_of(x, y, width, height, places):
+    """The weights of those of the coarse cells that a blend reads."""
+    both = {(u, v): (weight(x, u, width), weight(y, v, height)) for u, v in places}
+    return {place: a * b for place, (a, b) in both.items() if a > 0 and b > 0}
+
+
+def blend(x, y, width, height, coarse):
+    if coarse[x // width, y // height] == MISSING:
+        return MISSING
+    read = [(coarse[at], w) for at, w in weights_of(x, y, width, height, coarse).items() if coarse[at] != MISSING]
+    if any(cell == OVERFLOW for cell, _ in read):
+        return OVERFLOW
+    return rounded(Fraction(sum(cell * w for cell, w in read), sum(w for _, w in read)))
 
 
 # Each operator's symbol, the name of its node in Python's syntax tree, and its meaning.
@@ -72,6 +96,7 @@ REDUCERS = {
     "count": reducer(len, if_empty=0),
 }
 FUNCTIONS = {name: strict(function) for _, name, function in INFIX} | {
+    "FloorDiv": operator.floordiv,  # The loops only use this on coordinates.
     "USub": strict(operator.neg),
     "Not": strict(operator.not_),
     "abs": strict(abs),
@@ -98,6 +123,7 @@ FORMS = [
     ("fill({}, {})", "fill", CALL, [IF, IF]),
 ]
 NAMES = ["a", "b", "c", "d", "u", "x", "x_", "y1", "mean", "by", "range", "lambda", "None", "iffy", "order"]
+NAMES += ["spread", "blend"]
 
 
 def nearest(at, side):
@@ -135,6 +161,26 @@ def any_block(grids, width, height):
     )
 
 
+def any_refinement(grids, width, height):
+    name, grid = random.choice(list(grids.items()))
+    if random.random() < 0.4:
+        return f"spread({name} by {width}x{height})", lambda x, y: grid[y // height][x // width]
+
+    def value(x, y):
+        near = [(x // width + u, y // height + v) for u in range(-2, 3) for v in range(-2, 3)]
+        return blend(x, y, width, height, {place: cell_of(grid, *place) for place in near})
+
+    return f"blend({name} by {width}x{height})", value
+
+
+def any_divisor(number):
+    return random.choice([each for each in range(1, number + 1) if number % each == 0] + [number])
+
+
+def divides(fine, coarse):
+    return coarse[0] % fine[0] == coarse[1] % fine[1] == 0
+
+
 def any_formula(read, depth, level=IF, may_be_constant=False):
     """The text has parentheses where it binds less tightly than `level`, and seldom elsewhere."""
     if may_be_constant and random.random() < 0.3:
@@ -154,8 +200,8 @@ def any_formula(read, depth, level=IF, may_be_constant=False):
     return text, lambda x, y: FUNCTIONS[name](*(f(x, y) for f in values))
 
 
-def any_program(inputs, names):
-    """Returns the file's text, and its output."""
+def any_program(inputs, names, may_refine):
+    """Returns the file's text, its output, and the scale of each of its grids."""
     # Each of these has the grids that one formula may read together, the newest last.
     scales, undeclared = {(1, 1): {}}, list(inputs)
     lines, scale = [], (1, 1)
@@ -168,17 +214,26 @@ def any_program(inputs, names):
         if name != names[-1] and random.random() < 0.15:
             scale = random.choice(list(scales))
         grids = dict(list(scales[scale].items())[-3:])
-        is_block = random.random() < 0.25
-        block = (random.randint(1, 3), random.randint(1, 3)) if is_block else (1, 1)
-        source = next(iter(grids.values()))
-        width, height = -(-len(source[0]) // block[0]), -(-len(source) // block[1])
-        scale = (scale[0] * block[0], scale[1] * block[1])
+        is_finer = may_refine and scale != (1, 1) and (name == names[-1] or random.random() < 0.5)
+        is_block = not is_finer and random.random() < (0.7 if may_refine else 0.25)
+        if is_finer:
+            scale = tuple(side // any_divisor(side) for side in scale)
+        elif is_block:
+            scale = tuple(side * random.randint(1, 4 if may_refine else 3) for side in scale)
+        source = next(iter(inputs.values()))
+        width, height = -(-len(source[0]) // scale[0]), -(-len(source) // scale[1])
 
         def read():
-            if not is_block:
+            coarser = [s for s in scales if may_refine and divides(scale, s)]
+            if coarser and random.random() < (0.7 if is_finer else 0.2):
+                coarse = random.choice(coarser)
+                return any_refinement(scales[coarse], coarse[0] // scale[0], coarse[1] // scale[1])
+            if is_finer and scale in scales:
+                return any_read(scales[scale])
+            if not is_block and not is_finer:
                 return any_read(grids)
             # Blocks of different sizes may lead to the same scale.
-            finer = random.choice([s for s in scales if scale[0] % s[0] == scale[1] % s[1] == 0])
+            finer = random.choice([s for s in scales if divides(s, scale)])
             return any_block(scales[finer], scale[0] // finer[0], scale[1] // finer[1])
 
         # A stage whose cells are all alike would hide a read of the wrong one, so try for variety.
@@ -190,7 +245,7 @@ def any_program(inputs, names):
         lines.append(f"{name} = {text}")
         scales.setdefault(scale, {})[name] = output
     lines[-1:-1] = [f"input {name}" for name in undeclared]
-    return "\n".join(lines), output
+    return "\n".join(lines), output, {name: scale for scale, grids in scales.items() for name in grids}
 
 
 class CellArithmetic(ast.NodeTransformer):
@@ -251,11 +306,16 @@ def run_printed_loops(plan, inputs):
         peaks.append(4 * (sum(held) + width * height))
         return Buffer(width, height)
 
+    def blend_of_just_what_is_read(x, y, width, height, coarse):
+        assert weights_of(x, y, width, height, coarse).keys() == coarse.keys()
+        return blend(x, y, width, height, coarse)
+
     names = {f"cell {name}": function for name, function in FUNCTIONS.items()}
     names |= {name: FUNCTIONS[name] for name in ["abs", "is_missing", "fill", "least", "greatest"]}
     names |= REDUCERS | {
         "missing": MISSING,
         "nearest": nearest,
+        "blend": blend_of_just_what_is_read,
         "buffer": buffer,
         "tiles": lambda side, step: [(at, min(at + step, side)) for at in range(0, side, step)],
         "clip": lambda start, end, side: range(max(start, 0), min(end, side)),
@@ -281,21 +341,34 @@ def grid_text(grid):
     return "".join(" ".join(map(str, row)) + "\n" for row in grid).replace(MISSING, ".")
 
 
-def check(seed):
-    """Returns whether the output has an overflow."""
+def check_grain(plan, scales, asked, output, context):
+    """Returns whether the grain is more than a cell."""
+    used = [scales[name] for name, *_ in stage_rows(plan)]
+    grain = [math.lcm(*sides) // sides[-1] for sides in zip(*used)]
+    stated = re.findall(r"The grain is (\d+x\d+)", plan)
+    assert stated == ([] if grain == [1, 1] else ["{}x{}".format(*grain)]), context
+    limits = len(output[0]), len(output)
+    tile = (min(side + -side % step, limit) for side, step, limit in zip(asked, grain, limits))
+    assert " of {}x{}.\n".format(*tile) in plan, context
+    return bool(stated)
+
+
+def check(seed, may_refine):
+    """Returns whether the output has an overflow, and whether the grain is more than a cell."""
     random.seed(seed)
-    width, height = random.randint(1, 12), random.randint(1, 12)
+    width, height = (random.randint(1, 20 if may_refine else 12) for _ in "xy")
     choices = [MISSING] * 20 + list(range(-99, 100))
     if seed % 4 == 0:
         choices += [LIMIT, -LIMIT, LIMIT - 1, LIMIT // 2, 46_341] * 4
     names = random.sample(NAMES, 8)
     inputs = {name: [random.choices(choices, k=width) for _ in range(height)] for name in names[:3]}
-    formulas, expected = any_program(inputs, names[3 : random.randint(4, 8)])
+    formulas, expected, scales = any_program(inputs, names[3 : random.randint(5 if may_refine else 4, 8)], may_refine)
     write("formulas", formulas)
     for name, grid in inputs.items():
         write(name, grid_text(grid))
 
-    options = ["--budget", "1MB", "--tile", f"{random.randint(1, 5)}x{random.randint(1, 5)}"]
+    tile = random.randint(1, 5), random.randint(1, 5)
+    options = ["--budget", "1MB", "--tile", "{}x{}".format(*tile)]
     plan = tiles("plan", "formulas", f"{width}x{height}", *options).stdout
     for name, *_ in stage_rows(plan)[:-1]:
         if name not in inputs:
@@ -317,7 +390,7 @@ def check(seed):
 
     options[1] = str(estimate - 1)
     assert tiles("run", "formulas", *inputs, *options).returncode == 3, context
-    return bool(overflows)
+    return bool(overflows), check_grain(plan, scales, tile, expected, context)
 
 
 # The loops for this have every word that loops can have. {0} is an input, {1} is buffered and {2} is
@@ -326,8 +399,10 @@ EVERY_WORD = """
     input {0}
     {1} = abs({0}[1, 1, nearest]) + is_missing({0}[-1, 1])
     {2} = fill({1}[1, 0], 3) - least({1}, {0})
+    coarse = sum({0} by 2)
     out = if not {2} > 5 or {0} and 1 then greatest(mean({1}[-1..1, 0, nearest]), sum({2}[0, 0..1]))
         else min({0}[0..1, 0]) * max({1}[0, -1..0]) + count({2}[0, 0]) + fill(missing, 1)
+        + blend(coarse by 2) - spread(coarse by 2)
 """
 
 
@@ -343,7 +418,7 @@ def check_names():
 
     plan, expected = planned("a", "b", "c")
     words = {*re.findall(r"\b[a-z]\w*", loops_in(plan)), *keyword.kwlist, *keyword.softkwlist}
-    words -= {"out", "if", "else", "and", "or", "not", "missing"}
+    words -= {"out", "coarse", "if", "else", "and", "or", "not", "missing"}
     for word in sorted(words) + ["__debug", "__debug__"]:
         alike = [word, word + "_", word + "__"]
         for first in range(3):
@@ -352,5 +427,7 @@ def check_names():
 
 
 check_names()
-overflow_count = sum(check(seed) for seed in range(600))
+overflow_count = sum(check(seed, may_refine=False)[0] for seed in range(600))
 assert 30 < overflow_count < 200, f"{overflow_count} outputs overflow, so one kind of run is hardly tried"
+grain_count = sum(check(seed, may_refine=True)[1] for seed in range(600, 1000))
+assert grain_count > 150, f"only {grain_count} programs have a grain of more than a cell"
