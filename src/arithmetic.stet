@@ -119,17 +119,24 @@ pub spec fn weight(side: Int, fine: Int, coarse: Int) -> Int {
 pub spec fn blend(own: Cell, read: [Cell], weights: [Int]) -> Cell {
   if own is :missing { return :missing }
   if read.has(:overflow) { return :overflow }
-  exact(rounded(weighted_total(read, weights), present_weight(read, weights)))
+  exact(rounded(weighted_total(read, weights, read.size), present_weight(read, weights, read.size)))
 }
 
-pub spec fn weighted_total(read: [Cell], weights: [Int]) -> Int {
-  range_list(0, read.size)
-    .sum(at => if read[at] is :number(value) { value * (weights.get(at) else 0) } else { 0 })
+// These two add up the numbers among the first `count` cells, and skip the rest.
+pub spec fn weighted_total(read: [Cell], weights: [Int], count: Int) -> Int {
+  if count <= 0 { return 0 }
+  earlier = weighted_total(read, weights, count - 1)
+  (some(:number(value)), some(factor)) =
+    (read.get(count - 1), weights.get(count - 1)) else return earlier
+  earlier + factor * value
 }
 
-pub spec fn present_weight(read: [Cell], weights: [Int]) -> Int {
-  range_list(0, read.size)
-    .sum(at => if read[at] is :number(_) { weights.get(at) else 0 } else { 0 })
+pub spec fn present_weight(read: [Cell], weights: [Int], count: Int) -> Int {
+  if count <= 0 { return 0 }
+  earlier = present_weight(read, weights, count - 1)
+  (some(:number(_)), some(factor)) =
+    (read.get(count - 1), weights.get(count - 1)) else return earlier
+  earlier + factor
 }
 
 // The whole number that's nearest to `total / count`, or of two, the one that's further from zero.

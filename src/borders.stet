@@ -116,8 +116,8 @@ pub spec fn Need.most_cells(self, tile: Shape) -> Int {
 // Whether a source's footprint takes in all that's read of it, by a stage with footprint `reader`.
 pub spec fn Footprint.covers(self, reader: Footprint, reach: Reach, edge: Edge) -> Bool {
   @step * reach.parts == reader.step * reach.step
-    and @low * reach.parts <= reader.low * reach.step + reach.low
-    and (@high + 1) * reach.parts > reader.high * reach.step + reach.high
+    and @low <= meaning.first_read(reach, reader.low)
+    and @high >= meaning.last_read(reach, reader.high)
     and (edge is :missing or @low <= 0 <= @high)
 }
 
@@ -212,6 +212,7 @@ pub fn infer(program: Program, input_shape: Shape, grain: Shape) -> List<Need> {
       invariant are_read(needs, program)
 
       need = reader.through(read, program.shape_of(read.source, input_shape))
+      proof through_is_enough(reader, need, read, program, input_shape, grain, index)
       prove need.is_for(program, input_shape, grain, read.source) and need.covers(reader, read)
       prove every others: List<Need> {
         if are_enough(others, program, input_shape, grain) { need.is_within(others[read.source]) }

@@ -1,5 +1,7 @@
 // The grain is the smallest rectangle of output cells that's also a whole number of cells of every
 // stage. Tiles are made of whole grains, so that none cuts through a coarse cell.
+part proofs/grains
+
 import ./geometry { Shape, Side }
 import ./program { Program }
 
@@ -12,10 +14,12 @@ pub TooLarge is Shown {
   }
 }
 
+pub spec fn divides(a: Int, b: Int) -> Bool { a > 0 and b % a == 0 }
+
 // Whether a rectangle of this many input cells is a whole number of cells of every stage.
 pub spec fn is_whole(program: Program, width: Int, height: Int) -> Bool {
   every stage in program.stages {
-    width % stage.scale.width == 0 and height % stage.scale.height == 0
+    divides(stage.scale.width, width) and divides(stage.scale.height, height)
   }
 }
 
@@ -38,7 +42,9 @@ pub fn find(program: Program) -> Shape {
   claim fails == every other: Shape { not is_whole(program, other.width, other.height) }
 
   var common = Shape { width: 1, height: 1 }
-  for stage in program.stages {
+  for index, stage in program.stages {
+    invariant is_least_so_far(common, program, index)
+
     common = Shape {
       width: least_multiple(common.width, stage.scale.width) else fail TooLarge {},
       height: least_multiple(common.height, stage.scale.height) else fail TooLarge {},
@@ -48,4 +54,30 @@ pub fn find(program: Program) -> Shape {
   common.reduced_by(program.stages[program.output_index()].scale)
 }
 
-fn least_multiple(a: Side, b: Side) -> Side? { Side.of(a / a.gcd(b) * b) }
+fn least_multiple(a: Side, b: Side) -> Side? {
+  claim if result is some(least) {
+    divides(b, least) and every factor: Side {
+      if divides(factor, a) { divides(factor, least) }
+    }
+  }
+
+  claim every other: Side {
+    if divides(a, other) and divides(b, other) { result is some(least) and divides(least, other) }
+  }
+
+  multiple = a / a.gcd(b) * b
+  proof is_common_multiple(a, b)
+  prove every factor: Side {
+    if divides(factor, a) { divides(factor, multiple) }
+  } by {
+    divides_in_turn(factor, a, multiple)
+  }
+
+  prove every other: Side {
+    if divides(a, other) and divides(b, other) { divides(multiple, other) }
+  } by {
+    is_least_multiple(a, b, other)
+  }
+
+  Side.of(multiple)
+}

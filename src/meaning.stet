@@ -142,6 +142,13 @@ pub spec data Window {
   bottom: Int,
 }
 
+pub spec fn Window.is_area(self, area: geometry.Region) -> Bool {
+  @left == area.columns.start
+    and @right == area.columns.end
+    and @top == area.rows.start
+    and @bottom == area.rows.end
+}
+
 pub spec fn window(program: Program, inputs: Inputs, read: Read, x: Int, y: Int) -> Window {
   scale = program.stages.get(read.source)?.scale else Shape { width: 1, height: 1 }
   width = (inputs.shape.width + scale.width - 1) / scale.width

@@ -217,6 +217,7 @@ pub fn access(layout: Layout, index: Size, position: Size) -> Access {
 
   columns = shift(read.columns, read.edge, width)
   rows = shift(read.rows, read.edge, height)
+  proof source_is_under_reader(layout, index, read)
   proof one_cell_is_right(layout, read, layout.needs[index].shape, columns, rows)
   :one_cell(columns, rows)
 }

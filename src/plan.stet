@@ -175,7 +175,7 @@ pub fn Layout.largest_tile(self, budget: Int) -> Shape? {
     if @peak_bytes(tile) <= budget { (best, low) = (tile, side + 1) } else { high = side - 1 }
   }
 
-  proof larger_tiles_are_over(self, @square(min(low, max(output.width, output.height))), budget)
+  proof search_is_over(self, best, low, budget)
   best
 }
 

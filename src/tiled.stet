@@ -215,7 +215,12 @@ fn Workspace.interpolate(self, index: Size, read: Read, x: Int, y: Int) -> Cell 
   claim result == meaning.reduction(@layout.program, @inputs, read, x, y)
 
   area = read.area(x, y, @layout.needs[read.source].shape)
+  spec window = meaning.window(@layout.program, @inputs, read, x, y)
   proof window_is_needed(self, index, read, x, y)
+  prove window.width == @layout.needs[read.source].shape.width
+    and window.height == @layout.needs[read.source].shape.height
+  prove window.is_area(area)
+  proof area_is_needed(self, read.source, window, area)
   (left, top) = (area.columns.start, area.rows.start)
   corners = [
     @fetch_in(read.source, area, left, top),
@@ -229,7 +234,7 @@ fn Workspace.interpolate(self, index: Size, read: Read, x: Int, y: Int) -> Cell 
 
 fn Workspace.fetch_in(self, index: Size, area: Region, x: Int, y: Int) -> Cell {
   proved require @is_ready_for(@step)
-    and (if area.has(x, y) { @needs(index, x, y) })
+    and @needs_area(index, area)
     and index < @step <= @layout.slots[index].last_use
   claim result
     == if area.has(x, y) { meaning.cell(@layout.program, @inputs, index, x, y) } else { :missing }

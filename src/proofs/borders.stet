@@ -31,6 +31,90 @@ pub proof fn has_what_is_read(
   require meaning.first_read(reach, at) <= read_at <= meaning.last_read(reach, at)
   require edge is :nearest or 0 <= read_at < side
   claim source.has(tile, side, max(0, min(read_at, side - 1)))
+
+  moves_by_grains(reach, reader.low, tile.start, reader.step, source.step)
+  moves_by_grains(reach, reader.high, tile.end - 1, reader.step, source.step)
+  reads_in_order(reach, tile.start * reader.step + reader.low, at)
+  reads_in_order(reach, at, (tile.end - 1) * reader.step + reader.high)
+}
+
+// A cell that's some grains further on reads cells that are as many grains further on.
+proof fn moves_by_grains(reach: Reach, at: Int, count: Int, reader_step: Int, source_step: Int) {
+  require source_step * reach.parts == reader_step * reach.step
+
+  spec moved = count * reader_step + at
+  claim meaning.first_read(reach, moved) == count * source_step + meaning.first_read(reach, at)
+  claim meaning.last_read(reach, moved) == count * source_step + meaning.last_read(reach, at)
+
+  prove moved * reach.step == count * source_step * reach.parts + at * reach.step
+  whole_parts_divide_out(count * source_step, at * reach.step + reach.low, reach.parts)
+  whole_parts_divide_out(count * source_step, at * reach.step + reach.high, reach.parts)
+}
+
+proof fn whole_parts_divide_out(count: Int, rest: Int, parts: Int) {
+  require parts > 0
+  claim (count * parts + rest).floor_div(parts) == count + rest.floor_div(parts)
+}
+
+proof fn reads_in_order(reach: Reach, at: Int, later: Int) {
+  require at <= later
+  claim meaning.first_read(reach, at) <= meaning.first_read(reach, later)
+  claim meaning.last_read(reach, at) <= meaning.last_read(reach, later)
+}
+
+// A grain has a whole number of the source's cells, so the division in `through` is exact.
+proof fn step_is_exact(step: Int, scale: Side, reach: Reach, source_scale: Side, grain: Int) {
+  require step >= 1, step * scale == grain, grains.divides(source_scale, grain)
+  require scale * reach.parts == source_scale * reach.step
+
+  spec source_step = step * reach.step / reach.parts
+  claim source_step * reach.parts == step * reach.step and source_step * source_scale == grain
+
+  prove grain / source_scale * source_scale == grain
+  prove step * reach.step * source_scale == grain * reach.parts
+  prove step * reach.step == grain / source_scale * reach.parts
+  division_is_unique(step * reach.step, reach.parts, grain / source_scale, 0)
+}
+
+proof fn through_is_enough(
+  reader: Need,
+  need: Need,
+  read: Read,
+  program: Program,
+  input_shape: Shape,
+  grain: Shape,
+  index: Size,
+) {
+  require grains.is_grain(grain, program), reader.is_for(program, input_shape, grain, index)
+  require program.stages[index].reads.has(read), read.source < index
+  require need.shape == input_shape.reduced_by(program.stages[read.source].scale)
+  require need.columns.is_through(reader.columns, read.columns, read.edge)
+  require need.rows.is_through(reader.rows, read.rows, read.edge)
+  claim need.is_for(program, input_shape, grain, read.source) and need.covers(reader, read)
+
+  (scale, source) = (program.stages[index].scale, program.stages[read.source].scale)
+  output = program.stages[program.output_index()].scale
+  step_is_exact(
+    reader.columns.step,
+    scale.width,
+    read.columns,
+    source.width,
+    grain.width * output.width,
+  )
+  step_is_exact(
+    reader.rows.step,
+    scale.height,
+    read.rows,
+    source.height,
+    grain.height * output.height,
+  )
+}
+
+spec fn Footprint.is_through(self, reader: Footprint, reach: Reach, edge: Edge) -> Bool {
+  @step == reader.step * reach.step / reach.parts
+    and @low <= meaning.first_read(reach, reader.low)
+    and @high >= meaning.last_read(reach, reader.high)
+    and (edge is :missing or @low <= 0 <= @high)
 }
 
 // A grain of the output lies over at least one cell of each stage, even if it's a partial one.
@@ -103,6 +187,11 @@ spec fn are_narrowest_so_far(
 proof fn through_is_narrowest(reader: Need, wider: Need, source: Need, read: Read, shape: Shape) {
   require reader.is_within(wider), source.covers(wider, read)
   claim if reader.through(read, shape) returns need { need.is_within(source) }
+
+  reads_in_order(read.columns, wider.columns.low, reader.columns.low)
+  reads_in_order(read.columns, reader.columns.high, wider.columns.high)
+  reads_in_order(read.rows, wider.rows.low, reader.rows.low)
+  reads_in_order(read.rows, reader.rows.high, wider.rows.high)
 }
 
 spec fn are_read(needs: [Need?], program: Program) -> Bool {

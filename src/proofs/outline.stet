@@ -77,3 +77,22 @@ proof fn one_cell_is_its_own_reduction(
   prove meaning.rows_above(program, inputs, area, area.bottom)
     == if area.left < area.right and area.top < area.bottom { [only] } else { [] }
 }
+
+// Each cell of a stage lies in some cell of a coarser one, even at a partial block.
+proof fn source_is_under_reader(layout: Layout, index: Size, read: Read) {
+  require index < layout.program.stages.size, layout.program.stages[index].reads.has(read)
+  require read.is_one_cell()
+  claim read.source < index
+  claim layout.needs[index].shape.width
+    <= layout.needs[read.source].shape.width * read.columns.parts
+  claim layout.needs[index].shape.height <= layout.needs[read.source].shape.height * read.rows.parts
+
+  (fine, coarse) = (layout.program.stages[index].scale, layout.program.stages[read.source].scale)
+  split_covers(layout.input_shape.width, fine.width, coarse.width, read.columns.parts)
+  split_covers(layout.input_shape.height, fine.height, coarse.height, read.rows.parts)
+}
+
+proof fn split_covers(side: Side, fine: Side, coarse: Side, parts: Step) {
+  require fine * parts == coarse
+  claim side.ceil_div(fine) <= side.ceil_div(coarse) * parts
+}

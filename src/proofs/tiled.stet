@@ -128,6 +128,32 @@ spec fn Workspace.needs_all(self, index: Size, area: meaning.Window) -> Bool {
   }
 }
 
+// A window that's clipped to the grid reads its own cells, and not the nearest ones.
+proof fn area_is_needed(workspace: Workspace, index: Size, window: meaning.Window, area: Region) {
+  require workspace.needs_all(index, window), window.is_area(area)
+  require 0 <= window.left,
+    window.right <= window.width,
+    0 <= window.top,
+    window.bottom <= window.height
+  claim workspace.needs_area(index, area)
+
+  prove every v in area.rows.start..area.rows.end {
+    every u in area.columns.start..area.columns.end { workspace.needs(index, u, v) }
+  } by {
+    prove workspace.needs(
+      index,
+      meaning.nearest(u, window.width),
+      meaning.nearest(v, window.height),
+    )
+  }
+}
+
+spec fn Workspace.needs_area(self, index: Size, area: Region) -> Bool {
+  every v in area.rows.start..area.rows.end {
+    every u in area.columns.start..area.columns.end { @needs(index, u, v) }
+  }
+}
+
 spec fn bytes_of(buffer: Grid?) -> Int {
   if buffer is some(grid) { grid.bytes() } else { 0 }
 }
