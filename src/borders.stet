@@ -198,6 +198,7 @@ pub fn infer(program: Program, input_shape: Shape, grain: Shape) -> List<Need> {
 
   // All of a stage's readers come after it, so its need is complete by the time that it's reached.
   for index, stage in reverse program.stages {
+    // The needs so far take in all that the later stages read, and no more.
     invariant is_inferred_from(index, needs, program, input_shape, grain)
     invariant are_narrowest_so_far(needs, program, input_shape, grain)
     invariant are_read(needs, program)

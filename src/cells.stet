@@ -204,9 +204,6 @@ pub fn blend(own: Cell, read: [Cell], weights: [Int]) -> Cell {
   if read.has(:overflow) { return :overflow }
   var total = 0, total_weight = 0
   for index, cell in read {
-    invariant total == arithmetic.weighted_total(read, weights, index)
-    invariant total_weight == arithmetic.present_weight(read, weights, index)
-
     if cell is :number(value) {
       total += weights[index] * value
       total_weight += weights[index]

@@ -66,13 +66,6 @@ fn least_multiple(a: Side, b: Side) -> Side? {
   }
 
   multiple = a / a.gcd(b) * b
-  proof is_common_multiple(a, b)
-  prove every factor: Side {
-    if divides(factor, a) { divides(factor, multiple) }
-  } by {
-    divides_in_turn(factor, a, multiple)
-  }
-
   prove every other: Side {
     if divides(a, other) and divides(b, other) { divides(multiple, other) }
   } by {

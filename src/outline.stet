@@ -206,7 +206,6 @@ pub fn access(layout: Layout, index: Size, position: Size) -> Access {
 
   read = layout.program.stages[index].reads[position]
   Shape { width, height } = layout.needs[read.source].shape
-  proof windows_have_shape(layout, read)
   if not read.is_one_cell() {
     return :window(
       read.combiner,

@@ -162,6 +162,7 @@ pub fn Layout.largest_tile(self, budget: Int) -> Shape? {
   // A larger tile never takes less memory, so a binary search finds the largest.
   var best: Shape? = none, low = 1, high = max(output.width, output.height)
   while low <= high {
+    // The side below `low` fits, and the one above `high` doesn't.
     invariant if low == 1 {
       best is none
     } else {

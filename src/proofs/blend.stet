@@ -18,18 +18,7 @@ proof fn total_is_between(read: [Cell], weights: [Int], low: Int, high: Int, cou
     if read[index] is :number(_) { present > 0 }
   }
 
-  if count > 0 {
-    total_is_between(read, weights, low, high, count - 1)
-    if read[count - 1] is :number(value) {
-      mul_monotonic(low, value, weights[count - 1])
-      mul_monotonic(value, high, weights[count - 1])
-    }
-  }
-}
-
-proof fn rounding_stays_between(total: Int, count: Int, low: Int, high: Int) {
-  require count > 0, low * count <= total <= high * count
-  claim low <= arithmetic.rounded(total, count) <= high
+  if count > 0 { total_is_between(read, weights, low, high, count - 1) }
 }
 
 proof fn weighted_mean_is_between(
@@ -46,12 +35,6 @@ proof fn weighted_mean_is_between(
   claim arithmetic.blend(own, read, weights) is :number(value) and low <= value <= high
 
   total_is_between(read, weights, low, high, read.size)
-  rounding_stays_between(
-    arithmetic.weighted_total(read, weights, read.size),
-    arithmetic.present_weight(read, weights, read.size),
-    low,
-    high,
-  )
 }
 
 // Whether a window is at most 2x2, has a fine cell's own, and has only cells of positive weight.
@@ -72,9 +55,7 @@ proof fn window_is_around(program: Program, inputs: Inputs, read: Read, x: Int, 
   claim is_around(area, read.parts(), x, y)
 
   reads_what_has_weight(read.columns, x, area.left)
-  reads_what_has_weight(read.columns, x, area.right - 1)
   reads_what_has_weight(read.rows, y, area.top)
-  reads_what_has_weight(read.rows, y, area.bottom - 1)
 }
 
 proof fn blended_is_between(
@@ -105,6 +86,8 @@ proof fn blended_is_between(
   ]
 
   weights = meaning.weights(sides, left, top, x, y)
+
+  // Each cell that's read has a positive weight.
   prove read[0] is not :number(_) or weights[0] > 0
   prove read[1] is not :number(_) or weights[1] > 0
   prove read[2] is not :number(_) or weights[2] > 0

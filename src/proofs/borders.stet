@@ -46,7 +46,6 @@ proof fn moves_by_grains(reach: Reach, at: Int, count: Int, reader_step: Int, so
   claim meaning.first_read(reach, moved) == count * source_step + meaning.first_read(reach, at)
   claim meaning.last_read(reach, moved) == count * source_step + meaning.last_read(reach, at)
 
-  prove moved * reach.step == count * source_step * reach.parts + at * reach.step
   whole_parts_divide_out(count * source_step, at * reach.step + reach.low, reach.parts)
   whole_parts_divide_out(count * source_step, at * reach.step + reach.high, reach.parts)
 }
@@ -70,10 +69,7 @@ proof fn step_is_exact(step: Int, scale: Side, reach: Reach, source_scale: Side,
   spec source_step = step * reach.step / reach.parts
   claim source_step * reach.parts == step * reach.step and source_step * source_scale == grain
 
-  prove grain / source_scale * source_scale == grain
-  prove step * reach.step * source_scale == grain * reach.parts
   prove step * reach.step == grain / source_scale * reach.parts
-  division_is_unique(step * reach.step, reach.parts, grain / source_scale, 0)
 }
 
 proof fn through_is_enough(

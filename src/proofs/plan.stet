@@ -65,9 +65,7 @@ proof fn search_is_over(layout: Layout, best: Shape?, next: Int, budget: Int) {
 
   last = min(next, longest)
   larger_tiles_are_over(layout, layout.square(last), budget)
-  if next == 1 {
-    prove layout.in_grains(layout.square(1)) == Shape { width: 1, height: 1 }
-  } else {
+  if next > 1 {
     prove every other: Side {
       if other > next - 1 and layout.fits(layout.square(other), budget) {
         layout.square(other) == layout.square(next - 1)
@@ -85,8 +83,6 @@ proof fn square_grows(layout: Layout, side: Side, longer: Side) {
   spec output = layout.output_shape()
   claim layout.is_within(small, large)
   claim if side >= output.width and side >= output.height { small == large }
-
-  prove small.width <= large.width and small.height <= large.height
 }
 
 // Whether a tile has no more grains than another, either way.

@@ -136,16 +136,6 @@ proof fn area_is_needed(workspace: Workspace, index: Size, window: meaning.Windo
     0 <= window.top,
     window.bottom <= window.height
   claim workspace.needs_area(index, area)
-
-  prove every v in area.rows.start..area.rows.end {
-    every u in area.columns.start..area.columns.end { workspace.needs(index, u, v) }
-  } by {
-    prove workspace.needs(
-      index,
-      meaning.nearest(u, window.width),
-      meaning.nearest(v, window.height),
-    )
-  }
 }
 
 spec fn Workspace.needs_area(self, index: Size, area: Region) -> Bool {
