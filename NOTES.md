@@ -12,7 +12,7 @@
 9. A tile never cuts through a cell of any stage that the output uses.
 
 ## Other rules
-- A stage is inlined if a tile reads each of its cells only once, or if it only copies a cell. A cell that feeds several finer ones is read more than once. A stage that's just a `spread` only copies a cell, and so does one that's just a `blend` by 1. One that reduces resolution is buffered, even if it also spreads or blends. The budget doesn't change these choices, so a tile may be refused where other choices would fit. README.md's example needs 67 MB for a tile of 512, and 50 MB with `--buffer change`.
+- A stage is inlined if a tile reads each of its cells only once, or if it only copies a cell. A cell that feeds several finer ones is read more than once. A stage that's just a `spread` only copies a cell, and so does one that's just a `blend` by 1. One that reduces resolution is buffered, even if it also spreads or blends. The budget doesn't change these choices, so a tile may be refused where other choices would fit. README.md's first example needs 67 MB for a tile of 512, and 50 MB with `--buffer change`.
 - A refusal that has no tile to suggest says that none fits with this choice of inlined stages, and that `--inline` or `--buffer` may change that. It doesn't search the other choices.
 - An input is loaded just before the first formula that reads it, and a buffer is freed after the last loop that reads it. The estimate is the most that's held at once, with each buffer at its full size, even on a grid so small that every tile touches an edge. So it can refuse a tile that would have fitted.
 - A border is a rectangle around all that's read. A stage that's only read at an offset has a negative border on one side, unless that read uses `nearest`, when its region is stretched to take in the first of its cells under each grain of the tile. The estimate counts all of that, so one cell of `a[1000, 1000, nearest]` needs 4 MB.

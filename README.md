@@ -58,10 +58,10 @@ examples/movement.tiles subtracts two dates, masks bad cells, smooths, and reduc
 | Option of `plan` and `run` | Meaning |
 |-|-|
 | `--budget BYTES` | Required. It covers one tile's buffers, at 4 bytes a cell, and doesn't steer what's inlined. `run` also holds the whole input and output grids and their text, outside the budget. |
-| `--tile WxH` | In output cells, or one number for a square. The default is the largest square that fits. |
+| `--tile WxH` | In output cells, or one number for a square. Each side is rounded up to whole grains (see below), and then cut down to the output. The default is the largest square that fits when treated so. |
 | `--inline STAGE`, `--buffer STAGE` | Overrides the choice for a stage. Inlining one that a window reads saves its buffer, and repeats its work. |
 
-It exits with 1 for a mistake in a file or an overflow, 2 for a wrong command line or a file that can't be read, and 3 if the tile doesn't fit.
+It exits with 1 for a mistake in a file, an overflow or a grain that's too large, 2 for a wrong command line or a file that can't be read, and 3 if the tile doesn't fit.
 
 ## Formulas
 A file has `input` lines and `name = formula` lines. A formula may use the names above it and go on over several lines, and the last one is the output. One that reads no grid is a constant. `#` starts a comment.
@@ -73,6 +73,7 @@ A file has `input` lines and `name = formula` lines. A formula may use the names
 | `a[2, -1, nearest]` | The same, but past the edge it's the nearest cell of the grid. Windows take `nearest` too. |
 | `mean(a[-1..1, -2..2])` | A window, here 3 wide and 5 high. There are also `sum`, `min`, `max` and `count`. |
 | `mean(a by 4)`, `max(a by 4x2)` | One cell for each block, with the same five functions. A partial block at an edge counts. A formula can't mix resolutions. |
+| `spread(c by 4)`, `blend(c by 4x2)` | Cells that are that much finer, copied or interpolated from those of `c`. |
 | `+ - * /`, `abs(a)`, `least(a, b)`, `greatest(a, b)` | Arithmetic. `/` rounds toward zero, and dividing by zero gives a missing cell. |
 | `== != < <= > >=`, `and`, `or`, `not` | 1 or 0. Any number but 0 is true. |
 | `if c then a else b` | Missing if `c` is. |
@@ -88,11 +89,32 @@ Cells go from -2,147,483,646 to 2,147,483,646. If an output cell depends on a nu
 
 A grid file has a line for each row, with spaces between the cells and `.` for a missing one. All inputs have the same size. Blank lines are skipped. The first `#` on a line starts a comment if a space, a tab or the end of the line follows it. Otherwise, as in a spreadsheet's `#N/A`, the file is refused.
 
+## From coarse cells back to fine ones
+examples/local.tiles subtracts a broad trend from every cell.
+
+    input before, after
+
+    change = after - before
+    regional = mean(change by 100)
+    local = change - blend(regional by 100)
+
+`spread` and `blend` need `by`, and each cell of the result has to be a whole number of input cells, so what was reduced by 4 can't be spread by 3. The result has the size of any other grid at its resolution. Both words are free as names.
+- `spread` gives each fine cell its own coarse cell, the one that it lies in.
+- `blend` interpolates. Along an axis with side k, a coarse cell weighs k less the distance, in fine cells, between its center and the fine cell's, and is only read if that's positive. A partial block has the center of a full one. The two axes' weights are multiplied. Cells that are missing or past the edge are skipped, and the weighted mean of the rest is rounded once, halves away from zero.
+- A blend is missing if its own cell is. Otherwise, an overflow in any cell that it reads makes it one.
+
+A tile never cuts through a coarse cell, so it's made of whole *grains*. The grain is the smallest rectangle of output cells that's also a whole number of cells of every stage that the output uses. It's 100x100 here, and 12x6 if blocks of 4x2 and of 6x3 are both brought back to input cells. A plan states it unless it's 1x1, and `plan` and `run` refuse one of more than a billion input cells a side.
+
+    $ tmp/tiles plan examples/local.tiles 40000x30000 --budget 64MiB --tile 2101
+    tiles: a tile of 2200x2200 needs 69,120,000 bytes, but the budget is 67,108,864; a tile of 2100x2100 would fit
+
 ## Reading a plan
 Left, Right, Top and Bottom are the extra border that a stage needs around the tile, in its own cells. The loops are pseudocode in Python's syntax, whose operators treat cells as formulas do.
-- `tiles(side, step)` gives each tile's start and end. Ends aren't included.
+- `tiles(side, step)` gives each tile's start and end, counted in grains. Ends aren't included.
 - `clip(start, end, side)` is the part of a range that's on the grid, and `nearest(at, side)` is the closest coordinate that is.
 - `buffer(width, height)` is indexed by the coordinates of the stage's whole grid, and `del` frees it.
+- `//` divides a coordinate and rounds down, so `c[x // 4, y // 4]` is a spread.
+- `blend(x, y, width, height, cells)` is the blend at a fine cell, with those sides, of the coarse cells that it reads, which are keyed by their coordinates.
 - `load` reads a cell of an input, and `store` writes a tile of the output.
 
 ## What's proved, and what's tested
@@ -101,22 +123,24 @@ The proofs are for every program, grid, tile size and choice of inlining, and co
 **The answer.** These are proved:
 - Tiled output equals whole-grid output cell for cell, including edges and missing values.
 - If `run` or `whole` succeeds, it has printed the grid that the formulas define, each cell in its place. Leaving out unused stages and loading inputs late doesn't change that grid.
-- Every operator, and each of `mean`, `sum`, `min`, `max` and `count`, gives the value that's described above.
+- Every operator, and each of `mean`, `sum`, `min`, `max`, `count`, `spread` and `blend`, gives the value that's described above.
+- A blended cell lies between the least and the greatest of the cells that it's made from, and is missing exactly where the spread one is. Otherwise it keeps any overflow that it reads.
 - Every cell that's read from a buffer has already been computed.
 - Arithmetic, comparisons and logic on a missing cell are missing, and so is an `if` whose condition is. A missing cell has no effect on a window, and `fill` changes only missing cells.
 - A number that's too large for a cell becomes an overflow. An operator only drops one where no number in its place would have changed the result, and a window never does. An overflow in the output always fails the run, which then prints nothing on standard output.
 - In a grid file that's accepted, the rows are its lines in order, less only comments and blank lines, and each cell is what its word says. So nothing is lost to a word that only begins with `#`. The grids keep the order of their files on the command line.
 
-Parsing formulas, which includes numbering the inputs, evening out a file's line endings, which mistake is reported, and that valid files are accepted are only tested.
+Parsing formulas, which includes numbering the inputs and telling `spread` from `blend`, evening out a file's line endings, which mistake is reported, and that valid files are accepted are only tested.
 
 **Memory.** These are proved:
-- A requested tile is accepted if its estimate fits the budget, and refused if it doesn't. The cells in a tile's buffers never take more than the estimate, which is within the budget.
-- The estimate isn't padded: a full tile whose regions aren't cut off by an edge takes exactly that much. No border could be narrower and still take in what's read (and the tile, for `nearest`), and no buffer could be freed after an earlier loop. A tile at an edge may take less, and on a small grid every tile may be one.
-- With no `--tile`, the tile is the largest square that fits, cut down to the output. It's only refused if no tile of any shape has an estimate that fits, with the same stages inlined.
+- The grain is the one that's described above, and is refused just when it's over the limit. Each tile that's run is whole grains, cut off only at the output's edge.
+- A requested tile, once it's rounded up to grains and cut down to the output, is accepted if its estimate fits the budget, and refused if it doesn't. The cells in a tile's buffers never take more than the estimate, which is within the budget.
+- The estimate isn't padded: a full tile whose regions aren't cut off by an edge takes exactly that much. No border could be narrower and still take in what's read (and the first cell of each of the tile's grains, for `nearest`), and no buffer could be freed after an earlier loop. A tile at an edge may take less, and on a small grid every tile may be one.
+- With no `--tile`, the tile is the largest square that fits when it's rounded in that way. It's only refused if no tile of any shape has an estimate that fits, with the same stages inlined.
 - A refusal has the tile's true estimate, and the tile that it suggests is the largest square that fits.
-- The plan that's run or printed has the budget and the tile that were asked for, and follows `--inline` and `--buffer`. `plan` prints the table and the loops of one plan, for the size that it was given.
+- The plan that's run or printed has the budget and the tile that were asked for, rounded in that way, and follows `--inline` and `--buffer`. `plan` prints the table and the loops of one plan, for the size that it was given.
 
-These hold for whichever stages are inlined, and a tile that's refused may fit with others. The default choice of those, parsing the command line, and the text of the table and of refusals are only tested. The budget covers the buffers' cells and nothing else.
+These hold for whichever stages are inlined, and a tile that's refused may fit with others. The default choice of those, parsing the command line, the exit code of a refusal, and the text of the table and of refusals are only tested. The budget covers the buffers' cells and nothing else.
 
 **The printed loops.** These are proved of the numbers and names that go into them (src/outline.stet and src/loops.stet):
 - There's a loop for each buffered stage, in the order of a run. It fills the region that a run does, in a buffer of the size that the estimate counts, and the same buffers are held meanwhile.

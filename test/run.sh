@@ -32,9 +32,12 @@ expect_text err 'no tile fits with this choice of inlined stages'
 expect_exit 2 "$PROGRAM" whole formulas missing
 expect_text err 'no such file or folder'
 
-# This is README.md's example.
+# These are README.md's examples.
 examples=$(dirname "$0")/../examples
 printf '%s\n' '-11 -24 -17   .   .' '-24 -50 -32  -5  -1' '-15 -32 -20  -4   1' > expected
 expect_exit 0 "$PROGRAM" run "$examples/movement.tiles" \
   "$examples/before.grid" "$examples/after.grid" "$examples/quality.grid" --budget 1KB
 diff expected out
+
+expect_exit 3 "$PROGRAM" plan "$examples/local.tiles" 40000x30000 --budget 64MiB --tile 2101
+expect_text err 'a tile of 2200x2200 needs 69,120,000 bytes'
