@@ -11,13 +11,14 @@ test "the grain is a whole number of cells of each stage that's used, in output 
   expect grain_of("{two_blocks}\ne = sum(d by 8x5)") == "3x6"
 }
 
-// The coarse cells are `sides` input cells, and the last formula goes on from those of `d`.
+// `c` has cells of 25,000 times `sides`, which `e` brings back to input cells for the `last` lines.
 fn with_large_cells(sides: Str, last: Str) -> Text {
-  "b = sum(a by 25000)\nc = sum(b by {sides})\nd = spread(c by {sides})\ne = spread(d by 25000)\n{last}"
+  coarse = "b = sum(a by 25000)\nc = sum(b by {sides})"
+  "{coarse}\nd = spread(c by {sides})\ne = spread(d by 25000)\n{last}"
 }
 
 test "a grain may be a billion input cells a side, and no more" {
   expect grain_of(with_large_cells("8000x1", "f = sum(e by 3125x1)\ng = sum(f by 625x1)"))
-    == "512x25000"
+    == "512x25000"  // That's 1,000,000,000 input cells wide.
   expect grain_of(with_large_cells(each("20000x1", "1x20000"), "f = sum(e by 3)")) fails TooLarge {}
 }

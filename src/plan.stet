@@ -42,7 +42,13 @@ pub fn Layout.output_shape(self) -> Shape { @needs[@program.output_index()].shap
 pub fn Layout.has_coarse_grain(self) -> Bool { @grain != Shape { width: 1, height: 1 } }
 
 // The grains that it takes to cover this many output cells.
-pub fn Layout.in_grains(self, shape: Shape) -> Shape { shape.reduced_by(@grain) }
+pub fn Layout.in_grains(self, shape: Shape) -> Shape {
+  // The estimate's claims use this too, so it has its own.
+  claim (result.width - 1) * @grain.width < shape.width <= result.width * @grain.width
+  claim (result.height - 1) * @grain.height < shape.height <= result.height * @grain.height
+
+  shape.reduced_by(@grain)
+}
 
 // A shape that can hold a stage's region, for any tile of this size.
 pub fn Layout.capacity(self, index: Size, tile: Shape) -> Shape {

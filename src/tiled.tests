@@ -38,7 +38,8 @@ test "every tile size and every placement gives the whole grid's answer" {
 }
 
 test "the last tile has all that it reads, though it ends partway through a grain" {
-  formulas = "input a\nb = sum(a by 4x1)\nc = spread(b by 4x1)\nd = c[{each(-9..=9)}, 0{each("", ", nearest")}]"
+  shifted = "c[{each(-9..=9)}, 0{each("", ", nearest")}]"
+  formulas = "input a\nb = sum(a by 4x1)\nc = spread(b by 4x1)\nd = {shifted}"
   grid = grid_text.parse("1 2 3 4 5 6 7 8 9 10 11")
   inputs = Inputs { shape: grid.region.shape(), grids: [grid] }
   for width in [1, 5, 11] {
