@@ -1,5 +1,8 @@
 # Notes
 
+## Open question
+- What should `--align` do when the next multiple of the chunk isn't whole grains? Its ticket doesn't mention the grain, and that tile would break rule 9. So the side goes on to the next multiple of both, which can be much larger: a grain of 100 and `--align 256` need a tile of 6,400, and the job is refused if that doesn't fit.
+
 ## Rules that must always hold
 1. Tiling never changes my answer. Tiled output equals whole-grid output cell for cell, including edges and missing values, whatever the tile size and whichever stages are inlined.
 2. Every cell that's read from a buffer has already been computed.
@@ -10,14 +13,16 @@
 7. A grid file that's accepted has lost no row or cell to a word that only begins with `#`.
 8. A blended cell lies between the least and the greatest of the cells that it's made from, and is missing exactly where the spread one is.
 9. A tile never cuts through a cell of any stage that the output uses.
+10. With `--align`, no chunk of the output is shared by two tiles.
 
 ## Other rules
-- A stage is inlined if a tile reads each of its cells only once, or if it only copies a cell. A cell that feeds several finer ones is read more than once. A stage that's just a `spread` only copies a cell, and so does one that's just a `blend` by 1. One that reduces resolution is buffered, even if it also spreads or blends. The budget doesn't change these choices, so a tile may be refused where other choices would fit. README.md's first example needs 67 MB for a tile of 512, and 50 MB with `--buffer change`.
-- A refusal that has no tile to suggest says that none fits with this choice of inlined stages, and that `--inline` or `--buffer` may change that. It doesn't search the other choices.
+- A stage is inlined if a tile reads each of its cells only once, or if it only copies a cell. A cell that feeds several finer ones is read more than once. A stage that's just a `spread` only copies a cell, and so does one that's just a `blend` by 1. One that reduces resolution is buffered, even if it also spreads or blends. Neither the budget nor `--align` changes these choices, so a tile may be refused where other choices would fit. README.md's first example needs 67 MB for a tile of 512, and 50 MB with `--buffer change`.
+- A refusal that has no tile to suggest says that none fits with this choice of inlined stages, and that `--inline` or `--buffer` may change that. With a chunk of more than one cell, it names the alignment and `--align` too, even if nothing would fit without them. It doesn't search the other choices.
 - An input is loaded just before the first formula that reads it, and a buffer is freed after the last loop that reads it. The estimate is the most that's held at once, with each buffer at its full size, even on a grid so small that every tile touches an edge. So it can refuse a tile that would have fitted.
 - A border is a rectangle around all that's read. A stage that's only read at an offset has a negative border on one side, unless that read uses `nearest`, when its region is stretched to take in the first of its cells under each grain of the tile. The estimate counts all of that, so one cell of `a[1000, 1000, nearest]` needs 4 MB.
 - A `nearest` window visits each of its cells, as the printed loops say, so one that's far larger than the grid is slow. One of 60,001x60,001 takes about 8 seconds for each output cell.
-- Each side of a tile is rounded up to a multiple of the grain's, and then cut down to the output, before it's checked against the budget. So the largest square that fits may not be square: with a grain of 12x6, one of 13 becomes 24x18.
+- Each side of a tile is rounded up to a multiple of both the grain's and the chunk's, and then cut down to the output, before it's checked against the budget. That multiple has no limit, since the output's whole side cuts nothing. So the largest square that fits may not be square: with a grain of 12x6, one of 13 becomes 24x18.
+- A plan states the chunk as it was given, after the grain, even if it's larger than the output or changes no tile. A chunk of 1x1 is the same as none.
 - Where the output ends partway through a grain, the last tile's borders are measured from the end of that grain.
 - `plan` and `run` refuse a grain of more than a billion input cells a side, ahead of a wrong `--inline` or `--buffer`. `whole` has no tiles, and accepts it.
 - In a budget, KB, MB and GB are powers of 1,000, and KiB, MiB and GiB are powers of 1,024.
