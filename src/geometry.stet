@@ -8,6 +8,8 @@ pub type Side = Int where 1 <= it <= max_side
 // A width and a height, written as in 640x480. One number stands for a square.
 pub data Shape { width: Side, height: Side }
 
+pub const one_cell = Shape { width: 1, height: 1 }
+
 pub Shape is Shown {
   fn text(self) -> Text { "{@width}x{@height}" }
 }

@@ -2,7 +2,7 @@
 part proofs/plan
 
 import ./borders { Need }
-import ./geometry { Shape, Side }
+import ./geometry { Shape, Side, one_cell }
 import ./grains
 import ./grid
 import ./program { Program }
@@ -13,6 +13,7 @@ pub type Layout {
   pub readonly program: Program,
   pub readonly input_shape: Shape,
   pub readonly grain: Shape,
+  pub readonly chunk: Shape,  // The output is stored in chunks of this many cells.
   pub readonly needs: List<Need>,
   pub readonly slots: List<Slot>,
 }
@@ -24,22 +25,30 @@ pub type Layout {
   claim schedule.frees_soonest(@slots, @program)
   claim schedule.end_at_loops(@slots) and @program.uses_every_stage()
 
-pub fn Layout.new(take program: Program, input_shape: Shape, overrides: Overrides) -> Layout {
+pub fn Layout.new(
+  take program: Program,
+  input_shape: Shape,
+  overrides: Overrides,
+  chunk: Shape = one_cell,
+) -> Layout {
   claim if succeeds {
     identical(result.program, old program)
       and result.input_shape == input_shape
+      and result.chunk == chunk
       and schedule.follows_overrides(result.slots, result.program, overrides)
   }
 
   grain = grains.find(program)
   needs = borders.infer(program, input_shape, grain)
   slots = schedule.decide(program, overrides)
-  Layout { program, input_shape, grain, needs, slots }
+  Layout { program, input_shape, grain, chunk, needs, slots }
 }
 
 pub fn Layout.output_shape(self) -> Shape { @needs[@program.output_index()].shape }
 
-pub fn Layout.has_coarse_grain(self) -> Bool { @grain != Shape { width: 1, height: 1 } }
+pub fn Layout.has_coarse_grain(self) -> Bool { @grain != one_cell }
+
+pub fn Layout.has_alignment(self) -> Bool { @chunk != one_cell }
 
 // The grains that it takes to cover this many output cells.
 pub fn Layout.in_grains(self, shape: Shape) -> Shape {
@@ -126,12 +135,17 @@ pub spec fn Layout.is_reached(self, bytes: Int, tile: Shape) -> Bool {
   }
 }
 
-// A tile that's rounded up to whole grains, and then cut down to the output's shape.
+// The shortest side that's both whole grains and whole chunks. It may be longer than any grid's.
+fn common_side(grain: Side, chunk: Side) -> Int { grain / grain.gcd(chunk) * chunk }
+
+// A tile that's rounded up to whole grains and chunks, and then cut down to the output's shape.
 pub spec fn Layout.rounded(self, tile: Shape) -> Shape {
   output = @output_shape()
+  across = common_side(@grain.width, @chunk.width)
+  down = common_side(@grain.height, @chunk.height)
   Shape {
-    width: min(tile.width.ceil_div(@grain.width) * @grain.width, output.width),
-    height: min(tile.height.ceil_div(@grain.height) * @grain.height, output.height),
+    width: min(tile.width.ceil_div(across) * across, output.width),
+    height: min(tile.height.ceil_div(down) * down, output.height),
   }
 }
 
@@ -140,8 +154,8 @@ fn Layout.round(self, tile: Shape) -> Shape {
 
   output = @output_shape()
   Shape {
-    width: min(tile.width.round_up(@grain.width), output.width),
-    height: min(tile.height.round_up(@grain.height), output.height),
+    width: min(tile.width.round_up(common_side(@grain.width, @chunk.width)), output.width),
+    height: min(tile.height.round_up(common_side(@grain.height, @chunk.height)), output.height),
   }
 }
 
@@ -228,10 +242,10 @@ pub fn Plan.new(take layout: Layout, requested: Shape?, budget: Int) -> Plan {
     (old layout).is_peak(bytes, tile)
       and bytes > budget
       and (old layout).is_largest(largest_tile, budget)
-      and tile == (old layout).rounded(requested else Shape { width: 1, height: 1 })
+      and tile == (old layout).rounded(requested else one_cell)
   }
 
-  wanted = requested else layout.largest_tile(budget) else Shape { width: 1, height: 1 }
+  wanted = requested else layout.largest_tile(budget) else one_cell
   tile = layout.round(wanted)
   bytes = layout.peak_bytes(tile)
   if bytes > budget {

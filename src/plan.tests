@@ -2,8 +2,12 @@ import ./parse
 
 fn shape(width: Int, height: Int) -> Shape { Shape { width, height } }
 
-fn layout_of(formulas: Str, input_shape: Shape = shape(100, 60)) -> Layout {
-  Layout(parse.parse("input a\n{formulas}"), input_shape, Overrides {})
+fn layout_of(
+  formulas: Str,
+  input_shape: Shape = shape(100, 60),
+  chunk: Shape = one_cell,
+) -> Layout {
+  Layout(parse.parse("input a\n{formulas}"), input_shape, Overrides {}, chunk)
 }
 
 // A 10x10 tile has 14x14 cells of a, 12x12 of b and 10x10 of c, but never all three at once.
@@ -81,5 +85,64 @@ test "with a grain, the chosen tile is the largest square that fits once it's ro
     expect Plan(layout, none, budget).tile == tile
   } else {
     expect Plan(layout, none, budget) fails OverBudget { bytes: 340, largest_tile: none, .. }
+  }
+}
+
+test "a tile is rounded up to whole chunks, and then cut down to the output" {
+  (chunk, asked, given) = each(
+    (shape(4, 2), shape(5, 5), shape(8, 6)),
+    (shape(4, 2), shape(8, 6), shape(8, 6)),
+    (shape(1, 8), shape(5, 5), shape(5, 8)),
+    (shape(8, 8), shape(97, 8), shape(100, 8)),
+    (shape(256, 256), shape(1, 1), shape(100, 60)),
+  )
+
+  expect Plan(layout_of(two_blurs, chunk: chunk), asked, 1 << 30).tile == given
+}
+
+test "an aligned tile is still whole grains" {
+  (chunk, asked, given) = each(
+    (shape(8, 4), shape(1, 1), shape(24, 12)),
+    (shape(8, 4), shape(17, 9), shape(24, 12)),
+    (shape(8, 4), shape(32, 18), shape(48, 24)),
+    (shape(4, 12), shape(13, 13), shape(24, 24)),
+    (shape(11, 5), shape(1, 1), shape(100, 30)),
+    (shape(999_999_937, 1), shape(1, 1), shape(100, 6)),
+  )
+
+  expect Plan(layout_of(two_blocks, chunk: chunk), asked, 1 << 30).tile == given
+}
+
+fn next_clean_cut(side: Int, grain: Int, chunk: Int, edge: Int) -> Int {
+  for at in side..edge {
+    if at % grain == 0 and at % chunk == 0 { return at }
+  }
+
+  edge
+}
+
+type ChunkSide = Int where 1 <= it <= 20
+
+test "with chunks, the chosen tile is the largest square that fits once it's rounded" (
+  budget: u16,
+  width: ChunkSide,
+  height: ChunkSide,
+) {
+  (formulas, grain) = each((two_blurs, shape(1, 1)), (two_blocks, shape(12, 6)))
+  layout = layout_of(formulas, chunk: shape(width, height))
+  var expected: Shape? = none
+  for side in 1..=100 {
+    tile = shape(
+      next_clean_cut(side, grain.width, width, 100),
+      next_clean_cut(side, grain.height, height, 60),
+    )
+
+    if layout.peak_bytes(tile) <= budget { expected = tile }
+  }
+
+  if expected is some(tile) {
+    expect Plan(layout, none, budget).tile == tile
+  } else {
+    expect Plan(layout, none, budget) fails OverBudget { largest_tile: none, .. }
   }
 }
