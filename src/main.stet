@@ -4,7 +4,7 @@ import io
 import settings
 import system
 import ./cells
-import ./geometry { Shape }
+import ./geometry { Shape, one_cell }
 import ./grains
 import ./grid { Grid, Inputs }
 import ./grid_text
@@ -26,10 +26,11 @@ type Command =
   | whole(formulas: cli.File, grids: List<cli.File>)  // run without tiles, to compare
 
 data Tiling {
-  budget: Budget,        // the memory for one tile's buffers, such as 64MiB
-  tile: Shape?,          // a tile's size in output cells (default: the largest square that fits)
-  inlined: List<Text>,   // inline this stage into its readers
-  buffered: List<Text>,  // give this stage a buffer
+  budget: Budget,           // the memory for one tile's buffers, such as 64MiB
+  tile: Shape?,             // a tile's size in output cells (default: the largest square that fits)
+  chunk: Shape = one_cell,  // line tiles up with stored chunks of this size, in output cells
+  inlined: List<Text>,      // inline this stage into its readers
+  buffered: List<Text>,     // give this stage a buffer
 }
 
 Command is cli.Cli
@@ -37,6 +38,7 @@ Command is cli.Cli
 Tiling is cli.Cli {
   budget as "--budget BYTES",
   tile as "--tile WxH",
+  chunk as "--align WxH",
   inlined as "--inline STAGE",
   buffered as "--buffer STAGE"
 }
@@ -127,10 +129,11 @@ fn read_grid(file: cli.File) -> Grid {
   }
 }
 
-// Whether a plan has the budget, the tile and the placements that are on the command line.
+// Whether a plan has the budget, the chunk, the tile and the placements on the command line.
 spec fn is_as_asked(plan: Plan, tiling: Tiling) -> Bool {
   overrides = Overrides { inlined: tiling.inlined, buffered: tiling.buffered }
   plan.budget == tiling.budget.bytes
+    and plan.layout.chunk == tiling.chunk
     and schedule.follows_overrides(plan.layout.slots, plan.layout.program, overrides)
     and match tiling.tile {
       some(tile) => plan.tile == plan.layout.rounded(tile)
@@ -142,7 +145,7 @@ fn make_plan(take program: Program, input_shape: Shape, tiling: Tiling) -> Plan 
   claim if succeeds { is_as_asked(result, tiling) }
 
   overrides = Overrides { inlined: tiling.inlined, buffered: tiling.buffered }
-  layout = Layout(program, input_shape, overrides) catch e {
+  layout = Layout(program, input_shape, overrides, tiling.chunk) catch e {
     problem: Problem = match e {
       grains.TooLarge(_) => :bad_input
       schedule.BadOverride(_) => :bad_command
@@ -152,17 +155,20 @@ fn make_plan(take program: Program, input_shape: Shape, tiling: Tiling) -> Plan 
   }
 
   Plan(layout, tiling.tile, tiling.budget.bytes) catch e {
-    fail Failure { problem: :over_budget, message: over_budget_message(e, tiling.budget) }
+    fail Failure { problem: :over_budget, message: over_budget_message(e, tiling) }
   }
 }
 
-fn over_budget_message(refusal: OverBudget, budget: Budget) -> Text {
+fn over_budget_message(refusal: OverBudget, tiling: Tiling) -> Text {
   advice = match refusal.largest_tile {
     some(tile) => "a tile of {tile} would fit"
+    none if tiling.chunk != one_cell =>
+      "no tile fits with this alignment and choice of inlined stages; "
+        + "--align, --inline or --buffer may change that"
     none => "no tile fits with this choice of inlined stages; --inline or --buffer may change that"
   }
 
-  (needed, allowed) = ("{refusal.bytes}".with_commas(), budget.bytes.with_commas())
+  (needed, allowed) = ("{refusal.bytes}".with_commas(), tiling.budget.bytes.with_commas())
   "a tile of {refusal.tile} needs {needed} bytes, but the budget is {allowed}; {advice}"
 }
 

@@ -229,6 +229,211 @@ test "a spread that would cut input cells is refused, even in a stage that isn't
   })
 }
 
+const movement = """
+  input before, after, quality
+  change = after - before
+  good = if quality >= 3 then change else missing
+  smooth = mean(good[-1..1, -1..1])
+  coarse = mean(smooth by 4)
+  """
+
+const blur = "input a\nb = mean(a[-1..1, -1..1])\n"
+
+test "with --align, the default tile is whole chunks, and the same stages are inlined"
+    with scenarios {
+  with_tool(() => {
+    write_file("f", movement)
+    stdout = """
+      Inputs of 40000x30000 give an output of 10000x7500, in 540 tiles of 384x384.
+      Tiles are aligned to 128x128.
+
+      Stage    Grid         Left  Right  Top  Bottom  Buffer         Bytes  Because
+      after    40000x30000     1      1    1       1  1538x1538  9,461,776  it's an input
+      before   40000x30000     1      1    1       1  1538x1538  9,461,776  it's an input
+      change   40000x30000     1      1    1       1  inlined               its cells are read only once
+      quality  40000x30000     1      1    1       1  1538x1538  9,461,776  it's an input
+      good     40000x30000     1      1    1       1  1538x1538  9,461,776  its cells are read more than once
+      smooth   40000x30000     0      0    0       0  inlined               its cells are read only once
+      coarse   10000x7500      0      0    0       0  384x384      589,824  it's the output
+
+      Memory: at most 37,847,104 bytes, of a budget of 67,108,864.
+      The peak is when a tile holds after, before, quality, good.
+
+      def change(x, y): return after[x, y] - before[x, y]  # inlined
+      def smooth(x, y): return mean(good[u, v] for v in clip(y - 1, y + 2, 30000) for u in clip(x - 1, x + 2, 40000))  # inlined
+
+      for y0, y1 in tiles(7500, 384):
+        for x0, x1 in tiles(10000, 384):
+          after = buffer(1538, 1538)
+          for y in clip(4*y0 - 1, 4*y1 + 1, 30000):
+            for x in clip(4*x0 - 1, 4*x1 + 1, 40000):
+              after[x, y] = load("after", x, y)
+          before = buffer(1538, 1538)
+          for y in clip(4*y0 - 1, 4*y1 + 1, 30000):
+            for x in clip(4*x0 - 1, 4*x1 + 1, 40000):
+              before[x, y] = load("before", x, y)
+          quality = buffer(1538, 1538)
+          for y in clip(4*y0 - 1, 4*y1 + 1, 30000):
+            for x in clip(4*x0 - 1, 4*x1 + 1, 40000):
+              quality[x, y] = load("quality", x, y)
+          good = buffer(1538, 1538)
+          for y in clip(4*y0 - 1, 4*y1 + 1, 30000):
+            for x in clip(4*x0 - 1, 4*x1 + 1, 40000):
+              good[x, y] = change(x, y) if quality[x, y] >= 3 else missing
+          del after, before, quality
+          coarse = buffer(384, 384)
+          for y in clip(y0, y1, 7500):
+            for x in clip(x0, x1, 10000):
+              coarse[x, y] = mean(smooth(u, v) for v in clip(4*y, 4*y + 4, 30000) for u in clip(4*x, 4*x + 4, 40000))
+          del good
+          store(coarse)
+          del coarse
+
+      """
+
+    expect run_command("plan f 40000x30000 --budget 64MiB --align 128") == CommandResult { stdout }
+  })
+}
+
+test "with an oblong chunk, the largest square needn't be square" with scenarios {
+  with_tool(() => {
+    write_file("f", blur)
+    stdout = """
+      Inputs of 100x50 give an output of 100x50, in 117 tiles of 8x6.
+      Tiles are aligned to 4x2.
+
+      Stage  Grid    Left  Right  Top  Bottom  Buffer  Bytes  Because
+      a      100x50     1      1    1       1  10x8      320  it's an input
+      b      100x50     0      0    0       0  8x6       192  it's the output
+
+      Memory: at most 512 bytes, of a budget of 655.
+      The peak is when a tile holds a, b.
+
+      for y0, y1 in tiles(50, 6):
+        for x0, x1 in tiles(100, 8):
+          a = buffer(10, 8)
+          for y in clip(y0 - 1, y1 + 1, 50):
+            for x in clip(x0 - 1, x1 + 1, 100):
+              a[x, y] = load("a", x, y)
+          b = buffer(8, 6)
+          for y in clip(y0, y1, 50):
+            for x in clip(x0, x1, 100):
+              b[x, y] = mean(a[u, v] for v in clip(y - 1, y + 2, 50) for u in clip(x - 1, x + 2, 100))
+          del a
+          store(b)
+          del b
+
+      """
+
+    expect run_command("plan f 100x50 --budget 655 --align 4x2") == CommandResult { stdout }
+  })
+}
+
+test "an aligned tile is cut down to the output before it's checked" with scenarios {
+  with_tool(() => {
+    write_file("f", "input a\nb = a + 1\n")
+    stdout = """
+      Inputs of 10x50 give an output of 10x50, in 7 tiles of 10x8.
+      Tiles are aligned to 8x8.
+
+      Stage  Grid   Left  Right  Top  Bottom  Buffer  Bytes  Because
+      a      10x50     0      0    0       0  10x8      320  it's an input
+      b      10x50     0      0    0       0  10x8      320  it's the output
+
+      Memory: at most 640 bytes, of a budget of 640.
+      The peak is when a tile holds a, b.
+
+      for y0, y1 in tiles(50, 8):
+        for x0, x1 in tiles(10, 10):
+          a = buffer(10, 8)
+          for y in clip(y0, y1, 50):
+            for x in clip(x0, x1, 10):
+              a[x, y] = load("a", x, y)
+          b = buffer(10, 8)
+          for y in clip(y0, y1, 50):
+            for x in clip(x0, x1, 10):
+              b[x, y] = a[x, y] + 1
+          del a
+          store(b)
+          del b
+
+      """
+
+    expect run_command("plan f 10x50 --budget 640 --tile 9x8 --align 8") == CommandResult { stdout }
+  })
+}
+
+const no_aligned_tile_fits = "no tile fits with this alignment and choice of inlined stages; --align, --inline or --buffer may change that"
+
+test "a refusal gives the aligned tile, and only suggests an aligned one" with scenarios {
+  with_tool(() => {
+    write_file("f", movement)
+    needs = "needs 67,240,000 bytes, but the budget is 67,108,864"
+    expect run_command("plan f 40000x30000 --budget 64MiB --tile 300 --align 256")
+      == refusal(3, "a tile of 512x512 {needs}; a tile of 256x256 would fit")
+
+    write_file("f", "input a\nb = a + 1\n")
+    expect run_command("plan f 100x100 --budget 2047 --align 16") == refusal(
+      3,
+      "a tile of 16x16 needs 2,048 bytes, but the budget is 2,047; {no_aligned_tile_fits}",
+    )
+  })
+}
+
+test "run aligns its tiles too" with scenarios {
+  with_tool(() => {
+    write_file("f", blur)
+    write_file("a", " 1  3 10  .  7\n 5  7 20 30  9\n .  . -4 -5  6\n")
+    expect run_command("run f a --budget 64 --tile 1 --align 2")
+      == CommandResult { stdout: " 4  8 14 15 15\n 4  6  9  9  9\n 6  7 10  9 10\n" }
+    expect run_command("run f a --budget 107 --tile 3 --align 2")
+      == refusal(3, "a tile of 4x3 needs 108 bytes, but the budget is 107; a tile of 2x2 would fit")
+  })
+}
+
+test "a plan states its chunk after its grain, and its tile is a multiple of both" with scenarios {
+  with_tool(() => {
+    write_file("f", "input a\nc = mean(a by 6x3)\nd = spread(c by 6x3)\n")
+    expect run_command("plan f 120x30 --budget 1MB --tile 5 --align 4x1").stdout.starts_with("""
+      Inputs of 120x30 give an output of 120x30, in 50 tiles of 12x6.
+      The grain is 6x3, so that no tile cuts through a coarse cell.
+      Tiles are aligned to 4x1.
+
+      Stage
+      """)
+  })
+}
+
+test "--align 1 is the same as leaving it out" with scenarios {
+  job = "{each("plan f 90x70", "run f a b")} --budget {each("1KB", "107 --tile 2", "8")}"
+  chunk = each("1", "1x1")
+  with_tool(() => {
+    expect run_command("{job} --align {chunk}") == run_command(job)
+  })
+}
+
+test "a wrong --align exits with 2, as does giving it to whole" with scenarios {
+  with_tool(() => {
+    var commands: List<Text> = ["whole f a b --align 1", "whole f a b --align 2"]
+    for chunk in ["0", "4x0", "-4", "4x", "1000000001", ""] {
+      commands.push("plan f 100x100 --budget 1MB --align {chunk}")
+      commands.push("run f a b --budget 1MB --align {chunk}")
+    }
+
+    for command in commands {
+      outcome = run_command(command)
+      expect outcome.exit_code == 2 and outcome.stdout == "" and outcome.stderr.contains("--align")
+    }
+  })
+}
+
+test "the help has --align" with scenarios {
+  command = each("plan", "run")
+  with_tool(() => {
+    expect run_command("{command} --help").stdout.contains("--align WxH")
+  })
+}
+
 expect Budget.read("2MB") == Budget { bytes: 2_000_000 }
 expect Budget.read("2MiB") == Budget { bytes: 2 << 20 }
 

@@ -8,10 +8,14 @@ fn overview(plan: Plan) -> Text {
   output = plan.layout.output_shape()
   tiles = output.reduced_by(plan.tile)
   count = (tiles.width * tiles.height).with_noun("tile", "tiles")
-  sizes =
+  var text =
     "Inputs of {plan.layout.input_shape} give an output of {output}, in {count} of {plan.tile}.\n"
-  if not plan.layout.has_coarse_grain() { return sizes }
-  "{sizes}The grain is {plan.layout.grain}, so that no tile cuts through a coarse cell.\n"
+  if plan.layout.has_coarse_grain() {
+    text.add("The grain is {plan.layout.grain}, so that no tile cuts through a coarse cell.\n")
+  }
+
+  if plan.layout.has_alignment() { text.add("Tiles are aligned to {plan.layout.chunk}.\n") }
+  text
 }
 
 fn stage_table(plan: Plan) -> Text {
