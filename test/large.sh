@@ -35,6 +35,8 @@ END
 "$PROGRAM" run trend million --budget 200KB > tiled
 test -s whole
 cmp whole tiled
+"$PROGRAM" run trend million --budget 1MB --align 16 > tiled
+cmp whole tiled
 
 # This has the largest grain, and borders far larger than the grid.
 cat > widest <<'END'
@@ -50,6 +52,10 @@ i = a - blend(h by 2)
 END
 "$PROGRAM" plan widest 1000000000 --budget 9000PB > plan
 grep -q 'The grain is 1000000000x1000000000' plan
+
+# The first multiple of both this chunk and that grain is nearly a billion billion.
+"$PROGRAM" plan widest 1000000000 --budget 9000PB --align 999999999 > plan
+grep -q 'in 1 tile of 1000000000x1000000000' plan
 
 # Each of these nests 10,000 terms in one expression, once it's inlined.
 printf '1 2 3\n4 . 6\n' > small

@@ -3,7 +3,8 @@
 
 For each random formula file, `whole` and `run` have to print the model's answer. So do the loops
 that `plan` prints, which are run here with buffers that refuse a read of a cell that wasn't
-computed, a write past their size, and any more memory than the estimate.
+computed, a write past their size, and any more memory than the estimate. They may store each chunk of
+the output only once.
 """
 import ast
 import keyword
@@ -297,9 +298,15 @@ def estimate_in(plan):
     return int(re.search(r"at most ([\d,]+) bytes", plan)[1].replace(",", ""))
 
 
-def run_printed_loops(plan, inputs):
+def run_printed_loops(plan, inputs, chunk=(1, 1)):
     """Returns the output, and the most bytes that were held at once."""
-    stored, peaks = {}, []
+    stored, stored_chunks, peaks = {}, set(), []
+
+    def store(tile):
+        chunks = {(x // chunk[0], y // chunk[1]) for x, y in tile}
+        assert stored_chunks.isdisjoint(chunks), plan
+        stored_chunks.update(chunks)
+        stored.update(tile)
 
     def buffer(width, height):
         held = [b.width * b.height for b in names.values() if isinstance(b, Buffer)]
@@ -320,7 +327,7 @@ def run_printed_loops(plan, inputs):
         "tiles": lambda side, step: [(at, min(at + step, side)) for at in range(0, side, step)],
         "clip": lambda start, end, side: range(max(start, 0), min(end, side)),
         "load": lambda name, x, y: inputs[name][y][x],
-        "store": stored.update,
+        "store": store,
     }
     tree = ast.fix_missing_locations(CellArithmetic().visit(ast.parse(loops_in(plan))))
     exec(compile(tree, "loops", "exec"), names)
@@ -341,19 +348,22 @@ def grid_text(grid):
     return "".join(" ".join(map(str, row)) + "\n" for row in grid).replace(MISSING, ".")
 
 
-def check_grain(plan, scales, asked, output, context):
+def check_grain(plan, scales, asked, chunk, output, context):
     """Returns whether the grain is more than a cell."""
     used = [scales[name] for name, *_ in stage_rows(plan)]
     grain = [math.lcm(*sides) // sides[-1] for sides in zip(*used)]
     stated = re.findall(r"The grain is (\d+x\d+)", plan)
     assert stated == ([] if grain == [1, 1] else ["{}x{}".format(*grain)]), context
+    aligned = re.findall(r"\nTiles are aligned to (\d+x\d+)\.\n\n", plan)
+    assert aligned == ([] if chunk == (1, 1) else ["{}x{}".format(*chunk)]), context
     limits = len(output[0]), len(output)
-    tile = (min(side + -side % step, limit) for side, step, limit in zip(asked, grain, limits))
+    steps = map(math.lcm, grain, chunk)
+    tile = (min(side + -side % step, limit) for side, step, limit in zip(asked, steps, limits))
     assert " of {}x{}.\n".format(*tile) in plan, context
     return bool(stated)
 
 
-def check(seed, may_refine):
+def check(seed, may_refine, is_aligned=False):
     """Returns whether the output has an overflow, and whether the grain is more than a cell."""
     random.seed(seed)
     width, height = (random.randint(1, 20 if may_refine else 12) for _ in "xy")
@@ -369,6 +379,10 @@ def check(seed, may_refine):
 
     tile = random.randint(1, 5), random.randint(1, 5)
     options = ["--budget", "1MB", "--tile", "{}x{}".format(*tile)]
+    chunk = 1, 1
+    if is_aligned:
+        chunk = random.randint(1, 5), random.randint(1, 5)
+        options += ["--align", "{}x{}".format(*chunk)]
     plan = tiles("plan", "formulas", f"{width}x{height}", *options).stdout
     for name, *_ in stage_rows(plan)[:-1]:
         if name not in inputs:
@@ -376,7 +390,7 @@ def check(seed, may_refine):
     plan = tiles("plan", "formulas", f"{width}x{height}", *options).stdout
     context = f"seed {seed}, {options}\n{formulas}\n{plan}"
     estimate = estimate_in(plan)
-    assert run_printed_loops(plan, inputs) == (expected, estimate), context
+    assert run_printed_loops(plan, inputs, chunk) == (expected, estimate), context
 
     options[1] = str(estimate)
     overflows = [(x, y) for y, row in enumerate(expected) for x, cell in enumerate(row) if cell == OVERFLOW]
@@ -390,7 +404,7 @@ def check(seed, may_refine):
 
     options[1] = str(estimate - 1)
     assert tiles("run", "formulas", *inputs, *options).returncode == 3, context
-    return bool(overflows), check_grain(plan, scales, tile, expected, context)
+    return bool(overflows), check_grain(plan, scales, tile, chunk, expected, context)
 
 
 # The loops for this have every word that loops can have. {0} is an input, {1} is buffered and {2} is
@@ -431,3 +445,5 @@ overflow_count = sum(check(seed, may_refine=False)[0] for seed in range(600))
 assert 30 < overflow_count < 200, f"{overflow_count} outputs overflow, so one kind of run is hardly tried"
 grain_count = sum(check(seed, may_refine=True)[1] for seed in range(600, 1000))
 assert grain_count > 150, f"only {grain_count} programs have a grain of more than a cell"
+grain_count = sum(check(seed, may_refine=seed % 3 > 0, is_aligned=True)[1] for seed in range(1000, 1240))
+assert grain_count > 50, f"only {grain_count} aligned programs have a grain of more than a cell"
