@@ -136,7 +136,19 @@ pub spec fn Layout.is_reached(self, bytes: Int, tile: Shape) -> Bool {
 }
 
 // The shortest side that's both whole grains and whole chunks. It may be longer than any grid's.
-fn common_side(grain: Side, chunk: Side) -> Int { grain / grain.gcd(chunk) * chunk }
+fn common_side(grain: Side, chunk: Side) -> Int {
+  // The claims about rounding use this too, so it has its own.
+  claim result >= 1, grains.divides(grain, result), grains.divides(chunk, result)
+  claim every other: Side {
+    if grains.divides(grain, other) and grains.divides(chunk, other) {
+      grains.divides(result, other)
+    }
+  } by {
+    grains.is_least_multiple(grain, chunk, other)
+  }
+
+  grain / grain.gcd(chunk) * chunk
+}
 
 // A tile that's rounded up to whole grains and chunks, and then cut down to the output's shape.
 pub spec fn Layout.rounded(self, tile: Shape) -> Shape {
@@ -151,11 +163,26 @@ pub spec fn Layout.rounded(self, tile: Shape) -> Shape {
 
 fn Layout.round(self, tile: Shape) -> Shape {
   claim result == @rounded(tile)
+  claim @is_made_of(result, @grain), @is_made_of(result, @chunk)
 
   output = @output_shape()
   Shape {
     width: min(tile.width.round_up(common_side(@grain.width, @chunk.width)), output.width),
     height: min(tile.height.round_up(common_side(@grain.height, @chunk.height)), output.height),
+  }
+}
+
+// Whether each side of a tile is a whole number of blocks, or else the output's whole side.
+pub spec fn Layout.is_made_of(self, tile: Shape, block: Shape) -> Bool {
+  output = @output_shape()
+  (tile.width % block.width == 0 or tile.width == output.width)
+    and (tile.height % block.height == 0 or tile.height == output.height)
+}
+
+// Whether no tile of any shape fits once it's rounded, nor as it is if there's no alignment.
+pub spec fn Layout.fits_nothing(self, budget: Int) -> Bool {
+  every tile: Shape {
+    not @fits(@rounded(tile), budget) and (@has_alignment() or not @fits(tile, budget))
   }
 }
 
@@ -165,7 +192,7 @@ pub spec fn Layout.square(self, side: Side) -> Shape {
 
 // Whether this is the largest square that fits. If it's none, no tile of any shape may fit.
 pub spec fn Layout.is_largest(self, found: Shape?, budget: Int) -> Bool {
-  tile = found else return every other: Shape { not @fits(other, budget) }
+  tile = found else return @fits_nothing(budget)
   @fits(tile, budget) and any side: Side {
     tile == @square(side) and every other: Side {
       if other > side and @fits(@square(other), budget) { @square(other) == tile }
@@ -210,9 +237,8 @@ pub type Plan {
   claim @layout.is_peak(@peak_bytes, @tile)
   claim @layout.is_reached(@peak_bytes, @tile)
   claim @peak_bytes <= @budget
-  // A side is a whole number of grains, unless it's the output's whole side.
-  claim @tile.width % @layout.grain.width == 0 or @tile.width == @layout.output_shape().width
-  claim @tile.height % @layout.grain.height == 0 or @tile.height == @layout.output_shape().height
+  claim @layout.is_made_of(@tile, @layout.grain)
+  claim @layout.is_made_of(@tile, @layout.chunk)
 
 pub data OverBudget { tile: Shape, bytes: i128, largest_tile: Shape? }
 

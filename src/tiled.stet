@@ -4,7 +4,7 @@ part proofs/tiled
 import ./blend
 import ./borders
 import ./cells { Cell, Tally }
-import ./geometry { Region, Shape, Span }
+import ./geometry { Region, Shape, Side, Span }
 import ./grid { Grid, Inputs }
 import ./meaning
 import ./outline { Loop }
@@ -27,9 +27,12 @@ pub fn run(plan: Plan, inputs: Inputs) -> Grid {
   var output = Grid(plan.layout.output_shape().region())
   var top = 0
   while top < height {
+    invariant is_cut(top, tile.height, height)
+
     rows = Span { start: top, end: min(top + tile.height, height) }
     var left = 0
     while left < width {
+      invariant is_cut(left, tile.width, width)
       invariant meaning.is_right_so_far(
         output,
         program,
@@ -41,7 +44,13 @@ pub fn run(plan: Plan, inputs: Inputs) -> Grid {
       )
 
       columns = Span { start: left, end: min(left + tile.width, width) }
-      output.paste(compute_tile(plan, loops, inputs, Region { columns, rows }))
+      computed = compute_tile(plan, loops, inputs, Region { columns, rows })
+
+      // No chunk of the output is shared by two tiles.
+      proof tile_splits_no_chunk(plan, Region { columns, rows }, computed.region)
+      holds(proof_only(splits_no_chunk(computed.region, plan.layout)))
+
+      output.paste(computed)
       left = columns.end
     }
 

@@ -17,6 +17,98 @@ spec fn is_under(region: Region, layout: Layout, tile: Region) -> Bool {
     and region.rows.end == min(tile.rows.end * layout.grain.height, output.height)
 }
 
+// Whether a region that has one cell of a chunk of the output has all the others too.
+spec fn splits_no_chunk(region: Region, layout: Layout) -> Bool {
+  output = layout.output_shape()
+  has_whole_chunks(region.columns, layout.chunk.width, output.width)
+    and has_whole_chunks(region.rows, layout.chunk.height, output.height)
+}
+
+spec fn has_whole_chunks(span: Span, chunk: Side, side: Side) -> Bool {
+  every inside in span.start..span.end {
+    every other in 0..side {
+      if other / chunk == inside / chunk { span.has(other) }
+    }
+  }
+}
+
+// Whether a tile may start or end here, if tiles of this step cover this side. All are in grains.
+spec fn is_cut(at: Int, step: Side, side: Side) -> Bool { at % step == 0 or at == side }
+
+proof fn tile_splits_no_chunk(plan: Plan, tile: Region, region: Region) {
+  spec layout = plan.layout
+  spec (step, all) = (layout.in_grains(plan.tile), layout.in_grains(layout.output_shape()))
+
+  require is_under(region, layout, tile)
+  require 0 <= tile.columns.start, tile.columns.end <= all.width
+  require 0 <= tile.rows.start, tile.rows.end <= all.height
+  require is_cut(tile.columns.start, step.width, all.width),
+    is_cut(tile.columns.end, step.width, all.width)
+  require is_cut(tile.rows.start, step.height, all.height),
+    is_cut(tile.rows.end, step.height, all.height)
+
+  claim splits_no_chunk(region, layout)
+
+  output = layout.output_shape()
+  span_splits_no_chunk(
+    tile.columns, region.columns, plan.tile.width, layout.grain.width, layout.chunk.width,
+    output.width,
+  )
+  span_splits_no_chunk(
+    tile.rows, region.rows, plan.tile.height, layout.grain.height, layout.chunk.height,
+    output.height,
+  )
+}
+
+proof fn span_splits_no_chunk(
+  in_grains: Span,
+  in_cells: Span,
+  tile: Side,
+  grain: Side,
+  chunk: Side,
+  side: Side,
+) {
+  spec (step, all) = (tile.ceil_div(grain), side.ceil_div(grain))
+
+  require tile == side or (tile % grain == 0 and tile % chunk == 0)
+  require 0 <= in_grains.start, in_grains.end <= all
+  require is_cut(in_grains.start, step, all), is_cut(in_grains.end, step, all)
+  require in_cells.start == in_grains.start * grain,
+    in_cells.end == min(in_grains.end * grain, side)
+
+  claim has_whole_chunks(in_cells, chunk, side)
+
+  if in_grains.start < all {
+    cut_is_between_chunks(in_grains.start, tile, grain, chunk, side)
+  }
+
+  if in_grains.end < all {
+    cut_is_between_chunks(in_grains.end, tile, grain, chunk, side)
+  }
+
+  if in_grains.start < all { chunks_lie_between_cuts(in_cells, chunk, side) }
+}
+
+proof fn cut_is_between_chunks(at: Int, tile: Side, grain: Side, chunk: Side, side: Side) {
+  require tile == side or (tile % grain == 0 and tile % chunk == 0)
+  require 0 <= at < side.ceil_div(grain), at % tile.ceil_div(grain) == 0
+  claim at * grain % chunk == 0
+
+  if tile == side {
+    prove at == 0
+  } else {
+    step = tile.ceil_div(grain)
+    prove step * grain == tile
+    prove at * grain == at / step * tile
+    division_is_unique(at * grain, chunk, at / step * (tile / chunk), 0)
+  }
+}
+
+proof fn chunks_lie_between_cuts(span: Span, chunk: Side, side: Side) {
+  require span.start >= 0, span.start % chunk == 0, span.end % chunk == 0 or span.end == side
+  claim has_whole_chunks(span, chunk, side)
+}
+
 // Whether a grid holds all that the tile needs of a stage, fully computed.
 spec fn Workspace.is_complete(self, index: Size, buffer: Grid) -> Bool {
   @layout.needs.get(index) is some(need)
