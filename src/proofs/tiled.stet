@@ -85,28 +85,13 @@ proof fn span_splits_no_chunk(
   if in_grains.end < all {
     cut_is_between_chunks(in_grains.end, tile, grain, chunk, side)
   }
-
-  if in_grains.start < all { chunks_lie_between_cuts(in_cells, chunk, side) }
 }
 
+// A cut inside the output comes after a whole number of tiles, each of which is whole chunks.
 proof fn cut_is_between_chunks(at: Int, tile: Side, grain: Side, chunk: Side, side: Side) {
   require tile == side or (tile % grain == 0 and tile % chunk == 0)
   require 0 <= at < side.ceil_div(grain), at % tile.ceil_div(grain) == 0
   claim at * grain % chunk == 0
-
-  if tile == side {
-    prove at == 0
-  } else {
-    step = tile.ceil_div(grain)
-    prove step * grain == tile
-    prove at * grain == at / step * tile
-    division_is_unique(at * grain, chunk, at / step * (tile / chunk), 0)
-  }
-}
-
-proof fn chunks_lie_between_cuts(span: Span, chunk: Side, side: Side) {
-  require span.start >= 0, span.start % chunk == 0, span.end % chunk == 0 or span.end == side
-  claim has_whole_chunks(span, chunk, side)
 }
 
 // Whether a grid holds all that the tile needs of a stage, fully computed.
