@@ -58,7 +58,8 @@ examples/movement.tiles subtracts two dates, masks bad cells, smooths, and reduc
 | Option of `plan` and `run` | Meaning |
 |-|-|
 | `--budget BYTES` | Required. It covers one tile's buffers, at 4 bytes a cell, and doesn't steer what's inlined. `run` also holds the whole input and output grids and their text, outside the budget. |
-| `--tile WxH` | In output cells, or one number for a square. Each side is rounded up to whole grains (see below), and then cut down to the output. The default is the largest square that fits when treated so. |
+| `--tile WxH` | In output cells, or one number for a square. Each side is rounded up to whole grains and chunks (see below), and then cut down to the output. The default is the largest square that fits when treated so. |
+| `--align WxH` | The size of the stored output's chunks, in output cells, or one number for a square. No chunk is shared by two tiles. It doesn't steer what's inlined, and `--align 1` is the same as leaving it out. |
 | `--inline STAGE`, `--buffer STAGE` | Overrides the choice for a stage. Inlining one that a window reads saves its buffer, and repeats its work. |
 
 It exits with 1 for a mistake in a file, an overflow or a grain that's too large, 2 for a wrong command line or a file that can't be read, and 3 if the tile doesn't fit.
@@ -108,6 +109,16 @@ A tile never cuts through a coarse cell, so it's made of whole *grains*. The gra
     $ tmp/tiles plan examples/local.tiles 40000x30000 --budget 64MiB --tile 2101
     tiles: a tile of 2200x2200 needs 69,120,000 bytes, but the budget is 67,108,864; a tile of 2100x2100 would fit
 
+## Lining tiles up with chunks
+Large outputs are often stored in compressed chunks, counted from the top left, and a chunk that two tiles share has to be unpacked and written again. With `--align`, each side of a tile is rounded up to a multiple of the chunk's, and then cut down to the output. So with `--align 256`, `--tile 300` is 512x512.
+
+    $ tmp/tiles plan examples/movement.tiles 40000x30000 --budget 64MiB --align 128
+    Inputs of 40000x30000 give an output of 10000x7500, in 540 tiles of 384x384.
+    Tiles are aligned to 128x128.
+    ...
+
+A tile is still whole grains, so its side is a multiple of both the grain's and the chunk's. That can be far larger than either: examples/local.tiles has a grain of 100x100, so its smallest tile with `--align 256` is 6400x6400.
+
 ## Reading a plan
 Left, Right, Top and Bottom are the extra border that a stage needs around the tile, in its own cells. The loops are pseudocode in Python's syntax, whose operators treat cells as formulas do.
 - `tiles(side, step)` gives each tile's start and end, counted in grains. Ends aren't included.
@@ -134,11 +145,12 @@ Parsing formulas, which includes numbering the inputs and telling `spread` from 
 
 **Memory.** These are proved:
 - The grain is the one that's described above, and is refused just when it's over the limit. Each tile that's run is whole grains, cut off only at the output's edge.
-- A requested tile, once it's rounded up to grains and cut down to the output, is accepted if its estimate fits the budget, and refused if it doesn't. The cells in a tile's buffers never take more than the estimate, which is within the budget.
+- With `--align`, a tile that's run has all of each chunk of the output that it touches.
+- A requested tile, once it's rounded up to the next multiple of both the grain and the chunk, and cut down to the output, is accepted if its estimate fits the budget, and refused if it doesn't. The cells in a tile's buffers never take more than the estimate, which is within the budget.
 - The estimate isn't padded: a full tile whose regions aren't cut off by an edge takes exactly that much. No border could be narrower and still take in what's read (and the first cell of each of the tile's grains, for `nearest`), and no buffer could be freed after an earlier loop. A tile at an edge may take less, and on a small grid every tile may be one.
-- With no `--tile`, the tile is the largest square that fits when it's rounded in that way. It's only refused if no tile of any shape has an estimate that fits, with the same stages inlined.
+- With no `--tile`, the tile is the largest square that fits when it's rounded in that way. It's only refused if no tile of any shape has an estimate that fits, with the same alignment and the same stages inlined.
 - A refusal has the tile's true estimate, and the tile that it suggests is the largest square that fits.
-- The plan that's run or printed has the budget and the tile that were asked for, rounded in that way, and follows `--inline` and `--buffer`. `plan` prints the table and the loops of one plan, for the size that it was given.
+- The plan that's run or printed has the budget, the chunk and the tile that were asked for, rounded in that way, and follows `--inline` and `--buffer`. `plan` prints the table and the loops of one plan, for the size that it was given.
 
 These hold for whichever stages are inlined, and a tile that's refused may fit with others. The default choice of those, parsing the command line, the exit code of a refusal, and the text of the table and of refusals are only tested. The budget covers the buffers' cells and nothing else.
 
@@ -149,6 +161,6 @@ These hold for whichever stages are inlined, and a tile that's refused may fit w
 
 Spelling all that as text, with the operators, the parentheses and the two loops over tiles, is only tested, and so is that the list of reserved words is complete. So it isn't proved that the text as a whole does what a run does.
 
-**Tests.** Besides examples, a separate model (test/model.py) checks `whole` and `run` on random programs. It also runs the printed loops in Python, where they have to give the same output, read only cells that were computed, and peak at the printed estimate. It does that with stages named after each of the loops' words and Python's keywords too. Python's own limits on nesting may stop it from running a very long formula. test/speed.py checks that small tiles don't slow a long program down.
+**Tests.** Besides examples, a separate model (test/model.py) checks `whole` and `run` on random programs. It also runs the printed loops in Python, where they have to give the same output, read only cells that were computed, store each chunk only once, and peak at the printed estimate. It does that with stages named after each of the loops' words and Python's keywords too. Python's own limits on nesting may stop it from running a very long formula. test/speed.py checks that small tiles don't slow a long program down.
 
 That a run finishes without crashing is only tested, on up to a million cells or 10,000 terms. A few things that the proofs rely on are checked on every run, which would crash if one were false: that each stage reads only earlier ones at a matching resolution, and that the output of an arranged program depends on all of its stages.

@@ -41,3 +41,9 @@ diff expected out
 
 expect_exit 3 "$PROGRAM" plan "$examples/local.tiles" 40000x30000 --budget 64MiB --tile 2101
 expect_text err 'a tile of 2200x2200 needs 69,120,000 bytes'
+
+expect_exit 0 "$PROGRAM" plan "$examples/movement.tiles" 40000x30000 --budget 64MiB --align 128
+expect_text out 'in 540 tiles of 384x384'
+
+expect_exit 3 "$PROGRAM" plan "$examples/local.tiles" 40000x30000 --budget 64MiB --align 256
+expect_text err 'a tile of 6400x6400 needs'
