@@ -129,38 +129,48 @@ Left, Right, Top and Bottom are the extra border that a stage needs around the t
 - `load` reads a cell of an input, and `store` writes a tile of the output.
 
 ## What's proved, and what's tested
-The proofs are for every program, grid, tile size and choice of inlining, and cover each run that finishes. They start from a file's stages as the parser read them, in the file's order. What those stages mean is defined in src/meaning.stet and src/arithmetic.stet, which have their own arithmetic, apart from the code's.
+The proofs hold for every program, grid, tile size and choice of inlining. They cover each run that finishes, and say nothing of how long it takes. They start from the formulas as the parser read them. What a formula means is defined apart from the code that runs it, in src/meaning.stet and src/arithmetic.stet.
 
 **The answer.** These are proved:
 - Tiled output equals whole-grid output cell for cell, including edges and missing values.
 - If `run` or `whole` succeeds, it has printed the grid that the formulas define, each cell in its place. Leaving out unused stages and loading inputs late doesn't change that grid.
 - Every operator, and each of `mean`, `sum`, `min`, `max`, `count`, `spread` and `blend`, gives the value that's described above.
-- A blended cell lies between the least and the greatest of the cells that it's made from, and is missing exactly where the spread one is. Otherwise it keeps any overflow that it reads.
+- A blended cell lies between the least and the greatest of the cells that it's made from, and is missing exactly where the spread one is. If it isn't missing and it reads an overflow, it's an overflow too.
 - Every cell that's read from a buffer has already been computed.
 - Arithmetic, comparisons and logic on a missing cell are missing, and so is an `if` whose condition is. A missing cell has no effect on a window, and `fill` changes only missing cells.
-- A number that's too large for a cell becomes an overflow. An operator only drops one where no number in its place would have changed the result, and a window never does. An overflow in the output always fails the run, which then prints nothing on standard output.
+- A number that's too large for a cell becomes an overflow. An operator only ignores an overflow if the result would be the same for any number in its place, and a window never ignores one. An overflow in the output always fails the run, which then prints nothing on standard output.
 - In a grid file that's accepted, the rows are its lines in order, less only comments and blank lines, and each cell is what its word says. So nothing is lost to a word that only begins with `#`. The grids keep the order of their files on the command line.
 
-Parsing formulas, which includes numbering the inputs and telling `spread` from `blend`, evening out a file's line endings, which mistake is reported, and that valid files are accepted are only tested.
+These are only tested:
+- Parsing formulas. That includes the order of operators, which grid a name refers to, which cells a window or a block covers, and telling `spread` from `blend`.
+- Getting a file's text to its parser, with its line endings evened out.
+- That a valid file is accepted, and which mistake is reported in one that isn't.
 
-**Memory.** These are proved:
-- The grain is the one that's described above, and is refused just when it's over the limit. Each tile that's run is whole grains, cut off only at the output's edge.
+**Tiles and memory.** Here a tile is *rounded* when each side has gone up to the next multiple of both the grain's and the chunk's, and has then been cut down to the output. It *fits* if its estimate is within the budget. These are proved:
+- The grain is the one that's described above, and is refused only when it's over the limit. Each tile that's run is whole grains, cut off only at the output's edge.
 - With `--align`, a tile that's run has all of each chunk of the output that it touches.
-- A requested tile, once it's rounded up to the next multiple of both the grain and the chunk, and cut down to the output, is accepted if its estimate fits the budget, and refused if it doesn't. The cells in a tile's buffers never take more than the estimate, which is within the budget.
-- The estimate isn't padded: a full tile whose regions aren't cut off by an edge takes exactly that much. No border could be narrower and still take in what's read (and the first cell of each of the tile's grains, for `nearest`), and no buffer could be freed after an earlier loop. A tile at an edge may take less, and on a small grid every tile may be one.
-- With no `--tile`, the tile is the largest square that fits when it's rounded in that way. It's only refused if no tile of any shape has an estimate that fits, with the same alignment and the same stages inlined.
-- A refusal has the tile's true estimate, and the tile that it suggests is the largest square that fits.
-- The plan that's run or printed has the budget, the chunk and the tile that were asked for, rounded in that way, and follows `--inline` and `--buffer`. `plan` prints the table and the loops of one plan, for the size that it was given.
+- The cells in a tile's buffers never take more than the estimate, which is within the budget.
+- A requested tile is rounded, and then accepted if it fits and refused if it doesn't.
+- With no `--tile`, the tile is the largest square that fits once it's rounded. The job is only over budget if no rounded tile of any shape fits.
+- A refusal has the tile's true estimate, and the tile that it suggests is the largest square that fits once it's rounded.
+- A full tile takes exactly the estimate, unless it or one of its borders is cut off by an edge. Then it may take less, and on a small grid that may be true of every tile.
+- No buffer could be freed after an earlier loop, and no border could be narrower and still take in what's read. For a read with `nearest`, a buffer also has to reach back to the tile itself, which can make it much larger.
+- The plan that's run or printed has the budget, the chunk and the rounded tile that were asked for, and follows `--inline` and `--buffer`. `plan` prints the table and the loops of one plan, for the size that it was given.
 
-These hold for whichever stages are inlined, and a tile that's refused may fit with others. The default choice of those, parsing the command line, the exit code of a refusal, and the text of the table and of refusals are only tested. The budget covers the buffers' cells and nothing else.
+The estimate may not be the least memory that the job could take. A tile that's refused may fit with other stages inlined, or with the formulas in another order. The budget covers the buffers' cells and nothing else.
+
+These are only tested:
+- Which stages are inlined by default, and that an input is loaded no sooner than the first formula that reads it.
+- Parsing the command line, and that the command accepts every job that the rules above accept. Those rules are proved of the planner that it calls.
+- The text of a plan's summary and table, including the numbers in it, and the text and exit code of a refusal.
 
 **The printed loops.** These are proved of the numbers and names that go into them (src/outline.stet and src/loops.stet):
 - There's a loop for each buffered stage, in the order of a run. It fills the region that a run does, in a buffer of the size that the estimate counts, and the same buffers are held meanwhile.
 - Each read, with its ranges and its tests at the edge, gives the cell that it gives in a run.
 - Different names are never printed alike, and none is printed as a word on the reserved list.
 
-Spelling all that as text, with the operators, the parentheses and the two loops over tiles, is only tested, and so is that the list of reserved words is complete. So it isn't proved that the text as a whole does what a run does.
+It isn't proved that the printed text as a whole does what a run does. Writing it out is only tested, which includes the operators, the parentheses, the two loops over tiles, and that the list of reserved words is complete.
 
 **Tests.** Besides examples, a separate model (test/model.py) checks `whole` and `run` on random programs. It also runs the printed loops in Python, where they have to give the same output, read only cells that were computed, store each chunk only once, and peak at the printed estimate. It does that with stages named after each of the loops' words and Python's keywords too. Python's own limits on nesting may stop it from running a very long formula. test/speed.py checks that small tiles don't slow a long program down.
 
-That a run finishes without crashing is only tested, on up to a million cells or 10,000 terms. A few things that the proofs rely on are checked on every run, which would crash if one were false: that each stage reads only earlier ones at a matching resolution, and that the output of an arranged program depends on all of its stages.
+That a run finishes without crashing is only tested, on up to a million cells or 10,000 terms. A few things that the proofs rely on are checked on every run, which would crash if one were false: that each stage reads only earlier ones at a matching resolution, and that no unused stage is left in a plan.
