@@ -42,3 +42,48 @@ These follow README.md or NOTES.md, or aren't ruled out by them, but could hurt 
 - 139,000 plans with sizes, tiles, chunks, offsets, blocks and budgets at their limits. None crashed, and each suggested tile was accepted.
 - About 100 odd formula and grid files: precedence, names like keywords, signs, comments, Unicode spaces, byte-order marks, other encodings, files cut short and the limit on nesting.
 - Odd budgets and chunks, repeated options, a link, a folder, the output piped back in, a full disk, and 10,000 stages that are all inlined.
+
+## 2027-01-08, again, at 0910ac4
+The code is as it was above, so that review's bug and questions still stand. This one looked elsewhere, and found one more bug of speed and no wrong cell.
+
+### Bug: a difference over a long distance takes minutes
+This smooths a million cells, and subtracts the ground that's 350 cells away:
+
+    $ cat far.tiles
+    input a
+    s = mean(a[-2..2, -2..2])
+    out = s - s[350, 350]
+    $ awk 'BEGIN { for (y = 0; y < 1000; y++) {
+        for (x = 0; x < 1000; x++) printf "%s ", x*y%1000
+        print "" } }' > far.grid
+    $ time tmp/main run far.tiles far.grid --budget 1MiB > out.grid
+
+**Right:** seconds at most. `whole` takes 0.2 s, and `run` with `--inline s` takes 0.4 s on the same budget, or 4.8 s on the same tile. NOTES.md says that a stage is inlined if a tile reads each of its cells only once, and no tile of up to 350 a side reads a cell of `s` twice.
+
+**Seen:** 126 s, with the right cells and no warning. The plan has tiles of 10x10, and gives `s` a buffer of 360x360 because "its cells are read more than once". Each tile reads 200 of those 129,600 cells, once each. With `--budget 1MB` the tiles are 1x1, and I stopped the run after 400 s. With `--budget 64MiB --tile 16` it takes 51 s, and with `--budget 2MB` 1.7 s.
+
+Whoever mends this should know that the owner has settled that the budget doesn't steer inlining, and that NOTES.md makes each border a rectangle.
+
+### For the owner to decide
+These go on from the list above. None is ruled out by README.md or NOTES.md. The first four give an unexpected answer with no warning.
+
+9. **Should `run` warn when the files' names are the inputs' names in another order?** With the example's three grids, `run examples/movement.tiles examples/*.grid --budget 1KB` passes after.grid as `before`. Its first row is `11 24 17 . .`, and not `-11 -24 -17 . .`, so sinking ground seems to rise. The plan's table lists `after` first too.
+10. **Should `is_missing(a) or …` be true at a gap?** `if is_missing(a) or a < 0 then 0 else a` turns `5 . -1` into `5 . 0`, and leaves the gap that it tests for. That follows README.md, but someone who reads the printed loops as Python would expect `5 0 0`.
+11. **Should a grid whose last line has no line ending get a warning?** `10 20` over `30 40`, cut short by two bytes, is accepted with a 4 for the 40.
+12. **Should a formula go on past a line that's commented out?** In the file below, the rest of `c` joins `b`, which becomes `a * 2 - 100`.
+
+        input a
+        b = a * 2
+        # c = b * 3
+            - 100
+
+13. **Should an overflow fail a run when it can't change the answer?** With a = 50,000, `a < 40000 and a * a > 9` fails. So does `a * a / n` where n is 0, though dividing by zero otherwise gives a missing cell.
+14. **Should a running total be inlined?** With 365 dates and stages such as `t2 = t1 + d2`, every stage is inlined, so a tile holds all 365 inputs at once. At 40000x30000 and 64MiB the tile is 214x214, and `--align 256` is refused at 96 MB. With `--buffer` given for each of 363 stages, the tile is 2364x2364, and one of 256 needs 786 KB.
+
+### What was tried
+- The tickets' promises that nothing else changes. 18,000 random `plan` and `run` commands gave the same output, messages and exit code as a build from before `--align` (8afc3bc), and the same with `--align 1`. The 9,000 with no `spread` or `blend` also matched a build from before those (d6a37f3).
+- The default inlining. In 1,262 random plans, no tile of the printed loops computed a cell twice in a stage that's "read only once".
+- 36,000 formula files with a word or two dropped, added or changed. None crashed, and each mistake had a line and a column within the file.
+- 45 blends with sides of up to 30,000, gaps and the largest cells, against exact fractions.
+- Grids of 6000x6000 (5 s), and of two million cells in one row or one column. 200,000 inputs, and 10 MB of comments. A sum of 10,000 inputs takes 9 s to plan and 19 s to refuse, and one of 365 no time.
+- Pipes as files, standard input twice, file names that aren't UTF-8 or look like options, options among the files, closed and non-blocking output, a small stack, and control characters in grids.
