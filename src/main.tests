@@ -445,6 +445,24 @@ test "a stage that the output doesn't use gets a warning" with scenarios {
   })
 }
 
+const in_order = "since grids go in the order that the inputs are declared"
+
+test "a grid that's named after another input gets a warning" with scenarios {
+  command = each("run f.tiles --budget 1KB", "whole f.tiles")
+  with_tool(() => {
+    write_file("f.tiles", "input before, after\nchange = after - before\n")
+    write_file("day/after.grid", "7 5 .\n")
+    write_file("day/before.grid", "10 20 30\n")
+    expect run_command("{command} day/before.grid day/after.grid")
+      == CommandResult { stdout: " -3 -15   .\n" }
+    expect run_command("{command} day/after.grid day/before.grid") == CommandResult {
+      stdout: " 3 15  .\n",
+      stderr: "tiles: warning: day/after.grid is read as `before`, {in_order}\n"
+        + "tiles: warning: day/before.grid is read as `after`, {in_order}\n",
+    }
+  })
+}
+
 test "a carriage return ends a line, and a byte-order mark is skipped" with scenarios {
   (formula_file, grid_file) = each(
     ("input a\nb = a * 2\n", "1 2\r3 4\r"),
