@@ -463,6 +463,35 @@ test "a grid that's named after another input gets a warning" with scenarios {
   })
 }
 
+test "just the files that are named after other inputs get warnings" (_seed: u32) with scenarios {
+  inputs: List<Text> = ["before", "idle", "after"]
+  stems = inputs + ["Before", "after2", "x.after", "after.old", ".after", "change"]
+  with_tool(() => {
+    var paths = List<Text>(), values = List<Int>()
+    var stderr = "tiles: warning: the output doesn't use `idle`\n"
+    for input in inputs {
+      value = Sim.below(if Sim.below(2) == 0 { inputs.size } else { stems.size })
+      stem = stems[value]
+      folder: Text = sim.one_of(["", "./", "day.1/", "old/after/", "before.d/"])
+      extension: Text =
+        sim.one_of([".grid", ".after", ".", if stem.has('.') { ".txt" } else { "" }])
+      path = "{folder}{stem}{extension}"
+      write_file(path.trim_prefix("./"), "{value}\n")
+      if inputs.has(stem) and stem != input {
+        stderr.add("tiles: warning: {path} is read as `{input}`, {in_order}\n")
+      }
+
+      paths.push(path)
+      values.push(value)
+    }
+
+    write_file("f", "input before, idle\ninput after\nchange = after - before\n")
+    command: Text = sim.one_of(["run f --budget 1KB", "whole f"])
+    expect run_command("{command} {paths.join(" ")}")
+      == CommandResult { stdout: "{values[2] - values[0]}\n", stderr }
+  })
+}
+
 test "a carriage return ends a line, and a byte-order mark is skipped" with scenarios {
   (formula_file, grid_file) = each(
     ("input a\nb = a * 2\n", "1 2\r3 4\r"),
