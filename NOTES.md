@@ -27,6 +27,8 @@
 - `plan` and `run` refuse a grain of more than a billion input cells a side, ahead of a wrong `--inline` or `--buffer`. `whole` has no tiles, and accepts it.
 - In a budget, KB, MB and GB are powers of 1,000, and KiB, MiB and GiB are powers of 1,024.
 - A stage or an input that the output doesn't use isn't computed, and gets a warning. An unused input still needs its grid file.
+- A file's name has to match another input's exactly, in case too, to get a warning, and that input may be unused. These warnings come once the number of files is right, and before any grid is read.
+- Warnings go to standard error, and change neither the output nor the exit code.
 - An overflow doesn't fail a run if it's in a branch that isn't taken, or if an operator combines it with a missing cell.
 - A command that fails prints nothing on standard output.
 - A grid file that's refused for a `#` is refused at the first such line, ahead of any other complaint about its rows or cells. Files are checked one at a time, in the order of the command line.

@@ -48,7 +48,7 @@ examples/movement.tiles subtracts two dates, masks bad cells, smooths, and reduc
     $ tmp/tiles plan examples/movement.tiles 40000x30000 --budget 64MiB --tile 512
     tiles: a tile of 512x512 needs 67,240,000 bytes, but the budget is 67,108,864; a tile of 511x511 would fit
 
-`run` takes a grid for each input, **in the order that they're declared**. `whole` takes the same files and no options, and computes without tiles.
+`run` takes a grid for each input, **in the order that they're declared**. `whole` takes the same files and no options, and computes without tiles. Both warn of a file whose name, less its folders and its last extension, is that of an input other than its own, as after.grid is if `*.grid` puts it first.
 
     $ tmp/tiles run examples/movement.tiles examples/before.grid examples/after.grid examples/quality.grid --budget 1KB
     -11 -24 -17   .   .
@@ -144,6 +144,7 @@ The proofs hold for every program, grid, tile size and choice of inlining. They 
 These are only tested:
 - Parsing formulas. That includes the order of operators, which grid a name refers to, which cells a window or a block covers, and telling `spread` from `blend`.
 - Getting a file's text to its parser, with its line endings evened out.
+- The warning about a file that's named after another input.
 - That a valid file is accepted, and which mistake is reported in one that isn't.
 
 **Tiles and memory.** Here a tile is *rounded* when each side has gone up to the next multiple of both the grain's and the chunk's, and has then been cut down to the output. It *fits* if its estimate is within the budget. These are proved:

@@ -67,6 +67,10 @@ table Problem | exit_code: u8 {
 
 data Failure { problem: Problem, message: Text }
 
+fn warn(message: Str) {
+  io.print_error("tiles: warning: {system.unquoted_line(message)}")
+}
+
 // However the file was saved, the parsers get lines that end in LF, and no byte-order mark.
 fn read_text(file: cli.File) -> Text {
   text = io.read_text(file.path()) catch e {
@@ -87,9 +91,7 @@ fn read_program(file: cli.File) -> Program {
   }
 
   // A mask that nothing reads is likely to be a slip.
-  for name in program.unused {
-    io.print_error("tiles: warning: the output doesn't use `{name}`")
-  }
+  for name in program.unused { warn("the output doesn't use `{name}`") }
 
   program
 }
@@ -110,6 +112,7 @@ fn read_inputs(program: Program, files: [cli.File]) -> Inputs {
     fail Failure { problem: :bad_command, message }
   }
 
+  warn_of_misplaced_files(program.inputs, files)
   grids = files.map(file => read_grid(file))
   shape = grids[0].region.shape()
   for index, grid in grids {
@@ -120,6 +123,24 @@ fn read_inputs(program: Program, files: [cli.File]) -> Inputs {
   }
 
   Inputs { shape, grids }
+}
+
+// A pattern such as *.grid gives the files in the order of their names, and not of the inputs.
+fn warn_of_misplaced_files(inputs: [Text], files: [cli.File]) {
+  reason = "grids go in the order that the inputs are declared"
+  names = Set.of(inputs)
+  for index, file in files {
+    stem = stem_of(file.text())
+    if stem != inputs[index] and names.has(stem) {
+      warn("{file.text()} is read as `{inputs[index]}`, since {reason}")
+    }
+  }
+}
+
+// A file's name, less its folders and its last extension.
+fn stem_of(path: Str) -> Str {
+  name = path.cut_last('/').1 else path
+  name.cut_last('.').0
 }
 
 fn read_grid(file: cli.File) -> Grid {

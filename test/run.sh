@@ -39,6 +39,9 @@ expect_exit 0 "$PROGRAM" run "$examples/movement.tiles" \
   "$examples/before.grid" "$examples/after.grid" "$examples/quality.grid" --budget 1KB
 diff expected out
 
+expect_exit 0 "$PROGRAM" run "$examples/movement.tiles" "$examples"/*.grid --budget 1KB
+expect_text err 'after.grid is read as `before`'
+
 expect_exit 3 "$PROGRAM" plan "$examples/local.tiles" 40000x30000 --budget 64MiB --tile 2101
 expect_text err 'a tile of 2200x2200 needs 69,120,000 bytes'
 
