@@ -590,6 +590,23 @@ test "a function may take one cell that's spelled out" with scenarios {
   })
 }
 
+test "a `not` or an `if` in the middle of arithmetic is refused, even in a stage that isn't used"
+    with scenarios {
+  (command, stages, place, word) = each(
+    ("whole f a m", "b = a * not m + 100 * m", "2:9", "not"),
+    ("run f a m --budget 1KB", "b = a * if m then 2 else 3 + 100", "2:9", "if"),
+    ("plan f 10x10 --budget 1KB", "idle = a * if m then 2 else 3 + 100\nb = a + m", "2:12", "if"),
+  )
+
+  advice = "binds more loosely than the operator before it, so it needs parentheses"
+  with_tool(() => {
+    write_file("f", "input a, m\n{stages}\n")
+    write_file("a", "5 5\n")
+    write_file("m", "1 0\n")
+    expect run_command(command) == refusal(1, "f:{place}: `{word}` {advice}")
+  })
+}
+
 test "a mistake in a file exits with 1" with scenarios {
   with_tool(() => {
     write_file("small", "1 50000\n")
