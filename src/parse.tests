@@ -29,6 +29,90 @@ test "operators bind as they do in arithmetic" {
   expect constant("is_missing(missing) != 0") == :number(1)
 }
 
+// How tightly a formula's outermost operator binds, in README.md's order.
+fn tightness(formula: Expr) -> Int {
+  match formula {
+    :choose(_, _, _) => 0
+    :binary(:either, _, _) => 1
+    :binary(:both, _, _) => 2
+    :unary(:invert, _) => 3
+    :binary(:add | :subtract, _, _) => 5
+    :binary(:multiply | :divide, _, _) => 6
+    :binary(_, _, _) => 4
+    :unary(_, _) => 7
+    else => 8
+  }
+}
+
+// Whether no operator applies to one that's looser, which would take parentheses.
+fn is_in_order(formula: Expr, level: Int = 0) -> Bool {
+  own = tightness(formula)
+  own >= level and match formula {
+    :unary(_, operand) => is_in_order(operand, own)
+    :binary(_, left, right) => is_in_order(left, own) and is_in_order(right, own + 1)
+    :choose(condition, yes, no) => is_in_order(condition) and is_in_order(yes) and is_in_order(no)
+    else => true
+  }
+}
+
+// The words of a formula with no parentheses, and operators in any order.
+fn any_words(depth: Int) -> List<Text> {
+  if depth == 0 { return ["a"] }
+  match Sim.below(6) {
+    0 => ["a"]
+    1 => words_of("-") + any_words(depth - 1)
+    2 => words_of("not") + any_words(depth - 1)
+    3 => words_of("if")
+      + any_words(depth - 1)
+      + words_of("then")
+      + any_words(depth - 1)
+      + words_of("else")
+      + any_words(depth - 1)
+    else => any_words(depth - 1) + words_of(sim.one_of(Infix.all).symbol) + any_words(depth - 1)
+  }
+}
+
+fn words_of(text: Str) -> List<Text> { text.words().map(word => copy word) }
+
+fn needs_parentheses(previous: Str, word: Str) -> Bool {
+  is_after_arithmetic = words_of("+ - * / == != < <= > >=").has(previous)
+  match word {
+    "not" => is_after_arithmetic
+    "if" => is_after_arithmetic or words_of("and or not").has(previous)
+    else => false
+  }
+}
+
+test "a formula is read in the order of its operators, or refused where it can't be" (_seed: u32) {
+  words = any_words(3)
+  formula = "c =\n  {words.join("\n  ")}"
+  message = mistake(formula)
+  if message.contains("comparisons don't chain") { return }
+
+  for index in 1..words.size {
+    if needs_parentheses(words[index - 1], words[index]) {
+      expect message.starts_with("{index + 3}:3: `{words[index]}`")
+      expect message.contains("parentheses")
+      return
+    }
+  }
+
+  expect last_stage(formula).body is :formula(parsed) and is_in_order(parsed)
+}
+
+test "each operator may be followed by a `not` or an `if` that's in parentheses" {
+  (start, previous) = if each(true, false) {
+    ("a ", each(Infix.all).symbol)
+  } else {
+    ("", each("-", "not"))
+  }
+
+  (word, rest) = each(("not", "b"), ("if", "b then 1 else 2"))
+  expect mistake("c = {start}{previous} ({word} {rest})") == "none"
+  expect mistake("c = {start}{previous} {word} {rest}").contains("parentheses")
+    == needs_parentheses(previous, word)
+}
+
 test "cells, windows and blocks are all reads" {
   expect last_stage("c = a + b[2, -1] + sum(b[-1..+1, 0, nearest])").reads == [
     Read { source: 0 },
