@@ -82,7 +82,7 @@ A file has `input` lines and `name = formula` lines. A formula may use the names
 
 The five functions need a window or a block, so `mean(a)` is a mistake, even in a stage that the output doesn't use. One cell is allowed if it's spelled out, as in `mean(a[0, 0])` or `sum(a by 1)`.
 
-From the loosest to the tightest, operators bind in this order: `if`, `or`, `and`, `not`, comparisons, `+ -`, `* /`, and a minus sign.
+From the loosest to the tightest, operators bind in this order: `if`, `or`, `and`, `not`, comparisons, `+ -`, `* /`, and a minus sign. A `not` or an `if` that comes straight after a tighter operator needs parentheses, even in a stage that the output doesn't use. So write `a * (not m)` and `a or (if m then 2 else 3)`, though `and not`, `not not` and `else if` need none.
 
 Arithmetic, comparisons and logic on a missing cell are missing. Windows and blocks skip missing cells, so smoothing gives a masked cell its neighbors' mean. If no cell is present they're missing, and `count` is 0. `mean` rounds halves away from zero.
 
@@ -142,7 +142,7 @@ The proofs hold for every program, grid, tile size and choice of inlining. They 
 - In a grid file that's accepted, the rows are its lines in order, less only comments and blank lines, and each cell is what its word says. So nothing is lost to a word that only begins with `#`. The grids keep the order of their files on the command line.
 
 These are only tested:
-- Parsing formulas. That includes the order of operators, which grid a name refers to, which cells a window or a block covers, and telling `spread` from `blend`.
+- Parsing formulas. That includes the order of operators, where parentheses are needed, which grid a name refers to, which cells a window or a block covers, and telling `spread` from `blend`.
 - Getting a file's text to its parser, with its line endings evened out.
 - The warning about a file that's named after another input.
 - That a valid file is accepted, and which mistake is reported in one that isn't.

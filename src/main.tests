@@ -607,6 +607,18 @@ test "a `not` or an `if` in the middle of arithmetic is refused, even in a stage
   })
 }
 
+test "parentheses, `and not`, `not not` and `else if` are accepted, as is a tab after each cell"
+    with scenarios {
+  choice = "if not not m and not a > 6 then 1000 else if not m then 2000 else 3000"
+  with_tool(() => {
+    write_file("f", "input a, m\nb = a * (not m) + 100 * m + ({choice})\n")
+    write_file("a", "# one\t\tdate\n5\t5\t7\t\n\n .\t-4 \t 7\t# two\t\ttabs\n")
+    write_file("m", "1 0 1\n0 0 .\n")
+    expect run_command("run f a m --budget 1KB")
+      == CommandResult { stdout: "1100 2005 3100\n   . 1996    .\n" }
+  })
+}
+
 test "a mistake in a file exits with 1" with scenarios {
   with_tool(() => {
     write_file("small", "1 50000\n")

@@ -109,7 +109,7 @@ fn fold(formula: Expr) -> Cell {
 fn Parser.expression(edit self, level: Int) -> Expr {
   max_depth 200
 
-  var left = @term(), is_comparison = false
+  var left = @term(level), is_comparison = false
   loop {
     start = @next_offset()
     infix = @eat_infix(level) else return left
@@ -131,7 +131,20 @@ fn Parser.eat_infix(edit self, level: Int) -> Infix? {
   none
 }
 
-fn Parser.term(edit self) -> Expr {
+// A prefix takes in all that binds more tightly than it does. After a tighter operator, it would
+// reach past the end of that one's operand, as in `a * not m + 1`.
+fn Parser.eat_prefix(edit self, word: Str, own_level: Int, level: Int) -> Bool {
+  start = @next_offset()
+  if not @eat(word) { return false }
+  if own_level < level {
+    reason = "`{word}` binds more loosely than the operator before it"
+    fail @scanner.error_at(start, "{reason}, so it needs parentheses")
+  }
+
+  true
+}
+
+fn Parser.term(edit self, level: Int) -> Expr {
   start = @next_offset()
   @term_count += 1
   if @term_count > max_terms {
@@ -139,10 +152,13 @@ fn Parser.term(edit self) -> Expr {
   }
 
   if @eat("-") { return :unary(:negate, @expression(syntax.minus_level)) }
-  if @eat("not") { return :unary(:invert, @expression(syntax.not_level)) }
+  if @eat_prefix("not", syntax.not_level, level) {
+    return :unary(:invert, @expression(syntax.not_level))
+  }
+
   if @eat("missing") { return :constant(:missing) }
   if @eat("(") { return @expression_before(")") }
-  if @eat("if") {
+  if @eat_prefix("if", syntax.if_level, level) {
     condition = @expression_before("then")
     yes = @expression_before("else")
     return :choose(condition, yes, @expression(syntax.if_level))
