@@ -558,6 +558,24 @@ test "a grid is refused if a word only begins with #" with scenarios {
   })
 }
 
+test "a grid is refused if it has an empty field" with scenarios {
+  (command, grid_file, line) = each(
+    ("whole f a", "1\t\t3\n4\t5\t\n", 1),
+    ("whole f a", "1\t2\n\t\n5\t6\n", 2),
+    ("run f a --budget 1KB", "1\t2\t\r\r \t5\t6\r", 3),
+    ("run f a --budget 1KB", "\u{feff}\t2\r\n3\t\r\n", 1),
+  )
+
+  with_tool(() => {
+    write_file("f", "input a\nb = a + 0\n")
+    write_file("a", grid_file)
+    expect run_command(command) == refusal(
+      1,
+      "a: line {line} has an empty field before a tab; a missing cell is written as a dot",
+    )
+  })
+}
+
 test "a real comment may hold anything, and a formula's needs no space" with scenarios {
   with_tool(() => {
     write_file("f", "input a #one date\nb = a + 0\n")
