@@ -36,6 +36,11 @@ pub fn parse(text: Str) -> Grid {
       and every y, (_, row) in rows { is_row_of(row, result, y) }
   }
 
+  // No empty field has moved a cell to another column, or stood for a row that's skipped.
+  claim if succeeds and text.lines() returns lines {
+    every line in lines { fills_its_fields(line.bytes.cut('#').0) }
+  }
+
   rows = rows_in(text)
   var grid = Grid(shape_of(rows).region())
   for y, (line, row) in rows {
@@ -53,6 +58,14 @@ pub fn parse(text: Str) -> Grid {
 spec fn is_row_of(row: [u8], grid: Grid, y: Int) -> Bool {
   row.word_list().size == grid.region.columns.end
     and every x, word in row.word_list() { cell_in(word) == grid.cell(x, y) }
+}
+
+// Whether there's something to see in each field that a tab ends.
+spec fn fills_its_fields(row: [u8]) -> Bool {
+  fields = row.parts('\t')
+  every index in 0..fields.size - 1 {
+    any n in utf8_chars(fields[index]) { not is_blank_char(n) }
+  }
 }
 
 // Returns each row with its line number. Skips blank lines and comments.

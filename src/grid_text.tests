@@ -41,6 +41,36 @@ test "the first false comment is the first complaint, and real ones change nothi
   }
 }
 
+// A sheet of one column has no tabs, and so its empty fields are just blank lines.
+test "a spreadsheet is refused, or has each of its cells in its place" (_seed: u32) {
+  (width, height) = (2 + Sim.below(2), 1 + Sim.below(3))
+  var text = "", numbers = List<(Int, Int)>()
+  for y in 0..height {
+    var fields = List<Text>()
+    is_empty_row = Sim.below(4) == 0
+    for x in 0..width {
+      if is_empty_row or Sim.below(4) == 0 {
+        fields.push(sim.one_of(["", "", "  ", "\u{c}", "\u{a0}"]))
+      } else {
+        fields.push("{sim.one_of(["", " "])}{10 * y + x}{sim.one_of(["", " "])}")
+        numbers.push((x, y))
+      }
+    }
+
+    text.add("{fields.join("\t")}{sim.one_of(["", "\t", " # 7\t\t8"])}\n")
+  }
+
+  grid = parse(text) catch _ {
+    expect numbers.size < width * height
+    return
+  }
+
+  expect grid.region.area() == numbers.size
+  for (x, y) in numbers {
+    expect grid.region.has(x, y) and grid.at(x, y) == cells.of_int(10 * y + x)
+  }
+}
+
 fn outcome(text: Str) -> Text {
   grid = parse(text) catch e { return "{e}" }
   format(grid)
