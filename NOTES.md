@@ -2,6 +2,7 @@
 
 ## Open question
 - What should `--align` do when the next multiple of the chunk isn't whole grains? Its ticket doesn't mention the grain, and that tile would break rule 9. So the side goes on to the next multiple of both, which can be much larger: a grain of 100 and `--align 256` need a tile of 6,400, and the job is refused if that doesn't fit.
+- Should a blank line between the rows of a grid of one column be refused? A spreadsheet of one column writes an empty field that way, with no tab, so the cells below it move up, against the spirit of rule 11. It can't be told from the blank lines that any grid may have, and the ticket only refuses tabs, so it's still skipped.
 
 ## Rules that must always hold
 1. Tiling never changes my answer. Tiled output equals whole-grid output cell for cell, including edges and missing values, whatever the tile size and whichever stages are inlined.
@@ -14,6 +15,7 @@
 8. A blended cell lies between the least and the greatest of the cells that it's made from, and is missing exactly where the spread one is.
 9. A tile never cuts through a cell of any stage that the output uses.
 10. With `--align`, no chunk of the output is shared by two tiles.
+11. In an accepted grid file, no empty field has moved a cell to another row or column.
 
 ## Other rules
 - A stage is inlined if a tile reads each of its cells only once, or if it only copies a cell. A cell that feeds several finer ones is read more than once. A stage that's just a `spread` only copies a cell, and so does one that's just a `blend` by 1. One that reduces resolution is buffered, even if it also spreads or blends. Neither the budget nor `--align` changes these choices, so a tile may be refused where other choices would fit. README.md's first example needs 67 MB for a tile of 512, and 50 MB with `--buffer change`.
@@ -31,7 +33,8 @@
 - Warnings go to standard error, and change neither the output nor the exit code.
 - An overflow doesn't fail a run if it's in a branch that isn't taken, or if an operator combines it with a missing cell.
 - A command that fails prints nothing on standard output.
-- A grid file that's refused for a `#` is refused at the first such line, ahead of any other complaint about its rows or cells. Files are checked one at a time, in the order of the command line.
+- A grid file that's refused for a `#` is refused at the first such line, ahead of any other complaint about its rows or cells. The first empty field comes next, even if it's on an earlier line. Files are checked one at a time, in the order of the command line.
+- A field is empty if it holds only what a blank line may, which includes a form feed or a no-break space. A tab on an otherwise blank line, or one that indents a row or a comment, ends an empty field.
 - Files are UTF-8, with or without a byte-order mark, and a line ends in LF, CR LF or CR.
 - In the printed loops, a stage named like one of their own words or one of Python's keywords, such as `u`, `mean`, `blend` or `lambda`, gets an underscore after it. So does such a word that ends in underscores already.
 - An offset, or a side after `by`, is at most 30,000, so that a window's sum and a blend's fit in 64 bits. A file has at most 10,000 terms, nested at most 200 deep, so that it fits on the stack. The formula is one level, and each pair of parentheses, part of an `if` and operand after an operator adds one. No stage's cell can be more than a billion input cells a side.

@@ -90,6 +90,8 @@ Cells go from -2,147,483,646 to 2,147,483,646. If an output cell depends on a nu
 
 A grid file has a line for each row, with spaces between the cells and `.` for a missing one. All inputs have the same size. Blank lines are skipped. The first `#` on a line starts a comment if a space, a tab or the end of the line follows it. Otherwise, as in a spreadsheet's `#N/A`, the file is refused.
 
+Tabs may separate cells too, but an empty field isn't a missing cell. Outside comments, a tab with nothing but spaces between it and the previous tab, or its line's start, refuses the file. One tab may follow a row's last cell. A spreadsheet of one column has no tabs, so its empty fields are blank lines, and are skipped.
+
 ## From coarse cells back to fine ones
 examples/local.tiles subtracts a broad trend from every cell.
 
@@ -140,6 +142,7 @@ The proofs hold for every program, grid, tile size and choice of inlining. They 
 - Arithmetic, comparisons and logic on a missing cell are missing, and so is an `if` whose condition is. A missing cell has no effect on a window, and `fill` changes only missing cells.
 - A number that's too large for a cell becomes an overflow. An operator only ignores an overflow if the result would be the same for any number in its place, and a window never ignores one. An overflow in the output always fails the run, which then prints nothing on standard output.
 - In a grid file that's accepted, the rows are its lines in order, less only comments and blank lines, and each cell is what its word says. So nothing is lost to a word that only begins with `#`. The grids keep the order of their files on the command line.
+- Outside its comments, a grid file that's accepted has no tab that ends an empty field.
 
 These are only tested:
 - Parsing formulas. That includes the order of operators, where parentheses are needed, which grid a name refers to, which cells a window or a block covers, and telling `spread` from `blend`.

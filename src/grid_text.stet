@@ -8,6 +8,7 @@ pub type BadGrid =
   | empty
   | too_large
   | bad_comment(line: Int)
+  | empty_field(line: Int)
   | bad_cell(line: Int, position: Int)
   | ragged(line: Int, found: Int, expected: Int)
 
@@ -18,6 +19,8 @@ pub BadGrid is Shown {
       :too_large => "the grid has a side of more than {geometry.max_side.with_commas()} cells"
       :bad_comment(line) =>
         "line {line}: a missing cell is written as a dot, and a comment needs a space after its #"
+      :empty_field(line) =>
+        "line {line} has an empty field before a tab; a missing cell is written as a dot"
       :bad_cell(line, position) => {
         limit = cells.max_value.with_commas()
         "line {line}: cell {position} must be a dot or a whole number from -{limit} to {limit}"
@@ -42,6 +45,10 @@ pub fn parse(text: Str) -> Grid {
   }
 
   rows = rows_in(text)
+  if text.lines().find_where(line => has_empty_field(line.cut('#').0)) is some(index) {
+    fail BadGrid.empty_field(index + 1)
+  }
+
   var grid = Grid(shape_of(rows).region())
   for y, (line, row) in rows {
     for x, word in row.words().list() {
@@ -58,6 +65,14 @@ pub fn parse(text: Str) -> Grid {
 spec fn is_row_of(row: [u8], grid: Grid, y: Int) -> Bool {
   row.word_list().size == grid.region.columns.end
     and every x, word in row.word_list() { cell_in(word) == grid.cell(x, y) }
+}
+
+// Nothing comes after a row's last field, so that one may be empty.
+fn has_empty_field(row: Str) -> Bool {
+  claim result == not fills_its_fields(row)
+
+  fields = row.split('\t').list()
+  fields[..fields.size - 1].any(field => field.is_blank())
 }
 
 // Whether there's something to see in each field that a tab ends.

@@ -71,6 +71,19 @@ test "a spreadsheet is refused, or has each of its cells in its place" (_seed: u
   }
 }
 
+test "the first empty field is the complaint, unless there's one about a #" {
+  other = each("1 2", "", "3", "4 5.5")
+  empty = each("\t", " \t# note", "\t1 2", "1\t \t2", "1\t2\t\t", "1\t\u{c}\t2", "\u{a0}\t")
+  expect parse("{other}\n1 2\n{empty}\n\t\n") fails BadGrid.empty_field(3)
+  expect parse("{other}\n1 2\n{empty}\n#N/A\n") fails BadGrid.bad_comment(4)
+  expect parse(empty) fails BadGrid.empty_field(1)
+}
+
+test "one tab may follow a row's last cell, and a comment may have any" {
+  end = each("\t", " \t ", "\t#\t\t", "\t # a\t\tb")
+  expect outcome("#\t\t\n 1 \t 2{end}\n \n3 .{end}") == "1 2\n3 .\n"
+}
+
 fn outcome(text: Str) -> Text {
   grid = parse(text) catch e { return "{e}" }
   format(grid)

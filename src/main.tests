@@ -508,25 +508,25 @@ test "a carriage return ends a line, and a byte-order mark is skipped" with scen
 }
 
 // Adds what an editor or a person might, around lines that mean the same without it.
-fn saved_any_way(lines: [Str]) -> Text {
+fn saved_any_way(lines: [Str], blank: Str) -> Text {
   var text: Text = sim.one_of(["", "\u{feff}"])
   for index, line in lines {
-    while Sim.below(4) == 0 { text.add(any_comment() + any_line_end()) }
-    text.add("{line}{any_comment()}")
+    while Sim.below(4) == 0 { text.add(any_comment(blank) + any_line_end()) }
+    text.add(line + any_comment(" \t"))
     if index + 1 < lines.size or Sim.below(2) == 0 { text.add(any_line_end()) }
   }
 
   text
 }
 
-fn any_comment() -> Text { sim.one_of(["", " \t", "#", " # 7 8", " # b = 5°"]) }
+fn any_comment(blank: Str) -> Text { sim.one_of(["", blank, "#", " # 7 8", " # b = 5°"]) }
 
 fn any_line_end() -> Text { sim.one_of(["\n", "\r\n", "\r"]) }
 
 test "how the files were saved never changes the answer" (_seed: u32) with scenarios {
   with_tool(() => {
-    write_file("f", saved_any_way(["input a", "b = a * 2", "+ 1", "c = b[0, 1]"]))
-    write_file("a", saved_any_way(["1 2", "3 .", "-5 6"]))
+    write_file("f", saved_any_way(["input a", "b = a * 2", "+ 1", "c = b[0, 1]"], blank: " \t"))
+    write_file("a", saved_any_way(["1 2", "3 .", "-5 6"], blank: "  "))
     expect run_command("whole f a") == CommandResult { stdout: " 7  .\n-9 13\n .  .\n" }
   })
 }
