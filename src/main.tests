@@ -637,6 +637,24 @@ test "parentheses, `and not`, `not not` and `else if` are accepted, as is a tab 
   })
 }
 
+test "a window isn't visited in a branch that isn't taken, or a fill with no gap" with scenarios {
+  costly = "mean(a[-30000..30000, -30000..30000, nearest])"
+  with_tool(() => {
+    expect_both_ways(
+      "b = if is_missing(a) then mean(a[-1..1, -1..1]) else fill(a, {costly})",
+      "--budget 1KB",
+      "1 2 3 4\n5 . 7 8\n9 10 12 .\n",
+      " 1  2  3  4\n 5  6  7  8\n 9 10 12  9\n",
+    )
+    expect_both_ways(
+      "b = if a < 0 then {costly} else if a < 100 then fill(2 * a, {costly}) else {costly}",
+      "--budget 1KB",
+      "1 2 3 4\n5 . 7 .\n",
+      " 2  4  6  8\n10  . 14  .\n",
+    )
+  })
+}
+
 test "a mistake in a file exits with 1" with scenarios {
   with_tool(() => {
     write_file("small", "1 50000\n")
