@@ -130,3 +130,45 @@ test "random programs give the whole grid's answer" (_seed: u32) {
   inputs = Inputs { shape, grids: [any_grid(shape), any_grid(shape)] }
   expect_same_as_whole(formulas, inputs, tile, overrides)
 }
+
+// A formula that has `unwanted` only where no cell's value calls for it, and is only missing where
+// `a` is. No cell of `a` may be 0, and `a * huge` has to be missing or an overflow.
+fn any_sparing(unwanted: Str, depth: Int) -> Text {
+  if depth == 0 { return "a" }
+  inner = "({any_sparing(unwanted, depth - 1)})"
+  sim.one_of([
+    "if a then {inner} else {unwanted}",
+    "if a - a then {unwanted} else {inner}",
+    "if a > 0 then (if a < 0 then {unwanted} else 7) else (if a < 0 then {inner} else {unwanted})",
+    "fill(if missing then {unwanted} else {unwanted}, {inner})",
+    "fill({inner} + fill(a, 0), if is_missing(a) then 1 else {unwanted})",
+    "fill(fill({inner}, 0), {unwanted})",
+    "{inner} + fill(missing * (if a * huge then {unwanted} else {unwanted}), 1)",
+    "{inner} + fill(missing * fill(fill(a, 2) * huge, {unwanted}), 1)",
+    "abs(-{inner})",
+  ])
+}
+
+test "no time is spent on a part of a formula that a cell doesn't use" (_seed: u32) {
+  // One cell of this window takes more steps than a test may.
+  costly = "sum(a[-30000..30000, -30000..30000, nearest])"
+  formula = any_sparing("UNWANTED", 1 + Sim.below(3))
+  reader: Text = sim.one_of(["b", "sum(b[-1..1, 0])", "max(b by 2)"])
+  stages = "input a\nhuge = 2147483646\nc = {costly}\nb = {formula}\nout = {reader}"
+  grid = grid_text.parse("5 -8 .\n. 2 -3")
+  inputs = Inputs { shape: grid.region.shape(), grids: [grid] }
+  expected = grid_text.format(whole.run(parse.parse(stages.replace("UNWANTED", "0")), inputs))
+
+  direct = parse.parse(stages.replace("UNWANTED", costly))
+  expect grid_text.format(whole.run(direct, inputs)) == expected
+
+  // With tiles, a stage that's inlined is spared too.
+  through_stage = parse.parse(stages.replace("UNWANTED", "c"))
+  for program in [direct, through_stage] {
+    names = program.stages.map(stage => stage.name)
+    var overrides = Overrides { inlined: names.filter(name => name == "c") }
+    if Sim.below(2) == 0 { overrides.inlined.push("b") } else { overrides.buffered.push("b") }
+    plan = Plan(Layout(program, inputs.shape, overrides), Shape { width: 2, height: 1 }, 1 << 30)
+    expect grid_text.format(run(plan, inputs)) == expected
+  }
+}

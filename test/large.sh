@@ -22,6 +22,22 @@ e = d[1, 0] - d[-1, 0]
 END
 same_both_ways formulas million
 
+# Only these 100 gaps need a window. One for every cell would take minutes of processor time.
+awk 'BEGIN { for (y = 0; y < 1000; y++) {
+  for (x = 0; x < 1000; x++) printf "%s ", x % 100 == 50 && y % 100 == 50 ? "." : x * y % 1000
+  print ""
+} }' > gaps
+printf 'input a\nb = if is_missing(a) then mean(a[-100..100, -100..100]) else a\n' > by_if
+printf 'input a\nb = fill(a, mean(a[-100..100, -100..100]))\n' > by_fill
+(
+  ulimit -t 15
+  "$PROGRAM" whole by_if gaps > filled
+  "$PROGRAM" whole by_fill gaps | cmp filled
+  "$PROGRAM" run by_if gaps --budget 1MB | cmp filled
+  "$PROGRAM" run by_fill gaps --budget 64MiB | cmp filled
+)
+test "$(tr -s ' ' '\n' < filled | grep -c '[0-9]')" = 1000000
+
 "$PROGRAM" plan formulas 1000000000x1000000000 --budget 1000PB > plan
 grep -q 'an output of 250000000x250000000' plan
 
