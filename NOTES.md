@@ -22,7 +22,8 @@
 - A refusal that has no tile to suggest says that none fits with this choice of inlined stages, and that `--inline` or `--buffer` may change that. With a chunk of more than one cell, it names the alignment and `--align` too, even if nothing would fit without them. It doesn't search the other choices.
 - An input is loaded just before the first formula that reads it, and a buffer is freed after the last loop that reads it. The estimate is the most that's held at once, with each buffer at its full size, even on a grid so small that every tile touches an edge. So it can refuse a tile that would have fitted.
 - A border is a rectangle around all that's read. A stage that's only read at an offset has a negative border on one side, unless that read uses `nearest`, when its region is stretched to take in the first of its cells under each grain of the tile. The estimate counts all of that, so one cell of `a[1000, 1000, nearest]` needs 4 MB.
-- A `nearest` window visits each of its cells, as the printed loops say, so one that's far larger than the grid is slow. One of 60,001x60,001 takes about 8 seconds for each output cell.
+- A `nearest` window visits each of its cells, as the printed loops say, so one that's far larger than the grid is slow. One of 60,001x60,001 takes about 8 seconds for each cell that uses it.
+- If an `if`'s condition is missing or an overflow, neither branch is evaluated.
 - Each side of a tile is rounded up to a multiple of both the grain's and the chunk's, and then cut down to the output, before it's checked against the budget. That multiple has no limit, since the output's whole side cuts nothing. So the largest square that fits may not be square: with a grain of 12x6, one of 13 becomes 24x18.
 - A plan states the chunk as it was given, after the grain, even if it's larger than the output or changes no tile. A chunk of 1x1 is the same as none.
 - Where the output ends partway through a grain, the last tile's borders are measured from the end of that grain.

@@ -86,6 +86,8 @@ From the loosest to the tightest, operators bind in this order: `if`, `or`, `and
 
 Arithmetic, comparisons and logic on a missing cell are missing. Windows and blocks skip missing cells, so smoothing gives a masked cell its neighbors' mean. If no cell is present they're missing, and `count` is 0. `mean` rounds halves away from zero.
 
+A cell spends no time on a branch that it doesn't take, or on a `fill`'s second part unless the first is missing. But a stage that has a buffer is computed in full, as is every used stage in `whole`. So a large window that few cells need is best written inside the branch.
+
 Cells go from -2,147,483,646 to 2,147,483,646. If an output cell depends on a number outside that range, the run fails and names the cell.
 
 A grid file has a line for each row, with spaces between the cells and `.` for a missing one. All inputs have the same size. Blank lines are skipped. The first `#` on a line starts a comment if a space, a tab or the end of the line follows it. Otherwise, as in a spreadsheet's `#N/A`, the file is refused.
@@ -128,6 +130,7 @@ Left, Right, Top and Bottom are the extra border that a stage needs around the t
 - `buffer(width, height)` is indexed by the coordinates of the stage's whole grid, and `del` frees it.
 - `//` divides a coordinate and rounds down, so `c[x // 4, y // 4]` is a spread.
 - `blend(x, y, width, height, cells)` is the blend at a fine cell, with those sides, of the coarse cells that it reads, which are keyed by their coordinates.
+- `fill(a, b)` only evaluates `b` if `a` is missing, unlike a function of Python's.
 - `load` reads a cell of an input, and `store` writes a tile of the output.
 
 ## What's proved, and what's tested
@@ -175,6 +178,6 @@ These are only tested:
 
 It isn't proved that the printed text as a whole does what a run does. Writing it out is only tested, which includes the operators, the parentheses, the two loops over tiles, and that the list of reserved words is complete.
 
-**Tests.** Besides examples, a separate model (test/model.py) checks `whole` and `run` on random programs. It also runs the printed loops in Python, where they have to give the same output, read only cells that were computed, store each chunk only once, and peak at the printed estimate. It does that with stages named after each of the loops' words and Python's keywords too. Python's own limits on nesting may stop it from running a very long formula. test/speed.py checks that small tiles don't slow a long program down.
+**Tests.** Besides examples, a separate model (test/model.py) checks `whole` and `run` on random programs. It also runs the printed loops in Python, where they have to give the same output, read only cells that were computed, store each chunk only once, and peak at the printed estimate. It does that with stages named after each of the loops' words and Python's keywords too. Python's own limits on nesting may stop it from running a very long formula. test/speed.py checks that small tiles don't slow a long program down. That no time goes on a branch that isn't taken, or a `fill` with no gap, is only tested.
 
 That a run finishes without crashing is only tested, on up to a million cells or 10,000 terms. A few things that the proofs rely on are checked on every run, which would crash if one were false: that each stage reads only earlier ones at a matching resolution, and that no unused stage is left in a plan.

@@ -164,7 +164,8 @@ fn Workspace.compute(self, index: Size, x: Int, y: Int) -> Cell {
   }
 }
 
-// Evaluates a part of the formula of the stage at `index`.
+// Evaluates a part of the formula of the stage at `index`. A branch or a fallback may be costly, so
+// it's only evaluated where it's used.
 fn Workspace.evaluate(self, index: Size, formula: Expr, x: Int, y: Int) -> Cell {
   proved require @may_compute(index, x, y)
   claim result == meaning.value(@layout.program, @inputs, index, formula, x, y)
@@ -175,13 +176,15 @@ fn Workspace.evaluate(self, index: Size, formula: Expr, x: Int, y: Int) -> Cell 
     :unary(operator, operand) => operator.apply(@evaluate(index, operand, x, y))
     :binary(operator, left, right) =>
       operator.apply(@evaluate(index, left, x, y), @evaluate(index, right, x, y))
-    :fill(cell, fallback) =>
-      cells.fill(@evaluate(index, cell, x, y), @evaluate(index, fallback, x, y))
-    :choose(condition, yes, no) => cells.choose(
-      @evaluate(index, condition, x, y),
-      @evaluate(index, yes, x, y),
-      @evaluate(index, no, x, y),
-    )
+    :fill(first, fallback) => {
+      cell = @evaluate(index, first, x, y)
+      if cell is :missing { @evaluate(index, fallback, x, y) } else { cell }
+    }
+    :choose(condition, yes, no) => {
+      cell = @evaluate(index, condition, x, y)
+      :number(value) = cell else return cell
+      @evaluate(index, if value != 0 { yes } else { no }, x, y)
+    }
   }
 }
 

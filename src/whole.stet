@@ -49,7 +49,8 @@ fn compute(program: Program, inputs: Inputs, earlier: [Grid], index: Size) -> Gr
   grid
 }
 
-// Evaluates a part of the formula of the stage that comes after `earlier`.
+// Evaluates a part of the formula of the stage that comes after `earlier`. A branch or a fallback
+// may be costly, so it's only evaluated where it's used.
 fn evaluate(
   program: Program,
   inputs: Inputs,
@@ -70,15 +71,15 @@ fn evaluate(
       evaluate(program, inputs, earlier, left, x, y),
       evaluate(program, inputs, earlier, right, x, y),
     )
-    :fill(cell, fallback) => cells.fill(
-      evaluate(program, inputs, earlier, cell, x, y),
-      evaluate(program, inputs, earlier, fallback, x, y),
-    )
-    :choose(condition, yes, no) => cells.choose(
-      evaluate(program, inputs, earlier, condition, x, y),
-      evaluate(program, inputs, earlier, yes, x, y),
-      evaluate(program, inputs, earlier, no, x, y),
-    )
+    :fill(first, fallback) => {
+      cell = evaluate(program, inputs, earlier, first, x, y)
+      if cell is :missing { evaluate(program, inputs, earlier, fallback, x, y) } else { cell }
+    }
+    :choose(condition, yes, no) => {
+      cell = evaluate(program, inputs, earlier, condition, x, y)
+      :number(value) = cell else return cell
+      evaluate(program, inputs, earlier, if value != 0 { yes } else { no }, x, y)
+    }
   }
 }
 
