@@ -4,7 +4,7 @@
 For each random formula file, `whole` and `run` have to print the model's answer. So do the loops
 that `plan` prints, which are run here with buffers that refuse a read of a cell that wasn't
 computed, a write past their size, and any more memory than the estimate. They may store each chunk of
-the output only once.
+the output only once. `plan` and `run` have to warn of just the borders that call for it.
 """
 import ast
 import keyword
@@ -363,8 +363,32 @@ def check_grain(plan, scales, asked, chunk, output, context):
     return bool(stated)
 
 
+def border_warnings(plan, scales):
+    """The warnings that a plan calls for. With no borders, a buffer has just what's under the tile."""
+    tile = sides_of(re.search(r" of (\d+x\d+)\.\n", plan)[1])
+    rows = stage_rows(plan)
+    for name, grid, _, _, _, _, buffer, *_ in reversed(rows):
+        if buffer == "inlined":
+            continue
+        axes = zip(tile, scales[rows[-1][0]], scales[name], sides_of(grid))
+        under = math.prod(min(math.ceil(Fraction(side * out, own)), limit) for side, out, own, limit in axes)
+        ratio = Fraction(math.prod(sides_of(buffer)), under)
+        if ratio > 10:
+            advice = "a larger tile or --inline may be faster"
+            return [f"borders make the buffer of `{name}` {int(ratio):,} times as large; {advice}"]
+    return []
+
+
+def sides_of(shape):
+    return [int(side) for side in shape.split("x")]
+
+
+def border_warnings_in(result):
+    return re.findall(r"^tiles: warning: (borders .*)", result.stderr, re.MULTILINE)
+
+
 def check(seed, may_refine, is_aligned=False):
-    """Returns whether the output has an overflow, and whether the grain is more than a cell."""
+    """Returns whether the output overflows, the grain is more than a cell, and the borders get a warning."""
     random.seed(seed)
     width, height = (random.randint(1, 20 if may_refine else 12) for _ in "xy")
     choices = [MISSING] * 20 + list(range(-99, 100))
@@ -387,14 +411,16 @@ def check(seed, may_refine, is_aligned=False):
     for name, *_ in stage_rows(plan)[:-1]:
         if name not in inputs:
             options += random.choices([[], ["--inline", name], ["--buffer", name]], [4, 1, 1])[0]
-    plan = tiles("plan", "formulas", f"{width}x{height}", *options).stdout
+    planned = tiles("plan", "formulas", f"{width}x{height}", *options)
+    plan = planned.stdout
     context = f"seed {seed}, {options}\n{formulas}\n{plan}"
     estimate = estimate_in(plan)
     assert run_printed_loops(plan, inputs, chunk) == (expected, estimate), context
 
     options[1] = str(estimate)
     overflows = [(x, y) for y, row in enumerate(expected) for x, cell in enumerate(row) if cell == OVERFLOW]
-    for result in [tiles("whole", "formulas", *inputs), tiles("run", "formulas", *inputs, *options)]:
+    whole, tiled = tiles("whole", "formulas", *inputs), tiles("run", "formulas", *inputs, *options)
+    for result in [whole, tiled]:
         if overflows:
             assert (result.returncode, result.stdout) == (1, ""), context
             assert "the output at x = {}, y = {} ".format(*overflows[0]) in result.stderr, context
@@ -403,8 +429,13 @@ def check(seed, may_refine, is_aligned=False):
             assert grid_text(row.split() for row in result.stdout.splitlines()) == grid_text(expected), context
 
     options[1] = str(estimate - 1)
-    assert tiles("run", "formulas", *inputs, *options).returncode == 3, context
-    return bool(overflows), check_grain(plan, scales, tile, chunk, expected, context)
+    refused = tiles("run", "formulas", *inputs, *options)
+    assert refused.returncode == 3, context
+
+    warnings = border_warnings(plan, scales)
+    assert border_warnings_in(planned) == border_warnings_in(tiled) == warnings, context
+    assert border_warnings_in(whole) == border_warnings_in(refused) == [], context
+    return bool(overflows), check_grain(plan, scales, tile, chunk, expected, context), bool(warnings)
 
 
 # The loops for this have every word that loops can have. {0} is an input, {1} is buffered and {2} is
@@ -441,7 +472,8 @@ def check_names():
 
 
 check_names()
-overflow_count = sum(check(seed, may_refine=False)[0] for seed in range(600))
+overflow_count, _, warning_count = map(sum, zip(*(check(seed, may_refine=False) for seed in range(600))))
+assert warning_count > 30, f"only {warning_count} plans get a warning about their borders"
 assert 30 < overflow_count < 200, f"{overflow_count} outputs overflow, so one kind of run is hardly tried"
 grain_count = sum(check(seed, may_refine=True)[1] for seed in range(600, 1000))
 assert grain_count > 150, f"only {grain_count} programs have a grain of more than a cell"
