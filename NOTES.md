@@ -18,7 +18,7 @@
 11. In an accepted grid file, no empty field has moved a cell to another row or column.
 
 ## Other rules
-- A stage is inlined if a tile reads each of its cells only once, or if it only copies a cell. A cell that feeds several finer ones is read more than once. A stage that's just a `spread` only copies a cell, and so does one that's just a `blend` by 1. One that reduces resolution is buffered, even if it also spreads or blends. Neither the budget nor `--align` changes these choices, so a tile may be refused where other choices would fit. README.md's first example needs 67 MB for a tile of 512, and 50 MB with `--buffer change`.
+- A stage is inlined if no tile could read one of its cells twice, or if it only copies a cell. Inlining goes by what a tile of any size could read twice, so "its cells are read more than once" may not be true of the tile that's chosen. A cell that feeds several finer ones is read more than once. A stage that's just a `spread` only copies a cell, and so does one that's just a `blend` by 1. One that reduces resolution is buffered, even if it also spreads or blends. Neither the budget nor `--align` changes these choices, so a tile may be refused where other choices would fit. README.md's first example needs 67 MB for a tile of 512, and 50 MB with `--buffer change`.
 - A refusal that has no tile to suggest says that none fits with this choice of inlined stages, and that `--inline` or `--buffer` may change that. With a chunk of more than one cell, it names the alignment and `--align` too, even if nothing would fit without them. It doesn't search the other choices.
 - An input is loaded just before the first formula that reads it, and a buffer is freed after the last loop that reads it. The estimate is the most that's held at once, with each buffer at its full size, even on a grid so small that every tile touches an edge. So it can refuse a tile that would have fitted.
 - A border is a rectangle around all that's read. A stage that's only read at an offset has a negative border on one side, unless that read uses `nearest`, when its region is stretched to take in the first of its cells under each grain of the tile. The estimate counts all of that, so one cell of `a[1000, 1000, nearest]` needs 4 MB.
@@ -31,6 +31,7 @@
 - In a budget, KB, MB and GB are powers of 1,000, and KiB, MiB and GiB are powers of 1,024.
 - A stage or an input that the output doesn't use isn't computed, and gets a warning. An unused input still needs its grid file.
 - A file's name has to match another input's exactly, in case too, to get a warning, and that input may be unused. These warnings come once the number of files is right, and before any grid is read.
+- The warning about borders compares the buffer in the plan's table with the stage's cells under a tile, both cut down to the stage's grid. The ratio is only rounded down to print it, so one of 10.5 gets a warning that says 10. It may name an input, which can't itself be inlined.
 - Warnings go to standard error, and change neither the output nor the exit code.
 - An overflow doesn't fail a run if it's in a branch that isn't taken, or if an operator combines it with a missing cell.
 - A command that fails prints nothing on standard output.

@@ -62,6 +62,10 @@ examples/movement.tiles subtracts two dates, masks bad cells, smooths, and reduc
 | `--align WxH` | The size of the stored output's chunks, in output cells, or one number for a square. No chunk is shared by two tiles. It doesn't steer what's inlined, and `--align 1` is the same as leaving it out. |
 | `--inline STAGE`, `--buffer STAGE` | Overrides the choice for a stage. Inlining one that a window reads saves its buffer, and repeats its work. |
 
+By default, a stage is inlined if it only copies a cell, or if no tile could read one of its cells twice, unless it reduces resolution. That goes by what a tile of any size could read twice, and not by the tile that's chosen. So `s` has a buffer in `out = s - s[350, 350]`, even with tiles of 10x10, each of which then fills 360x360 cells of it. If an accepted tile gives a buffer more than 10 times the cells that it would have with no borders, `plan` and `run` warn before computing anything, of the last such stage in the plan's table.
+
+    tiles: warning: borders make the buffer of `s` 1,296 times as large; a larger tile or --inline may be faster
+
 It exits with 1 for a mistake in a file, an overflow or a grain that's too large, 2 for a wrong command line or a file that can't be read, and 3 if the tile doesn't fit.
 
 ## Formulas
@@ -169,7 +173,7 @@ The estimate may not be the least memory that the job could take. A tile that's 
 These are only tested:
 - Which stages are inlined by default, and that an input is loaded no sooner than the first formula that reads it.
 - Parsing the command line, and that the command accepts every job that the rules above accept. Those rules are proved of the planner that it calls.
-- The text of a plan's summary and table, including the numbers in it, and the text and exit code of a refusal.
+- The text of a plan's summary and table, including the numbers in it, the warning about borders, and the text and exit code of a refusal.
 
 **The printed loops.** These are proved of the numbers and names that go into them (src/outline.stet and src/loops.stet):
 - There's a loop for each buffered stage, in the order of a run. It fills the region that a run does, in a buffer of the size that the estimate counts, and the same buffers are held meanwhile.

@@ -19,6 +19,8 @@ fn Footprint.of_output(side: Side) -> Footprint { Footprint { step: side, high: 
 pub fn Footprint.before(self) -> Int { -@low }
 pub fn Footprint.after(self) -> Int { @high + 1 - @step }
 
+fn Footprint.without_borders(self) -> Footprint { Footprint { step: @step, high: @step - 1 } }
+
 // The footprint on a source, of a stage with this footprint that reads it.
 fn Footprint.through(self, reach: Reach, edge: Edge) -> Footprint {
   step = @step * reach.step / reach.parts  // A grain is a whole number of the source's cells.
@@ -62,6 +64,11 @@ pub fn Need.capacity(self, tile: Shape) -> Shape {
     width: @columns.capacity(tile.width, @shape.width),
     height: @rows.capacity(tile.height, @shape.height),
   }
+}
+
+// What a tile would need if it only read the cells that lie under it.
+pub fn Need.without_borders(self) -> Need {
+  Need { ..self, columns: @columns.without_borders(), rows: @rows.without_borders() }
 }
 
 fn Need.through(self, read: Read, source_shape: Shape) -> Need {

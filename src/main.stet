@@ -175,9 +175,12 @@ fn make_plan(take program: Program, input_shape: Shape, tiling: Tiling) -> Plan 
     fail Failure { problem, message: "{e}" }
   }
 
-  Plan(layout, tiling.tile, tiling.budget.bytes) catch e {
+  plan = Plan(layout, tiling.tile, tiling.budget.bytes) catch e {
     fail Failure { problem: :over_budget, message: over_budget_message(e, tiling) }
   }
+
+  if report.border_warning(plan) is some(message) { warn(message) }
+  plan
 }
 
 fn over_budget_message(refusal: OverBudget, tiling: Tiling) -> Text {

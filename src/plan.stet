@@ -64,6 +64,11 @@ pub fn Layout.capacity(self, index: Size, tile: Shape) -> Shape {
   @needs[index].capacity(@in_grains(tile))
 }
 
+// What that shape would be if the stage had no borders.
+pub fn Layout.capacity_without_borders(self, index: Size, tile: Shape) -> Shape {
+  @needs[index].without_borders().capacity(@in_grains(tile))
+}
+
 // The most that a stage's buffer takes, if it has one.
 pub fn Layout.buffer_bytes(self, index: Size, tile: Shape) -> Int {
   capacity = @capacity(index, tile)

@@ -2,6 +2,9 @@
 import unicode
 import ./plan { Plan }
 
+// Borders may make a buffer this many times as large without a warning.
+const max_border_ratio = 10
+
 pub fn describe(plan: Plan) -> Text { "{overview(plan)}\n{stage_table(plan)}\n{memory(plan)}" }
 
 fn overview(plan: Plan) -> Text {
@@ -60,4 +63,22 @@ fn memory(plan: Plan) -> Text {
     The peak is when a tile holds {names.join(", ")}.
 
     """
+}
+
+// Each tile fills its borders afresh, so wide ones make a run slow. This names the last such stage,
+// since those before it may only have their borders for its sake.
+pub fn border_warning(plan: Plan) -> Text? {
+  layout = plan.layout
+  for index, slot in reverse layout.slots {
+    if not slot.placement.is_buffered { continue }
+    cells = layout.capacity(index, plan.tile).region().area()
+    bare_cells = layout.capacity_without_borders(index, plan.tile).region().area()
+    if cells > max_border_ratio * i128(bare_cells) {
+      (name, ratio) = (layout.program.stages[index].name, (cells / bare_cells).with_commas())
+      advice = "a larger tile or --inline may be faster"
+      return "borders make the buffer of `{name}` {ratio} times as large; {advice}"
+    }
+  }
+
+  none
 }

@@ -20,3 +20,32 @@ test "a report has each stage's border and buffer, and the peak" {
 
     """
 }
+
+// The stage and the ratio that a warning gives.
+fn warned(formulas: Str, input_shape: Str, tile: Str) -> Text {
+  shape = Shape.read(input_shape) else panic("the test gives a size")
+  layout = Layout(parse.parse("input a\n{formulas}"), shape, Overrides {})
+  message = border_warning(Plan(layout, Shape.read(tile), Int.max_value())) else return "none"
+  message.trim_prefix("borders make the buffer of ").cut_text(" times").0
+}
+
+test "a buffer gets a warning if it's more than 10 times as large, before that's rounded down" {
+  expect warned("b = a + a[18, 0]", "100x100", "2x1") == "none"
+  expect warned("b = a + a[19, 0]", "100x100", "2x1") == "`a` 10"
+  expect warned("b = a + a[20, 0]", "100x100", "2x1") == "`a` 11"
+}
+
+test "the warning is for the last such buffer, and not the largest or an inlined stage" {
+  expect warned("b = a + a[0, 50]\nc = b + b[10, 0]", "100x100", "1") == "`b` 11"
+  expect warned("b = a + 1\nc = sum(b[0..5, 0])\nd = c + c[4, 0]", "100x100", "1") == "none"
+  expect warned("b = a[1, 0]\nc = b + b[0, 20]", "100x100", "1") == "`a` 21"
+}
+
+test "blocks, grains, offsets and what's past the edge aren't borders" {
+  expect warned("b = mean(a by 50)", "100x100", "1") == "none"
+  expect warned("b = mean(a by 50)\nc = a - spread(b by 50)", "100x100", "1") == "none"
+  expect warned("b = a[50, 50]", "100x100", "1") == "none"
+  expect warned("b = sum(a[-50..50, -50..50])", "3x3", "1") == "none"
+  expect warned("b = sum(a by 1x50)\nc = b + b[19, 0]", "100x100", "1") == "`b` 20"
+  expect warned("b = a + a[30000, 30000]", "1000000000", "1000000000") == "none"
+}

@@ -471,11 +471,16 @@ def check_names():
             assert result == expected, plan
 
 
+def totals(results):
+    return map(sum, zip(*results))
+
+
 check_names()
-overflow_count, _, warning_count = map(sum, zip(*(check(seed, may_refine=False) for seed in range(600))))
-assert warning_count > 30, f"only {warning_count} plans get a warning about their borders"
+overflow_count, _, plain_warnings = totals(check(seed, may_refine=False) for seed in range(600))
 assert 30 < overflow_count < 200, f"{overflow_count} outputs overflow, so one kind of run is hardly tried"
-grain_count = sum(check(seed, may_refine=True)[1] for seed in range(600, 1000))
+_, grain_count, refined_warnings = totals(check(seed, may_refine=True) for seed in range(600, 1000))
 assert grain_count > 150, f"only {grain_count} programs have a grain of more than a cell"
-grain_count = sum(check(seed, may_refine=seed % 3 > 0, is_aligned=True)[1] for seed in range(1000, 1240))
+_, grain_count, _ = totals(check(seed, may_refine=seed % 3 > 0, is_aligned=True) for seed in range(1000, 1240))
 assert grain_count > 50, f"only {grain_count} aligned programs have a grain of more than a cell"
+warning_count = plain_warnings + refined_warnings
+assert warning_count > 30, f"only {warning_count} plans get a warning about their borders"
