@@ -1,7 +1,6 @@
 # Notes
 
 ## Open question
-- What should `--align` do when the next multiple of the chunk isn't whole grains? Its ticket doesn't mention the grain, and that tile would break rule 9. So the side goes on to the next multiple of both, which can be much larger: a grain of 100 and `--align 256` need a tile of 6,400, and the job is refused if that doesn't fit.
 - Should a blank line between the rows of a grid of one column be refused? A spreadsheet of one column writes an empty field that way, with no tab, so the cells below it move up, against the spirit of rule 11. It can't be told from the blank lines that any grid may have, and the ticket only refuses tabs, so it's still skipped.
 
 ## Rules that must always hold
@@ -33,10 +32,11 @@
 - A file's name has to match another input's exactly, in case too, to get a warning, and that input may be unused. These warnings come once the number of files is right, and before any grid is read.
 - The warning about borders compares the buffer in the plan's table with the stage's cells under a tile, both cut down to the stage's grid. The ratio is only rounded down to print it, so one of 10.5 gets a warning that says 10. It may name an input, which can't itself be inlined.
 - Warnings go to standard error, and change neither the output nor the exit code.
-- An overflow doesn't fail a run if it's in a branch that isn't taken, or if an operator combines it with a missing cell.
+- An overflow doesn't fail a run if it's in a branch that isn't taken, or if an operator combines it with a missing cell. `and`, `or` and `/` use both sides, so a 0 doesn't hide an overflow, and `is_missing(a) or a < 0` is missing at a gap.
 - A command that fails prints nothing on standard output.
 - A grid file that's refused for a `#` is refused at the first such line, ahead of any other complaint about its rows or cells. The first empty field comes next, even if it's on an earlier line. Files are checked one at a time, in the order of the command line.
 - A field is empty if it holds only what a blank line may, which includes a form feed or a no-break space. A tab on an otherwise blank line, or one that indents a row or a comment, ends an empty field.
-- Files are UTF-8, with or without a byte-order mark, and a line ends in LF, CR LF or CR.
+- Files are UTF-8, with or without a byte-order mark, and a line ends in LF, CR LF or CR. The last line needs no ending, so a grid that's cut short within its last cell is accepted.
+- A formula goes on past blank lines and comments, so the rest of one whose first line is commented out joins the formula above.
 - In the printed loops, a stage named like one of their own words or one of Python's keywords, such as `u`, `mean`, `blend` or `lambda`, gets an underscore after it. So does such a word that ends in underscores already.
 - An offset, or a side after `by`, is at most 30,000, so that a window's sum and a blend's fit in 64 bits. A file has at most 10,000 terms, nested at most 200 deep, so that it fits on the stack. The formula is one level, and each pair of parentheses, part of an `if` and operand after an operator adds one. No stage's cell can be more than a billion input cells a side.

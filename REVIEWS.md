@@ -1,4 +1,5 @@
 # Reviews
+Nothing below is still open. Both bugs, and questions 1, 2 and 9, were dealt with by the ticket "Mend three silent misreadings and two runs that take minutes". The owner settled the other questions as built.
 
 ## 2027-01-08, at 9bbc011
 One bug, of speed. No wrong cell, wrong estimate, shared chunk or crash was found.
