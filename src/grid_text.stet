@@ -39,7 +39,7 @@ pub fn parse(text: Str) -> Grid {
       and every y, (_, row) in rows { is_row_of(row, result, y) }
   }
 
-  // No empty field has moved a cell to another column, or stood for a row that's skipped.
+  // No tab ends an empty field, which would move the cells after it, or have its row skipped.
   claim if succeeds and text.lines() returns lines {
     every line in lines { fills_its_fields(line.bytes.cut('#').0) }
   }
