@@ -2,7 +2,7 @@
 import sim
 import server/scenarios { CommandResult, run_command, start_command, write_file }
 
-const formulas = """
+const every_read = """
   # This has every kind of read.
   input before, after
   limit = 50
@@ -12,10 +12,8 @@ const formulas = """
   coarse = max(smooth by 2)
   """
 
-fn with_tool(scene: fn()) {
-  files = [("f", formulas), ("a", "1 1 1\n1 1 1\n1 . 1\n"), ("b", "2 5 99\n1 1 9\n. 4 4\n")]
-  scenarios.run(main, autostart: false, files: files.map(x => (x.0, x.1.bytes)), scene)
-}
+// The disk starts out empty, so a test writes each file that it runs on.
+fn with_tool(scene: fn()) { scenarios.run(main, autostart: false, scene) }
 
 fn refusal(exit_code: u8, message: Str) -> CommandResult {
   CommandResult { exit_code, stderr: "tiles: {message}\n" }
@@ -23,6 +21,9 @@ fn refusal(exit_code: u8, message: Str) -> CommandResult {
 
 test "whole prints the last stage" with scenarios {
   with_tool(() => {
+    write_file("f", every_read)
+    write_file("a", "1 1 1\n1 1 1\n1 . 1\n")
+    write_file("b", "2 5 99\n1 1 9\n. 4 4\n")
     expect run_command("whole f a b") == CommandResult { stdout: "3 5\n3 3\n" }
     expect run_command("--help").stdout.contains("usage")
   })
@@ -31,12 +32,16 @@ test "whole prints the last stage" with scenarios {
 test "run prints the same, however it's tiled" with scenarios {
   options = each("", "--tile 1", "--tile 2x1 --inline good --buffer change --buffer smooth")
   with_tool(() => {
+    write_file("f", every_read)
+    write_file("a", "1 1 1\n1 1 1\n1 . 1\n")
+    write_file("b", "2 5 99\n1 1 9\n. 4 4\n")
     expect run_command("run f a b --budget 1KB {options}") == CommandResult { stdout: "3 5\n3 3\n" }
   })
 }
 
 test "plan needs no grids, and chooses a tile for the budget" with scenarios {
   with_tool(() => {
+    write_file("f", every_read)
     printed = run_command("plan f 40000x30000 --budget 1MB").stdout
     expect printed.contains("an output of 20000x15000, in 14,700 tiles of 143x143.")
     expect printed.contains("Memory: at most 988,416 bytes, of a budget of 1,000,000.")
@@ -50,6 +55,9 @@ const no_tile_fits =
 
 test "a tile that's over the budget exits with 3" with scenarios {
   with_tool(() => {
+    write_file("f", every_read)
+    write_file("a", "1 1 1\n1 1 1\n1 . 1\n")
+    write_file("b", "2 5 99\n1 1 9\n. 4 4\n")
     expect run_command("run f a b --budget 108 --tile 2").exit_code == 0
     expect run_command("run f a b --budget 107 --tile 2")
       == refusal(3, "a tile of 2x2 needs 108 bytes, but the budget is 107; a tile of 1x1 would fit")
@@ -209,11 +217,12 @@ test "a grain that's too large is refused, except by whole" with scenarios {
   with_tool(() => {
     coarse = "b = max(a by 30000)\nc = max(b by 30000)\nd = spread(c by 30000)"
     write_file("f", "input a\n{coarse}\ne = spread(d by 30000)\nf = max(e by 7x3)\n")
+    write_file("a", "2 5 99\n1 1 9\n. 4 4\n")
     too_large =
       "the grain is more than 1,000,000,000 input cells a side, so the formulas can't be tiled"
     expect run_command("plan f 10 --budget 1KB") == refusal(1, too_large)
-    expect run_command("run f b --budget 1KB --inline nothing") == refusal(1, too_large)
-    expect run_command("whole f b") == CommandResult { stdout: "99\n" }
+    expect run_command("run f a --budget 1KB --inline nothing") == refusal(1, too_large)
+    expect run_command("whole f a") == CommandResult { stdout: "99\n" }
   })
 }
 
@@ -408,12 +417,18 @@ test "--align 1 is the same as leaving it out" with scenarios {
   job = "{each("plan f 90x70", "run f a b")} --budget {each("1KB", "107 --tile 2", "8")}"
   chunk = each("1", "1x1")
   with_tool(() => {
+    write_file("f", every_read)
+    write_file("a", "1 1 1\n1 1 1\n1 . 1\n")
+    write_file("b", "2 5 99\n1 1 9\n. 4 4\n")
     expect run_command("{job} --align {chunk}") == run_command(job)
   })
 }
 
 test "a wrong --align exits with 2, as does giving it to whole" with scenarios {
   with_tool(() => {
+    write_file("f", every_read)
+    write_file("a", "1 1 1\n1 1 1\n1 . 1\n")
+    write_file("b", "2 5 99\n1 1 9\n. 4 4\n")
     var commands: List<Text> = ["whole f a b --align 1", "whole f a b --align 2"]
     for chunk in ["0", "4x0", "-4", "4x", "1000000001", ""] {
       commands.push("plan f 100x100 --budget 1MB --align {chunk}")
@@ -439,8 +454,9 @@ expect Budget.read("2MiB") == Budget { bytes: 2 << 20 }
 
 test "a stage that the output doesn't use gets a warning" with scenarios {
   with_tool(() => {
-    write_file("g", "input a\ngood = if a < 50 then a else missing\ntop = max(a by 3)\n")
-    expect run_command("whole g b")
+    write_file("f", "input a\ngood = if a < 50 then a else missing\ntop = max(a by 3)\n")
+    write_file("a", "2 5 99\n1 1 9\n. 4 4\n")
+    expect run_command("whole f a")
       == CommandResult { stdout: "99\n", stderr: "tiles: warning: the output doesn't use `good`\n" }
   })
 }
@@ -579,6 +595,8 @@ test "how the files were saved never changes the answer" (_seed: u32) with scena
 test "a mistake has the same line number with any line ending" with scenarios {
   end = each("\n", "\r\n", "\r")
   with_tool(() => {
+    write_file("f", "input a, b\nc = a + b\n")
+    write_file("a", "1 2\n3 4\n")
     write_file("g", "input a{end}{end}b = c{end}")
     write_file("ragged", "1 2{end}{end}3{end}")
     expect run_command("whole g a") == refusal(1, "g:3:5: `c` isn't defined above")
@@ -702,6 +720,8 @@ test "a window isn't visited in a branch that isn't taken, or a fill with no gap
 
 test "a mistake in a file exits with 1" with scenarios {
   with_tool(() => {
+    write_file("f", "input a, b\nc = a + b\n")
+    write_file("a", "1 1 1\n1 1 1\n1 . 1\n")
     write_file("small", "1 50000\n")
     write_file("square", "input a\nb = a * a\n")
     expect run_command("whole a a") == refusal(1, "a:1:1: expected a name")
@@ -729,6 +749,9 @@ test "an overflow in the last tile fails a run, which then prints no earlier til
 
 test "a wrong command line exits with 2" with scenarios {
   with_tool(() => {
+    write_file("f", every_read)
+    write_file("a", "1 1 1\n1 1 1\n1 . 1\n")
+    write_file("b", "2 5 99\n1 1 9\n. 4 4\n")
     expect run_command("whole f a x") == refusal(2, "x: no such file or folder")
     expect run_command("whole f a")
       == refusal(2, "expected a grid for each input (before, after), but got 1")
@@ -742,6 +765,9 @@ test "a wrong command line exits with 2" with scenarios {
 
 test "a reader that goes away ends the tool with 141" with scenarios {
   with_tool(() => {
+    write_file("f", every_read)
+    write_file("a", "1 1 1\n1 1 1\n1 . 1\n")
+    write_file("b", "2 5 99\n1 1 9\n. 4 4\n")
     process = start_command("whole f a b")
     process.close_output()
     expect process.wait_for_exit(1m) == 141
