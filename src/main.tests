@@ -67,6 +67,14 @@ test "a wrong --align exits with 2, as does giving it to whole" with scenarios {
   })
 }
 
+test "inlining an input exits with 2" with scenarios {
+  with_tool(() => {
+    write_file("f", "input a\nb = a + a[20, 0]\n")
+    expect run_command("plan f 100x100 --budget 1MB --inline a")
+      == refusal(2, "`a` is an input or the output, so it can't be inlined")
+  })
+}
+
 test "the help has --align" with scenarios {
   command = each("plan", "run")
   with_tool(() => {

@@ -110,6 +110,32 @@ test "parentheses, `and not`, `not not` and `else if` are accepted, as is a tab 
   })
 }
 
+test "a condition that's filled takes in the gaps, and one with `is_missing(a) or` doesn't"
+    with scenarios {
+  with_tool(() => {
+    expect_both_ways(
+      """
+        b = if fill(a < 0, 1) then 0 else a
+        c = if is_missing(a) or a < 0 then 0 else a
+        out = 10 * b + fill(c, 7)
+        """,
+      "--budget 1KB",
+      "5 . -1\n",
+      "55  7  0\n",
+    )
+  })
+}
+
+test "a constant's `if`, `fill` and `/` treat gaps as a stage's do" with scenarios {
+  constants = "gap = if missing then 1 else 2\nk = fill(gap, fill(1 / 0, 99))"
+  with_tool(() => {
+    write_file("f", "input a, n\n{constants}\nb = fill(a / n, k)\n")
+    write_file("a", "-7 7 5 .\n")
+    write_file("n", "2 -2 0 3\n")
+    expect run_command("whole f a n") == CommandResult { stdout: "-3 -3 99 99\n" }
+  })
+}
+
 test "a window isn't visited in a branch that isn't taken, or a fill with no gap" with scenarios {
   costly = "mean(a[-30000..30000, -30000..30000, nearest])"
   with_tool(() => {

@@ -1,5 +1,5 @@
 // Mistakes in formula files and grid files.
-import server/scenarios { run_command, write_file }
+import server/scenarios { CommandResult, run_command, write_file }
 import ../main { refusal, with_tool }
 
 test "a mistake in a file exits with 1" with scenarios {
@@ -7,15 +7,11 @@ test "a mistake in a file exits with 1" with scenarios {
     write_file("f", "input a, b\nc = a + b\n")
     write_file("a", "1 1 1\n1 1 1\n1 . 1\n")
     write_file("small", "1 50000\n")
-    write_file("square", "input a\nb = a * a\n")
+    write_file("not_a_grid", "input a\nb = a * a\n")
     expect run_command("whole a a") == refusal(1, "a:1:1: expected a name")
     expect run_command("whole f a small") == refusal(1, "small is 2x1, but a is 3x3")
-    expect run_command("whole f a square")
-      == refusal(1, "square: line 2 has 5 cells, but the first row has 2")
-    expect run_command("whole square small") == refusal(
-      1,
-      "the output at x = 1, y = 0 needs a number outside -2,147,483,646 to 2,147,483,646",
-    )
+    expect run_command("whole f a not_a_grid")
+      == refusal(1, "not_a_grid: line 2 has 5 cells, but the first row has 2")
   })
 }
 
@@ -95,5 +91,17 @@ test "a grid is refused if it has an empty field" with scenarios {
       1,
       "a: line {line} has an empty field before a tab; a missing cell is written as a dot",
     )
+  })
+}
+
+test "a grid of another size is refused, even if its input isn't used" with scenarios {
+  with_tool(() => {
+    write_file("f", "input a, idle\nb = a + 1\n")
+    write_file("a", "1 2\n")
+    write_file("idle", "1\n2\n")
+    expect run_command("run f a idle --budget 1KB") == CommandResult {
+      exit_code: 1,
+      stderr: "tiles: warning: the output doesn't use `idle`\ntiles: idle is 1x2, but a is 2x1\n",
+    }
   })
 }

@@ -1,4 +1,5 @@
-// Line endings, byte-order marks and comments, none of which changes what a file means.
+// Line endings, byte-order marks, blank lines and comments, none of which changes what a file
+// means.
 import sim
 import server/scenarios { CommandResult, run_command, write_file }
 import ../main { refusal, with_tool }
@@ -60,5 +61,14 @@ test "a real comment may hold anything, and a formula's needs no space" with sce
     write_file("f", "input a #one date\nb = a + 0\n")
     write_file("a", "# track 15, #N/A removed\n1 2 # good\n#\r\n3 .#\tcloud\n5 6 #")
     expect run_command("whole f a") == CommandResult { stdout: "1 2\n3 .\n5 6\n" }
+  })
+}
+
+test "a blank line is skipped, even in a grid of one column" with scenarios {
+  with_tool(() => {
+    write_file("f", "input a\nb = a[0, 1, nearest]\n")
+    write_file("a", "1\n\n.\n-30\n")
+    expect run_command("run f a --budget 1KB --tile 1")
+      == CommandResult { stdout: "  .\n-30\n-30\n" }
   })
 }
