@@ -5,6 +5,7 @@ import ../main { blur, every_read, movement, refusal, with_tool }
 const aligned_movement_plan: Str = embed "golden/aligned_movement.plan"
 const oblong_chunk_plan: Str = embed "golden/oblong_chunk.plan"
 const cut_down_plan: Str = embed "golden/cut_down.plan"
+const offset_block_plan: Str = embed "golden/offset_block.plan"
 
 fn inlined_stages(plan: Str) -> List<Str> {
   plan.lines().filter_map(line => line.cut('(').0.strip_prefix("def "))
@@ -34,6 +35,16 @@ test "a trend's borders count toward the budget" with scenarios {
       .map(line => line.words().list().join(" "))
     expect rows.any(row => row.starts_with("change 40000x30000 100 100 100 100 2300x2300 "))
     expect rows.any(row => row.starts_with("regional 400x300 1 1 1 1 23x23 "))
+  })
+}
+
+test "a plan shows negative borders, and only renames a keyword in its loops" with scenarios {
+  with_tool(() => {
+    write_file("f", "input a\nlambda = a[3, -1] + 1\nout = sum(lambda by 2)\n")
+    outcome = run_command("plan f 9x6 --budget 1KiB --tile 2 --buffer lambda")
+    expect outcome.stdout.contains("\na       9x6     -3      3    1      -1 ")
+    expect outcome.stdout.contains("holds a, lambda.") and outcome.stdout.contains("del lambda_\n")
+    expect outcome == CommandResult { stdout: offset_block_plan }
   })
 }
 
