@@ -14,6 +14,7 @@ import os
 import random
 import re
 import subprocess
+from dataclasses import dataclass
 from fractions import Fraction
 from functools import partial
 
@@ -348,19 +349,10 @@ def grid_text(grid):
     return "".join(" ".join(map(str, row)) + "\n" for row in grid).replace(MISSING, ".")
 
 
-def check_grain(plan, scales, asked, chunk, output, context):
-    """Returns whether the grain is more than a cell."""
+def grain_of(plan, scales):
+    """The grain of the stages that a plan lists, the last of which is the output."""
     used = [scales[name] for name, *_ in stage_rows(plan)]
-    grain = [math.lcm(*sides) // sides[-1] for sides in zip(*used)]
-    stated = re.findall(r"The grain is (\d+x\d+)", plan)
-    assert stated == ([] if grain == [1, 1] else ["{}x{}".format(*grain)]), context
-    aligned = re.findall(r"\nTiles are aligned to (\d+x\d+)\.\n\n", plan)
-    assert aligned == ([] if chunk == (1, 1) else ["{}x{}".format(*chunk)]), context
-    limits = len(output[0]), len(output)
-    steps = map(math.lcm, grain, chunk)
-    tile = (min(side + -side % step, limit) for side, step, limit in zip(asked, steps, limits))
-    assert " of {}x{}.\n".format(*tile) in plan, context
-    return bool(stated)
+    return tuple(math.lcm(*sides) // sides[-1] for sides in zip(*used))
 
 
 def border_warnings(plan, scales):
@@ -379,63 +371,167 @@ def border_warnings(plan, scales):
     return []
 
 
-def sides_of(shape):
-    return [int(side) for side in shape.split("x")]
-
-
 def border_warnings_in(result):
     return re.findall(r"^tiles: warning: (borders .*)", result.stderr, re.MULTILINE)
 
 
-def check(seed, may_refine, is_aligned=False):
-    """Returns whether the output overflows, the grain is more than a cell, and the borders get a warning."""
+def sides_of(shape):
+    return [int(side) for side in shape.split("x")]
+
+
+def shape_text(sides):
+    return "{}x{}".format(*sides)
+
+
+def shape_of(grid):
+    return len(grid[0]), len(grid)
+
+
+@dataclass
+class Case:
+    """A job, with the model's output for it."""
+
+    seed: int
+    inputs: dict
+    formulas: str
+    output: list
+    scales: dict
+    tile: tuple
+    chunk: tuple
+    options: list  # These are all but the budget.
+
+    def write_files(self):
+        write("formulas", self.formulas)
+        for name, grid in self.inputs.items():
+            write(name, grid_text(grid))
+
+    def plan(self):
+        size = shape_text(shape_of(next(iter(self.inputs.values()))))
+        return tiles("plan", "formulas", size, "--budget", "1MB", *self.options)
+
+    def run(self, budget):
+        return tiles("run", "formulas", *self.inputs, "--budget", str(budget), *self.options)
+
+    def whole(self):
+        return tiles("whole", "formulas", *self.inputs)
+
+    def overflows(self):
+        return [(x, y) for y, row in enumerate(self.output) for x, cell in enumerate(row) if cell == OVERFLOW]
+
+
+def any_shape(max_side):
+    return random.randint(1, max_side), random.randint(1, max_side)
+
+
+def any_case(seed, may_refine, is_aligned=False):
+    """Draws a case, and writes its files over those of the last one."""
     random.seed(seed)
-    width, height = (random.randint(1, 20 if may_refine else 12) for _ in "xy")
+    width, height = any_shape(20 if may_refine else 12)
     choices = [MISSING] * 20 + list(range(-99, 100))
     if seed % 4 == 0:
         choices += [LIMIT, -LIMIT, LIMIT - 1, LIMIT // 2, 46_341] * 4
     names = random.sample(NAMES, 8)
     inputs = {name: [random.choices(choices, k=width) for _ in range(height)] for name in names[:3]}
-    formulas, expected, scales = any_program(inputs, names[3 : random.randint(5 if may_refine else 4, 8)], may_refine)
-    write("formulas", formulas)
-    for name, grid in inputs.items():
-        write(name, grid_text(grid))
+    formulas, output, scales = any_program(inputs, names[3 : random.randint(5 if may_refine else 4, 8)], may_refine)
 
-    tile = random.randint(1, 5), random.randint(1, 5)
-    options = ["--budget", "1MB", "--tile", "{}x{}".format(*tile)]
-    chunk = 1, 1
+    tile, chunk = any_shape(5), (1, 1)
+    options = ["--tile", shape_text(tile)]
     if is_aligned:
-        chunk = random.randint(1, 5), random.randint(1, 5)
-        options += ["--align", "{}x{}".format(*chunk)]
-    plan = tiles("plan", "formulas", f"{width}x{height}", *options).stdout
-    for name, *_ in stage_rows(plan)[:-1]:
+        chunk = any_shape(5)
+        options += ["--align", shape_text(chunk)]
+    case = Case(seed, inputs, formulas, output, scales, tile, chunk, options)
+    case.write_files()
+
+    # Only a stage that the output uses may be placed, and a plan lists those.
+    for name, *_ in stage_rows(case.plan().stdout)[:-1]:
         if name not in inputs:
-            options += random.choices([[], ["--inline", name], ["--buffer", name]], [4, 1, 1])[0]
-    planned = tiles("plan", "formulas", f"{width}x{height}", *options)
+            case.options += random.choices([[], ["--inline", name], ["--buffer", name]], [4, 1, 1])[0]
+    return case
+
+
+def check_answer(case, result):
+    if overflows := case.overflows():
+        assert (result.returncode, result.stdout) == (1, "")
+        assert "the output at x = {}, y = {} ".format(*overflows[0]) in result.stderr
+    else:
+        assert result.returncode == 0
+        assert grid_text(row.split() for row in result.stdout.splitlines()) == grid_text(case.output)
+
+
+def check_loops(case, plan):
+    assert run_printed_loops(plan, case.inputs, case.chunk) == (case.output, estimate_in(plan))
+
+
+def check_whole(case):
+    result = case.whole()
+    check_answer(case, result)
+    assert border_warnings_in(result) == []
+
+
+def check_run(case, budget, warnings):
+    result = case.run(budget)
+    check_answer(case, result)
+    assert border_warnings_in(result) == warnings
+
+
+def check_refusal(case, budget):
+    result = case.run(budget)
+    assert result.returncode == 3
+    assert border_warnings_in(result) == []
+
+
+def check_stated_grain(plan, grain):
+    stated = re.findall(r"The grain is (\d+x\d+)", plan)
+    assert stated == ([] if grain == (1, 1) else [shape_text(grain)])
+
+
+def check_stated_chunk(plan, chunk):
+    stated = re.findall(r"\nTiles are aligned to (\d+x\d+)\.\n\n", plan)
+    assert stated == ([] if chunk == (1, 1) else [shape_text(chunk)])
+
+
+def check_rounding(case, plan, grain):
+    axes = zip(case.tile, map(math.lcm, grain, case.chunk), shape_of(case.output))
+    tile = (min(side + -side % step, limit) for side, step, limit in axes)
+    assert f" of {shape_text(tile)}.\n" in plan
+
+
+@dataclass
+class Coverage:
+    """How many cases had each of the things that only some do."""
+
+    overflows: int = 0
+    coarse_grains: int = 0
+    border_warnings: int = 0
+
+
+def check_case(case, coverage):
+    planned = case.plan()
     plan = planned.stdout
-    context = f"seed {seed}, {options}\n{formulas}\n{plan}"
-    estimate = estimate_in(plan)
-    assert run_printed_loops(plan, inputs, chunk) == (expected, estimate), context
+    grain, warnings = grain_of(plan, case.scales), border_warnings(plan, case.scales)
+    assert border_warnings_in(planned) == warnings
+    check_stated_grain(plan, grain)
+    check_stated_chunk(plan, case.chunk)
+    check_rounding(case, plan, grain)
+    check_loops(case, plan)
+    check_whole(case)
+    check_run(case, estimate_in(plan), warnings)
+    check_refusal(case, estimate_in(plan) - 1)
 
-    options[1] = str(estimate)
-    overflows = [(x, y) for y, row in enumerate(expected) for x, cell in enumerate(row) if cell == OVERFLOW]
-    whole, tiled = tiles("whole", "formulas", *inputs), tiles("run", "formulas", *inputs, *options)
-    for result in [whole, tiled]:
-        if overflows:
-            assert (result.returncode, result.stdout) == (1, ""), context
-            assert "the output at x = {}, y = {} ".format(*overflows[0]) in result.stderr, context
-        else:
-            assert result.returncode == 0, context
-            assert grid_text(row.split() for row in result.stdout.splitlines()) == grid_text(expected), context
+    coverage.overflows += bool(case.overflows())
+    coverage.coarse_grains += grain != (1, 1)
+    coverage.border_warnings += bool(warnings)
 
-    options[1] = str(estimate - 1)
-    refused = tiles("run", "formulas", *inputs, *options)
-    assert refused.returncode == 3, context
 
-    warnings = border_warnings(plan, scales)
-    assert border_warnings_in(planned) == border_warnings_in(tiled) == warnings, context
-    assert border_warnings_in(whole) == border_warnings_in(refused) == [], context
-    return bool(overflows), check_grain(plan, scales, tile, chunk, expected, context), bool(warnings)
+def check_cases(cases):
+    coverage = Coverage()
+    for case in cases:
+        try:
+            check_case(case, coverage)
+        except Exception as error:
+            context = f"seed {case.seed}, {case.options}\n{case.formulas}\n{case.plan().stdout}"
+            raise AssertionError(context) from error
+    return coverage
 
 
 # The loops for this have every word that loops can have. {0} is an input, {1} is buffered and {2} is
@@ -471,16 +567,13 @@ def check_names():
             assert result == expected, plan
 
 
-def totals(results):
-    return map(sum, zip(*results))
-
-
 check_names()
-overflow_count, _, plain_warnings = totals(check(seed, may_refine=False) for seed in range(600))
-assert 30 < overflow_count < 200, f"{overflow_count} outputs overflow, so one kind of run is hardly tried"
-_, grain_count, refined_warnings = totals(check(seed, may_refine=True) for seed in range(600, 1000))
-assert grain_count > 150, f"only {grain_count} programs have a grain of more than a cell"
-_, grain_count, _ = totals(check(seed, may_refine=seed % 3 > 0, is_aligned=True) for seed in range(1000, 1240))
-assert grain_count > 50, f"only {grain_count} aligned programs have a grain of more than a cell"
-warning_count = plain_warnings + refined_warnings
+plain = check_cases(any_case(seed, may_refine=False) for seed in range(600))
+refined = check_cases(any_case(seed, may_refine=True) for seed in range(600, 1000))
+aligned = check_cases(any_case(seed, may_refine=seed % 3 > 0, is_aligned=True) for seed in range(1000, 1240))
+
+assert 30 < plain.overflows < 200, f"{plain.overflows} outputs overflow, so one kind of run is hardly tried"
+assert refined.coarse_grains > 150, f"only {refined.coarse_grains} programs have a grain of more than a cell"
+assert aligned.coarse_grains > 50, f"only {aligned.coarse_grains} aligned programs have a grain of more than a cell"
+warning_count = plain.border_warnings + refined.border_warnings
 assert warning_count > 30, f"only {warning_count} plans get a warning about their borders"
