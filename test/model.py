@@ -15,6 +15,7 @@ import random
 import re
 import subprocess
 from dataclasses import dataclass
+from enum import Enum
 from fractions import Fraction
 from functools import partial
 
@@ -132,6 +133,10 @@ def nearest(at, side):
     return min(max(at, 0), side - 1)
 
 
+def shape_of(grid):
+    return len(grid[0]), len(grid)
+
+
 def cell_of(grid, x, y, is_nearest=False):
     if is_nearest:
         return grid[nearest(y, len(grid))][nearest(x, len(grid[0]))]
@@ -202,41 +207,72 @@ def any_formula(read, depth, level=IF, may_be_constant=False):
     return text, lambda x, y: FUNCTIONS[name](*(f(x, y) for f in values))
 
 
-def any_program(inputs, names, may_refine):
+# How a stage's scale is drawn from an earlier one's.
+Move = Enum("Move", "STAY COARSEN REFINE")
+
+
+class Plain:
+    """A kind of program, which has no `spread` or `blend`."""
+
+    max_grid_side = 12
+    min_stages = 1
+    block_odds = 0.25
+    max_block_side = 3
+
+    def any_move(self, scale, is_output):
+        """Returns a move from this scale, and the scale that it leads to."""
+        if random.random() < self.block_odds:
+            return Move.COARSEN, tuple(side * random.randint(1, self.max_block_side) for side in scale)
+        return Move.STAY, scale
+
+    def any_operand(self, grids_by_scale, move, scale):
+        if move is Move.STAY:
+            return any_read(dict(list(grids_by_scale[scale].items())[-3:]))
+        # Blocks of different sizes may lead to the same scale.
+        finer = random.choice([each for each in grids_by_scale if divides(each, scale)])
+        return any_block(grids_by_scale[finer], scale[0] // finer[0], scale[1] // finer[1])
+
+
+class Refining(Plain):
+    """The kind that has those too. It has more and larger blocks, so that there's something to refine."""
+
+    max_grid_side = 20
+    min_stages = 2
+    block_odds = 0.7
+    max_block_side = 4
+
+    def any_move(self, scale, is_output):
+        if scale != (1, 1) and (is_output or random.random() < 0.5):
+            return Move.REFINE, tuple(side // any_divisor(side) for side in scale)
+        return super().any_move(scale, is_output)
+
+    def any_operand(self, grids_by_scale, move, scale):
+        coarser = [each for each in grids_by_scale if divides(scale, each)]
+        if coarser and random.random() < (0.7 if move is Move.REFINE else 0.2):
+            coarse = random.choice(coarser)
+            return any_refinement(grids_by_scale[coarse], coarse[0] // scale[0], coarse[1] // scale[1])
+        if move is Move.REFINE and scale in grids_by_scale:
+            return any_read(grids_by_scale[scale])
+        return super().any_operand(grids_by_scale, move, scale)
+
+
+def any_program(kind, inputs, names):
     """Returns the file's text, its output, and the scale of each of its grids."""
     # Each of these has the grids that one formula may read together, the newest last.
-    scales, undeclared = {(1, 1): {}}, list(inputs)
+    grids_by_scale, undeclared = {(1, 1): {}}, list(inputs)
     lines, scale = [], (1, 1)
+    input_width, input_height = shape_of(next(iter(inputs.values())))
     for name in names:
         if not lines or (undeclared and random.random() < 0.7):
             count = random.randint(1, len(undeclared))
             declared, undeclared = undeclared[:count], undeclared[count:]
             lines.append("input " + ", ".join(declared))
-            scales[1, 1] |= {each: inputs[each] for each in declared}
+            grids_by_scale[1, 1] |= {each: inputs[each] for each in declared}
         if name != names[-1] and random.random() < 0.15:
-            scale = random.choice(list(scales))
-        grids = dict(list(scales[scale].items())[-3:])
-        is_finer = may_refine and scale != (1, 1) and (name == names[-1] or random.random() < 0.5)
-        is_block = not is_finer and random.random() < (0.7 if may_refine else 0.25)
-        if is_finer:
-            scale = tuple(side // any_divisor(side) for side in scale)
-        elif is_block:
-            scale = tuple(side * random.randint(1, 4 if may_refine else 3) for side in scale)
-        source = next(iter(inputs.values()))
-        width, height = -(-len(source[0]) // scale[0]), -(-len(source) // scale[1])
-
-        def read():
-            coarser = [s for s in scales if may_refine and divides(scale, s)]
-            if coarser and random.random() < (0.7 if is_finer else 0.2):
-                coarse = random.choice(coarser)
-                return any_refinement(scales[coarse], coarse[0] // scale[0], coarse[1] // scale[1])
-            if is_finer and scale in scales:
-                return any_read(scales[scale])
-            if not is_block and not is_finer:
-                return any_read(grids)
-            # Blocks of different sizes may lead to the same scale.
-            finer = random.choice([s for s in scales if divides(s, scale)])
-            return any_block(scales[finer], scale[0] // finer[0], scale[1] // finer[1])
+            scale = random.choice(list(grids_by_scale))
+        move, scale = kind.any_move(scale, is_output=name == names[-1])
+        width, height = -(-input_width // scale[0]), -(-input_height // scale[1])
+        read = partial(kind.any_operand, grids_by_scale, move, scale)
 
         # A stage whose cells are all alike would hide a read of the wrong one, so try for variety.
         for _ in range(10):
@@ -245,9 +281,9 @@ def any_program(inputs, names, may_refine):
             if len({cell for row in output for cell in row}) > 3:
                 break
         lines.append(f"{name} = {text}")
-        scales.setdefault(scale, {})[name] = output
+        grids_by_scale.setdefault(scale, {})[name] = output
     lines[-1:-1] = [f"input {name}" for name in undeclared]
-    return "\n".join(lines), output, {name: scale for scale, grids in scales.items() for name in grids}
+    return "\n".join(lines), output, {name: scale for scale, grids in grids_by_scale.items() for name in grids}
 
 
 class CellArithmetic(ast.NodeTransformer):
@@ -383,10 +419,6 @@ def shape_text(sides):
     return "{}x{}".format(*sides)
 
 
-def shape_of(grid):
-    return len(grid[0]), len(grid)
-
-
 @dataclass
 class Case:
     """A job, with the model's output for it."""
@@ -423,16 +455,17 @@ def any_shape(max_side):
     return random.randint(1, max_side), random.randint(1, max_side)
 
 
-def any_case(seed, may_refine, is_aligned=False):
+def any_case(seed, kind, is_aligned=False):
     """Draws a case, and writes its files over those of the last one."""
     random.seed(seed)
-    width, height = any_shape(20 if may_refine else 12)
+    width, height = any_shape(kind.max_grid_side)
     choices = [MISSING] * 20 + list(range(-99, 100))
     if seed % 4 == 0:
         choices += [LIMIT, -LIMIT, LIMIT - 1, LIMIT // 2, 46_341] * 4
     names = random.sample(NAMES, 8)
     inputs = {name: [random.choices(choices, k=width) for _ in range(height)] for name in names[:3]}
-    formulas, output, scales = any_program(inputs, names[3 : random.randint(5 if may_refine else 4, 8)], may_refine)
+    stage_names = names[3:][: random.randint(kind.min_stages, 5)]
+    formulas, output, scales = any_program(kind, inputs, stage_names)
 
     tile, chunk = any_shape(5), (1, 1)
     options = ["--tile", shape_text(tile)]
@@ -568,9 +601,11 @@ def check_names():
 
 
 check_names()
-plain = check_cases(any_case(seed, may_refine=False) for seed in range(600))
-refined = check_cases(any_case(seed, may_refine=True) for seed in range(600, 1000))
-aligned = check_cases(any_case(seed, may_refine=seed % 3 > 0, is_aligned=True) for seed in range(1000, 1240))
+plain = check_cases(any_case(seed, Plain()) for seed in range(600))
+refined = check_cases(any_case(seed, Refining()) for seed in range(600, 1000))
+aligned = check_cases(
+    any_case(seed, Refining() if seed % 3 else Plain(), is_aligned=True) for seed in range(1000, 1240)
+)
 
 assert 30 < plain.overflows < 200, f"{plain.overflows} outputs overflow, so one kind of run is hardly tried"
 assert refined.coarse_grains > 150, f"only {refined.coarse_grains} programs have a grain of more than a cell"
