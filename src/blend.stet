@@ -81,7 +81,7 @@ pub proof fn stays_between(
   require read.combiner is :blend, is_over(area, read, x, y)
   require is_between(program, inputs, area, low, high)
 
-  spec blended = meaning.reduction(program, inputs, read, x, y)
+  spec blended = meaning.read_value(program, inputs, read, x, y)
   claim blended is :missing or (blended is :number(value) and low <= value <= high)
 
   window_is_around(program, inputs, read, x, y)
@@ -103,9 +103,9 @@ pub proof fn is_missing_where_spread_is(
 
   spec (columns, rows) = (Reach { parts: read.columns.parts }, Reach { parts: read.rows.parts })
   spec spread =
-    meaning.reduction(program, inputs, Read { source: read.source, columns, rows }, x, y)
+    meaning.read_value(program, inputs, Read { source: read.source, columns, rows }, x, y)
   claim spread == meaning.cell(program, inputs, read.source, x / columns.parts, y / rows.parts)
-  claim (meaning.reduction(program, inputs, read, x, y) is :missing) == (spread is :missing)
+  claim (meaning.read_value(program, inputs, read, x, y) is :missing) == (spread is :missing)
 
   area = meaning.window(program, inputs, Read { source: read.source, columns, rows }, x, y)
   prove area.left == x / columns.parts and area.right == area.left + 1 and area.right <= area.width
@@ -129,7 +129,7 @@ pub proof fn keeps_overflow(
   require read.combiner is :blend, is_over(area, read, x, y)
   require meaning.cell_in(program, inputs, area, u, v) is :overflow
 
-  claim meaning.reduction(program, inputs, read, x, y) is not :number(_)
+  claim meaning.read_value(program, inputs, read, x, y) is not :number(_)
 
   window_is_around(program, inputs, read, x, y)
 }

@@ -99,7 +99,7 @@ pub spec fn value(
       stage = program.stages.get(index) else return :missing
       read = stage.reads.get(position) else return :missing
       if read.source >= index { return :missing }
-      reduction(program, inputs, read, x, y)
+      read_value(program, inputs, read, x, y)
     }
     :unary(operator, operand) =>
       arithmetic.unary(operator, value(program, inputs, index, operand, x, y))
@@ -178,7 +178,8 @@ spec fn bound(at: Int, edge: Edge, side: Int) -> Int {
 
 pub spec fn nearest(at: Int, side: Int) -> Int { max(0, min(at, side - 1)) }
 
-pub spec fn reduction(program: Program, inputs: Inputs, read: Read, x: Int, y: Int) -> Cell {
+// The one cell that a read makes from its window.
+pub spec fn read_value(program: Program, inputs: Inputs, read: Read, x: Int, y: Int) -> Cell {
   decreases (read.source + 1, 2, 0)
 
   area = window(program, inputs, read, x, y)

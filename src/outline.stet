@@ -188,7 +188,7 @@ spec fn Access.is_right(self, layout: Layout, read: Read, reader: Shape) -> Bool
       every x in 0..reader.width {
         if inputs.shape == layout.input_shape {
           @value(layout.program, inputs, read.source, x, y)
-            == meaning.reduction(layout.program, inputs, read, x, y)
+            == meaning.read_value(layout.program, inputs, read, x, y)
         }
       }
     }

@@ -3,7 +3,7 @@ part proofs/tiled
 
 import ./blend
 import ./borders
-import ./cells { Cell, Tally }
+import ./cells { Cell, Reducer, Tally }
 import ./geometry { Region, Shape, Side, Span }
 import ./grid { Grid, Inputs }
 import ./meaning
@@ -172,7 +172,13 @@ fn Workspace.evaluate(self, index: Size, formula: Expr, x: Int, y: Int) -> Cell 
 
   match formula {
     :constant(cell) => cell
-    :read(position) => @reduce(index, @layout.program.stages[index].reads[position], x, y)
+    :read(position) => {
+      read = @layout.program.stages[index].reads[position]
+      match read.combiner {
+        :reduce(reducer) => @reduce(index, read, reducer, x, y)
+        :blend => @interpolate(index, read, x, y)
+      }
+    }
     :unary(operator, operand) => operator.apply(@evaluate(index, operand, x, y))
     :binary(operator, left, right) =>
       operator.apply(@evaluate(index, left, x, y), @evaluate(index, right, x, y))
@@ -188,11 +194,10 @@ fn Workspace.evaluate(self, index: Size, formula: Expr, x: Int, y: Int) -> Cell 
   }
 }
 
-fn Workspace.reduce(self, index: Size, read: Read, x: Int, y: Int) -> Cell {
+fn Workspace.reduce(self, index: Size, read: Read, reducer: Reducer, x: Int, y: Int) -> Cell {
   proved require @may_compute(index, x, y) and @layout.program.stages[index].reads.has(read)
-  claim result == meaning.reduction(@layout.program, @inputs, read, x, y)
-
-  :reduce(reducer) = read.combiner else return @interpolate(index, read, x, y)
+  proved require read.combiner == :reduce(reducer)
+  claim result == meaning.read_value(@layout.program, @inputs, read, x, y)
 
   // The edge is that of the source's whole grid, and never that of its buffer.
   Shape { width, height } = @layout.needs[read.source].shape
@@ -224,7 +229,7 @@ fn Workspace.reduce(self, index: Size, read: Read, x: Int, y: Int) -> Cell {
 fn Workspace.interpolate(self, index: Size, read: Read, x: Int, y: Int) -> Cell {
   proved require @may_compute(index, x, y) and @layout.program.stages[index].reads.has(read)
   proved require read.combiner is :blend
-  claim result == meaning.reduction(@layout.program, @inputs, read, x, y)
+  claim result == meaning.read_value(@layout.program, @inputs, read, x, y)
 
   area = read.area(x, y, @layout.needs[read.source].shape)
   spec window = meaning.window(@layout.program, @inputs, read, x, y)

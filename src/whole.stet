@@ -1,7 +1,7 @@
 // Computes each stage over its whole grid, one after another. This is the plain way, which keeps a
 // copy of every stage, and gives the answer that tiling has to match.
 import ./blend
-import ./cells { Cell, Tally }
+import ./cells { Cell, Reducer, Tally }
 import ./geometry { Region, Shape }
 import ./grid { Grid, Inputs }
 import ./meaning
@@ -64,8 +64,13 @@ fn evaluate(
 
   match formula {
     :constant(cell) => cell
-    :read(position) =>
-      reduce(program, inputs, earlier, program.stages[earlier.size].reads[position], x, y)
+    :read(position) => {
+      read = program.stages[earlier.size].reads[position]
+      match read.combiner {
+        :reduce(reducer) => reduce(program, inputs, earlier, read, reducer, x, y)
+        :blend => interpolate(program, inputs, earlier, read, x, y)
+      }
+    }
     :unary(operator, operand) => operator.apply(evaluate(program, inputs, earlier, operand, x, y))
     :binary(operator, left, right) => operator.apply(
       evaluate(program, inputs, earlier, left, x, y),
@@ -83,11 +88,18 @@ fn evaluate(
   }
 }
 
-fn reduce(program: Program, inputs: Inputs, earlier: [Grid], read: Read, x: Int, y: Int) -> Cell {
-  proved require are_right(program, inputs, earlier)
-  claim result == meaning.reduction(program, inputs, read, x, y)
+fn reduce(
+  program: Program,
+  inputs: Inputs,
+  earlier: [Grid],
+  read: Read,
+  reducer: Reducer,
+  x: Int,
+  y: Int,
+) -> Cell {
+  proved require are_right(program, inputs, earlier) and read.combiner == :reduce(reducer)
+  claim result == meaning.read_value(program, inputs, read, x, y)
 
-  :reduce(reducer) = read.combiner else return interpolate(program, inputs, earlier, read, x, y)
   source = earlier[read.source]
   Shape { width, height } = program.shape_of(read.source, inputs.shape)
   columns = read.columns.span(x, read.edge, width)
@@ -118,7 +130,7 @@ fn interpolate(
   y: Int,
 ) -> Cell {
   proved require are_right(program, inputs, earlier) and read.combiner is :blend
-  claim result == meaning.reduction(program, inputs, read, x, y)
+  claim result == meaning.read_value(program, inputs, read, x, y)
 
   source = earlier[read.source]
   area = read.area(x, y, program.shape_of(read.source, inputs.shape))

@@ -34,7 +34,7 @@ proof fn one_cell_is_right(layout: Layout, read: Read, reader: Shape, columns: S
       every x in 0..reader.width {
         if inputs.shape == layout.input_shape {
           Access.one_cell(columns, rows).value(layout.program, inputs, read.source, x, y)
-            == meaning.reduction(layout.program, inputs, read, x, y)
+            == meaning.read_value(layout.program, inputs, read, x, y)
         }
       }
     }
