@@ -9,18 +9,18 @@ import ./meaning { Window }
 import ./program { Program, Reach, Read }
 
 // A blend reads at most two cells along each axis. `corners` has the 2x2 cells at the top left of
-// the `area` that it reads, in reading order, and any that's outside it is missing. A coarse cell
+// the `region` that it reads, in reading order, and any that's outside it is missing. A coarse cell
 // covers `sides` fine ones.
-pub fn at(corners: [Cell; 4], area: Region, sides: Shape, x: Int, y: Int) -> Cell {
-  require area.columns.size() <= 2, area.rows.size() <= 2
-  require area.has(x / sides.width, y / sides.height)
+pub fn at(corners: [Cell; 4], region: Region, sides: Shape, x: Int, y: Int) -> Cell {
+  require region.columns.size() <= 2, region.rows.size() <= 2
+  require region.has(x / sides.width, y / sides.height)
   claim result == arithmetic.blend(
-    corners[2 * (y / sides.height - area.rows.start) + x / sides.width - area.columns.start],
+    corners[2 * (y / sides.height - region.rows.start) + x / sides.width - region.columns.start],
     corners,
-    meaning.weights(sides, area.columns.start, area.rows.start, x, y),
+    meaning.weights(sides, region.columns.start, region.rows.start, x, y),
   )
 
-  (left, top) = (area.columns.start, area.rows.start)
+  (left, top) = (region.columns.start, region.rows.start)
   own = corners[2 * (y / sides.height - top) + x / sides.width - left]
   (west, east) = (weight(sides.width, x, left), weight(sides.width, x, left + 1))
   (north, south) = (weight(sides.height, y, top), weight(sides.height, y, top + 1))
@@ -45,21 +45,21 @@ pub proof fn reads_what_has_weight(reach: Reach, fine: Int, coarse: Int) {
 }
 
 // Whether a fine cell lies in a cell of the grid that this window is on.
-pub spec fn is_over(area: Window, read: Read, x: Int, y: Int) -> Bool {
-  0 <= x < area.width * read.columns.parts and 0 <= y < area.height * read.rows.parts
+pub spec fn is_over(window: Window, read: Read, x: Int, y: Int) -> Bool {
+  0 <= x < window.width * read.columns.parts and 0 <= y < window.height * read.rows.parts
 }
 
 // Whether each cell of a window is missing, or is a number from `low` to `high`.
 pub spec fn is_between(
   program: Program,
   inputs: Inputs,
-  area: Window,
+  window: Window,
   low: Int,
   high: Int,
 ) -> Bool {
-  every v in area.top..area.bottom {
-    every u in area.left..area.right {
-      cell = meaning.cell(program, inputs, area.source, u, v)
+  every v in window.top..window.bottom {
+    every u in window.left..window.right {
+      cell = meaning.cell(program, inputs, window.source, u, v)
       cell is :missing or (cell is :number(value) and low <= value <= high)
     }
   }
@@ -76,18 +76,18 @@ pub proof fn stays_between(
   low: Value,
   high: Value,
 ) {
-  spec area = meaning.window(program, inputs, read, x, y)
+  spec window = meaning.window_of(program, inputs, read, x, y)
 
-  require read.combiner is :blend, is_over(area, read, x, y)
-  require is_between(program, inputs, area, low, high)
+  require read.combiner is :blend, is_over(window, read, x, y)
+  require is_between(program, inputs, window, low, high)
 
   spec blended = meaning.read_value(program, inputs, read, x, y)
   claim blended is :missing or (blended is :number(value) and low <= value <= high)
 
   window_is_around(program, inputs, read, x, y)
-  if meaning.cell(program, inputs, area.source, x / read.columns.parts, y / read.rows.parts)
+  if meaning.cell(program, inputs, window.source, x / read.columns.parts, y / read.rows.parts)
       is not :missing {
-    blended_is_between(program, inputs, area, read.parts(), x, y, low, high)
+    blended_is_between(program, inputs, window, read.parts(), x, y, low, high)
   }
 }
 
@@ -99,7 +99,8 @@ pub proof fn is_missing_where_spread_is(
   x: Int,
   y: Int,
 ) {
-  require read.combiner is :blend, is_over(meaning.window(program, inputs, read, x, y), read, x, y)
+  require read.combiner is :blend,
+    is_over(meaning.window_of(program, inputs, read, x, y), read, x, y)
 
   spec (columns, rows) = (Reach { parts: read.columns.parts }, Reach { parts: read.rows.parts })
   spec spread =
@@ -107,11 +108,15 @@ pub proof fn is_missing_where_spread_is(
   claim spread == meaning.cell(program, inputs, read.source, x / columns.parts, y / rows.parts)
   claim (meaning.read_value(program, inputs, read, x, y) is :missing) == (spread is :missing)
 
-  area = meaning.window(program, inputs, Read { source: read.source, columns, rows }, x, y)
-  prove area.left == x / columns.parts and area.right == area.left + 1 and area.right <= area.width
-  prove area.top == y / rows.parts and area.bottom == area.top + 1 and area.bottom <= area.height
-  prove meaning.rows_above(program, inputs, area, area.bottom)
-    == [meaning.cell(program, inputs, read.source, area.left, area.top)]
+  window = meaning.window_of(program, inputs, Read { source: read.source, columns, rows }, x, y)
+  prove window.left == x / columns.parts
+    and window.right == window.left + 1
+    and window.right <= window.width
+  prove window.top == y / rows.parts
+    and window.bottom == window.top + 1
+    and window.bottom <= window.height
+  prove meaning.rows_above(program, inputs, window, window.bottom)
+    == [meaning.cell(program, inputs, read.source, window.left, window.top)]
 }
 
 // Unless its own cell is missing, a blend never hides an overflow in a cell that it reads.
@@ -124,10 +129,10 @@ pub proof fn keeps_overflow(
   u: Int,
   v: Int,
 ) {
-  spec area = meaning.window(program, inputs, read, x, y)
+  spec window = meaning.window_of(program, inputs, read, x, y)
 
-  require read.combiner is :blend, is_over(area, read, x, y)
-  require meaning.cell_in(program, inputs, area, u, v) is :overflow
+  require read.combiner is :blend, is_over(window, read, x, y)
+  require meaning.cell_in(program, inputs, window, u, v) is :overflow
 
   claim meaning.read_value(program, inputs, read, x, y) is not :number(_)
 

@@ -56,5 +56,5 @@ test "a region stops at the edge of its grid" {
   expect input.region(region(2, 4, 3, 5)) == region(7, 17, 11, 21)
   expect input.region(region(0, 2, 12, 13)) == region(0, 9, 47, 50)
   expect input.capacity(Shape { width: 2, height: 13 }) == Shape { width: 10, height: 50 }
-  expect needs_of("b = a[7, 0]")[0].region(region(95, 100, 0, 1)).area() == 0
+  expect needs_of("b = a[7, 0]")[0].region(region(95, 100, 0, 1)).cell_count() == 0
 }

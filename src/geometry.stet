@@ -52,7 +52,7 @@ pub fn Span.clipped(self, side: Side) -> Span {
 
 pub data Region { columns: Span, rows: Span }
 
-pub fn Region.area(self) -> Int { @columns.size() * @rows.size() }
+pub fn Region.cell_count(self) -> Int { @columns.size() * @rows.size() }
 
 pub fn Region.shape(self) -> Shape { Shape { width: @columns.size(), height: @rows.size() } }
 

@@ -15,7 +15,7 @@ pub type Grid { pub readonly region: Region, codes: List<i32> }
 pub fn Grid.new(region: Region) -> Grid {
   claim result.region == region
 
-  Grid { region, codes: List.filled(region.area(), missing_code) }
+  Grid { region, codes: List.filled(region.cell_count(), missing_code) }
 }
 
 // The memory that the cells take, each of which is an i32.

@@ -65,7 +65,7 @@ test "a spreadsheet is refused, or has each of its cells in its place" (_seed: u
     return
   }
 
-  expect grid.region.area() == numbers.size
+  expect grid.region.cell_count() == numbers.size
   for (x, y) in numbers {
     expect grid.region.has(x, y) and grid.at(x, y) == cells.of_int(10 * y + x)
   }

@@ -142,14 +142,14 @@ pub spec data Window {
   bottom: Int,
 }
 
-pub spec fn Window.is_area(self, area: geometry.Region) -> Bool {
-  @left == area.columns.start
-    and @right == area.columns.end
-    and @top == area.rows.start
-    and @bottom == area.rows.end
+pub spec fn Window.is_region(self, region: geometry.Region) -> Bool {
+  @left == region.columns.start
+    and @right == region.columns.end
+    and @top == region.rows.start
+    and @bottom == region.rows.end
 }
 
-pub spec fn window(program: Program, inputs: Inputs, read: Read, x: Int, y: Int) -> Window {
+pub spec fn window_of(program: Program, inputs: Inputs, read: Read, x: Int, y: Int) -> Window {
   scale = program.stages.get(read.source)?.scale else Shape { width: 1, height: 1 }
   width = (inputs.shape.width + scale.width - 1) / scale.width
   height = (inputs.shape.height + scale.height - 1) / scale.height
@@ -182,10 +182,11 @@ pub spec fn nearest(at: Int, side: Int) -> Int { max(0, min(at, side - 1)) }
 pub spec fn read_value(program: Program, inputs: Inputs, read: Read, x: Int, y: Int) -> Cell {
   decreases (read.source + 1, 2, 0)
 
-  area = window(program, inputs, read, x, y)
+  window = window_of(program, inputs, read, x, y)
   match read.combiner {
-    :reduce(reducer) => arithmetic.reduce(reducer, rows_above(program, inputs, area, area.bottom))
-    :blend => blended(program, inputs, area, read.parts(), x, y)
+    :reduce(reducer) =>
+      arithmetic.reduce(reducer, rows_above(program, inputs, window, window.bottom))
+    :blend => blended(program, inputs, window, read.parts(), x, y)
   }
 }
 
@@ -193,20 +194,20 @@ pub spec fn read_value(program: Program, inputs: Inputs, read: Read, x: Int, y: 
 pub spec fn blended(
   program: Program,
   inputs: Inputs,
-  area: Window,
+  window: Window,
   sides: Shape,
   x: Int,
   y: Int,
 ) -> Cell {
-  decreases (max(area.source, 0) + 1, 1, 0)
+  decreases (max(window.source, 0) + 1, 1, 0)
 
-  Window { left, top, .. } = area
-  own = cell(program, inputs, area.source, x / sides.width, y / sides.height)
+  Window { left, top, .. } = window
+  own = cell(program, inputs, window.source, x / sides.width, y / sides.height)
   read = [
-    cell_in(program, inputs, area, left, top),
-    cell_in(program, inputs, area, left + 1, top),
-    cell_in(program, inputs, area, left, top + 1),
-    cell_in(program, inputs, area, left + 1, top + 1),
+    cell_in(program, inputs, window, left, top),
+    cell_in(program, inputs, window, left + 1, top),
+    cell_in(program, inputs, window, left, top + 1),
+    cell_in(program, inputs, window, left + 1, top + 1),
   ]
 
   arithmetic.blend(own, read, weights(sides, left, top, x, y))
@@ -227,36 +228,44 @@ spec fn weight(sides: Shape, u: Int, v: Int, x: Int, y: Int) -> Int {
 }
 
 // A cell that's outside the window isn't read, and is skipped as a missing one is.
-pub spec fn cell_in(program: Program, inputs: Inputs, area: Window, u: Int, v: Int) -> Cell {
-  decreases (max(area.source, 0) + 1, 0, 0)
+pub spec fn cell_in(program: Program, inputs: Inputs, window: Window, u: Int, v: Int) -> Cell {
+  decreases (max(window.source, 0) + 1, 0, 0)
 
-  if area.left <= u < area.right and area.top <= v < area.bottom {
-    cell(program, inputs, area.source, u, v)
+  if window.left <= u < window.right and window.top <= v < window.bottom {
+    cell(program, inputs, window.source, u, v)
   } else {
     :missing
   }
 }
 
 // The cells of a window's rows above `v`, in reading order.
-pub spec fn rows_above(program: Program, inputs: Inputs, area: Window, v: Int) -> [Cell] {
-  decreases (max(area.source, 0) + 1, 1, max(v - area.top, 0))
+pub spec fn rows_above(program: Program, inputs: Inputs, window: Window, v: Int) -> [Cell] {
+  decreases (max(window.source, 0) + 1, 1, max(v - window.top, 0))
 
-  if v <= area.top { return [] }
-  row_before(program, inputs, area, rows_above(program, inputs, area, v - 1), area.right, v - 1)
+  if v <= window.top { return [] }
+  row_before(
+    program,
+    inputs,
+    window,
+    rows_above(program, inputs, window, v - 1),
+    window.right,
+    v - 1,
+  )
 }
 
 // `start`, and then the cells of a window's row `v` that are left of `u`.
 pub spec fn row_before(
   program: Program,
   inputs: Inputs,
-  area: Window,
+  window: Window,
   start: [Cell],
   u: Int,
   v: Int,
 ) -> [Cell] {
-  decreases (max(area.source, 0) + 1, 0, max(u - area.left, 0))
+  decreases (max(window.source, 0) + 1, 0, max(u - window.left, 0))
 
-  if u <= area.left { return start }
-  last = cell(program, inputs, area.source, nearest(u - 1, area.width), nearest(v, area.height))
-  row_before(program, inputs, area, start, u - 1, v) + [last]
+  if u <= window.left { return start }
+  last =
+    cell(program, inputs, window.source, nearest(u - 1, window.width), nearest(v, window.height))
+  row_before(program, inputs, window, start, u - 1, v) + [last]
 }

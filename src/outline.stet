@@ -155,7 +155,7 @@ spec fn Access.value(self, program: Program, inputs: Inputs, source: Size, x: In
       meaning.cell(program, inputs, source, u, v)
     }
     :window(combiner, columns, rows) => {
-      area = meaning.Window {
+      window = meaning.Window {
         source,
         width: columns.side,
         height: rows.side,
@@ -167,11 +167,11 @@ spec fn Access.value(self, program: Program, inputs: Inputs, source: Size, x: In
 
       match combiner {
         :reduce(reducer) =>
-          arithmetic.reduce(reducer, meaning.rows_above(program, inputs, area, area.bottom))
+          arithmetic.reduce(reducer, meaning.rows_above(program, inputs, window, window.bottom))
         :blend => meaning.blended(
           program,
           inputs,
-          area,
+          window,
           Shape { width: columns.parts, height: rows.parts },
           x,
           y,

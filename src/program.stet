@@ -44,7 +44,7 @@ pub data Read {
 pub fn Read.parts(self) -> Shape { Shape { width: @columns.parts, height: @rows.parts } }
 
 // The cells that a blend reads for one fine cell, in a source of this shape.
-pub fn Read.area(self, x: Int, y: Int, source: Shape) -> Region {
+pub fn Read.blended_region(self, x: Int, y: Int, source: Shape) -> Region {
   Region {
     columns: @columns.span(x, @edge, source.width),
     rows: @rows.span(y, @edge, source.height),

@@ -71,8 +71,8 @@ pub fn border_warning(plan: Plan) -> Text? {
   layout = plan.layout
   for index, slot in reverse layout.slots {
     if not slot.placement.is_buffered { continue }
-    cells = layout.capacity(index, plan.tile).region().area()
-    bare_cells = layout.capacity_without_borders(index, plan.tile).region().area()
+    cells = layout.capacity(index, plan.tile).region().cell_count()
+    bare_cells = layout.capacity_without_borders(index, plan.tile).region().cell_count()
     if cells > max_border_ratio * i128(bare_cells) {
       (name, ratio) = (layout.program.stages[index].name, (cells / bare_cells).with_commas())
       advice = "a larger tile or --inline may be faster"

@@ -203,22 +203,22 @@ fn Workspace.reduce(self, index: Size, read: Read, reducer: Reducer, x: Int, y: 
   Shape { width, height } = @layout.needs[read.source].shape
   columns = read.columns.span(x, read.edge, width)
   rows = read.rows.span(y, read.edge, height)
-  spec area = meaning.window(@layout.program, @inputs, read, x, y)
+  spec window = meaning.window_of(@layout.program, @inputs, read, x, y)
   proof window_is_needed(self, index, read, x, y)
-  prove area.width == width and area.height == height
-  prove area.left == columns.start
-    and area.right == columns.end
-    and area.top == rows.start
-    and area.bottom == rows.end
+  prove window.width == width and window.height == height
+  prove window.left == columns.start
+    and window.right == columns.end
+    and window.top == rows.start
+    and window.bottom == rows.end
   var tally = Tally {}
   for v in rows.start..rows.end {
-    invariant tally.is_of(meaning.rows_above(@layout.program, @inputs, area, v))
+    invariant tally.is_of(meaning.rows_above(@layout.program, @inputs, window, v))
 
-    spec above = meaning.rows_above(@layout.program, @inputs, area, v)
+    spec above = meaning.rows_above(@layout.program, @inputs, window, v)
     for u in columns.start..columns.end {
-      invariant tally.is_of(meaning.row_before(@layout.program, @inputs, area, above, u, v))
+      invariant tally.is_of(meaning.row_before(@layout.program, @inputs, window, above, u, v))
 
-      prove @needs(read.source, meaning.nearest(u, area.width), meaning.nearest(v, area.height))
+      prove @needs(read.source, meaning.nearest(u, window.width), meaning.nearest(v, window.height))
       tally = tally.including(@fetch(read.source, u.clamp(0, width - 1), v.clamp(0, height - 1)))
     }
   }
@@ -231,32 +231,32 @@ fn Workspace.interpolate(self, index: Size, read: Read, x: Int, y: Int) -> Cell 
   proved require read.combiner is :blend
   claim result == meaning.read_value(@layout.program, @inputs, read, x, y)
 
-  area = read.area(x, y, @layout.needs[read.source].shape)
-  spec window = meaning.window(@layout.program, @inputs, read, x, y)
+  region = read.blended_region(x, y, @layout.needs[read.source].shape)
+  spec window = meaning.window_of(@layout.program, @inputs, read, x, y)
   proof window_is_needed(self, index, read, x, y)
   prove window.width == @layout.needs[read.source].shape.width
     and window.height == @layout.needs[read.source].shape.height
-  prove window.is_area(area)
-  proof area_is_needed(self, read.source, window, area)
-  (left, top) = (area.columns.start, area.rows.start)
+  prove window.is_region(region)
+  proof region_is_needed(self, read.source, window, region)
+  (left, top) = (region.columns.start, region.rows.start)
   corners = [
-    @fetch_in(read.source, area, left, top),
-    @fetch_in(read.source, area, left + 1, top),
-    @fetch_in(read.source, area, left, top + 1),
-    @fetch_in(read.source, area, left + 1, top + 1),
+    @fetch_in(read.source, region, left, top),
+    @fetch_in(read.source, region, left + 1, top),
+    @fetch_in(read.source, region, left, top + 1),
+    @fetch_in(read.source, region, left + 1, top + 1),
   ]
 
-  blend.at(corners, area, read.parts(), x, y)
+  blend.at(corners, region, read.parts(), x, y)
 }
 
-fn Workspace.fetch_in(self, index: Size, area: Region, x: Int, y: Int) -> Cell {
+fn Workspace.fetch_in(self, index: Size, region: Region, x: Int, y: Int) -> Cell {
   proved require @is_ready_for(@step)
-    and @needs_area(index, area)
+    and @needs_region(index, region)
     and index < @step <= @layout.slots[index].last_use
   claim result
-    == if area.has(x, y) { meaning.cell(@layout.program, @inputs, index, x, y) } else { :missing }
+    == if region.has(x, y) { meaning.cell(@layout.program, @inputs, index, x, y) } else { :missing }
 
-  if area.has(x, y) { @fetch(index, x, y) } else { :missing }
+  if region.has(x, y) { @fetch(index, x, y) } else { :missing }
 }
 
 fn Workspace.fetch(self, index: Size, x: Int, y: Int) -> Cell {

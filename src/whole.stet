@@ -104,15 +104,15 @@ fn reduce(
   Shape { width, height } = program.shape_of(read.source, inputs.shape)
   columns = read.columns.span(x, read.edge, width)
   rows = read.rows.span(y, read.edge, height)
-  spec area = meaning.window(program, inputs, read, x, y)
-  prove area.width == width and area.height == height
+  spec window = meaning.window_of(program, inputs, read, x, y)
+  prove window.width == width and window.height == height
   var tally = Tally {}
   for v in rows.start..rows.end {
-    invariant tally.is_of(meaning.rows_above(program, inputs, area, v))
+    invariant tally.is_of(meaning.rows_above(program, inputs, window, v))
 
-    spec above = meaning.rows_above(program, inputs, area, v)
+    spec above = meaning.rows_above(program, inputs, window, v)
     for u in columns.start..columns.end {
-      invariant tally.is_of(meaning.row_before(program, inputs, area, above, u, v))
+      invariant tally.is_of(meaning.row_before(program, inputs, window, above, u, v))
 
       tally = tally.including(source.at(u.clamp(0, width - 1), v.clamp(0, height - 1)))
     }
@@ -133,18 +133,18 @@ fn interpolate(
   claim result == meaning.read_value(program, inputs, read, x, y)
 
   source = earlier[read.source]
-  area = read.area(x, y, program.shape_of(read.source, inputs.shape))
-  (left, top) = (area.columns.start, area.rows.start)
+  region = read.blended_region(x, y, program.shape_of(read.source, inputs.shape))
+  (left, top) = (region.columns.start, region.rows.start)
   corners = [
-    cell_in(source, area, left, top),
-    cell_in(source, area, left + 1, top),
-    cell_in(source, area, left, top + 1),
-    cell_in(source, area, left + 1, top + 1),
+    cell_in(source, region, left, top),
+    cell_in(source, region, left + 1, top),
+    cell_in(source, region, left, top + 1),
+    cell_in(source, region, left + 1, top + 1),
   ]
 
-  blend.at(corners, area, read.parts(), x, y)
+  blend.at(corners, region, read.parts(), x, y)
 }
 
-fn cell_in(source: Grid, area: Region, u: Int, v: Int) -> Cell {
-  if area.has(u, v) { source.at(u, v) } else { :missing }
+fn cell_in(source: Grid, region: Region, u: Int, v: Int) -> Cell {
+  if region.has(u, v) { source.at(u, v) } else { :missing }
 }

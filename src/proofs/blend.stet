@@ -38,51 +38,51 @@ proof fn weighted_mean_is_between(
 }
 
 // Whether a window is at most 2x2, has a fine cell's own, and has only cells of positive weight.
-spec fn is_around(area: Window, sides: Shape, x: Int, y: Int) -> Bool {
-  area.left <= x / sides.width < area.right <= area.left + 2
-    and area.top <= y / sides.height < area.bottom <= area.top + 2
-    and arithmetic.weight(sides.width, x, area.left) > 0
-    and arithmetic.weight(sides.width, x, area.right - 1) > 0
-    and arithmetic.weight(sides.height, y, area.top) > 0
-    and arithmetic.weight(sides.height, y, area.bottom - 1) > 0
+spec fn is_around(window: Window, sides: Shape, x: Int, y: Int) -> Bool {
+  window.left <= x / sides.width < window.right <= window.left + 2
+    and window.top <= y / sides.height < window.bottom <= window.top + 2
+    and arithmetic.weight(sides.width, x, window.left) > 0
+    and arithmetic.weight(sides.width, x, window.right - 1) > 0
+    and arithmetic.weight(sides.height, y, window.top) > 0
+    and arithmetic.weight(sides.height, y, window.bottom - 1) > 0
 }
 
 proof fn window_is_around(program: Program, inputs: Inputs, read: Read, x: Int, y: Int) {
-  spec area = meaning.window(program, inputs, read, x, y)
+  spec window = meaning.window_of(program, inputs, read, x, y)
 
-  require read.combiner is :blend, is_over(area, read, x, y)
+  require read.combiner is :blend, is_over(window, read, x, y)
 
-  claim is_around(area, read.parts(), x, y)
+  claim is_around(window, read.parts(), x, y)
 
-  reads_what_has_weight(read.columns, x, area.left)
-  reads_what_has_weight(read.rows, y, area.top)
+  reads_what_has_weight(read.columns, x, window.left)
+  reads_what_has_weight(read.rows, y, window.top)
 }
 
 proof fn blended_is_between(
   program: Program,
   inputs: Inputs,
-  area: Window,
+  window: Window,
   sides: Shape,
   x: Int,
   y: Int,
   low: Value,
   high: Value,
 ) {
-  require is_around(area, sides, x, y), is_between(program, inputs, area, low, high)
+  require is_around(window, sides, x, y), is_between(program, inputs, window, low, high)
 
-  spec own = meaning.cell(program, inputs, area.source, x / sides.width, y / sides.height)
+  spec own = meaning.cell(program, inputs, window.source, x / sides.width, y / sides.height)
 
   require own is not :missing
 
-  claim meaning.blended(program, inputs, area, sides, x, y) is :number(value)
+  claim meaning.blended(program, inputs, window, sides, x, y) is :number(value)
     and low <= value <= high
 
-  Window { left, top, .. } = area
+  Window { left, top, .. } = window
   read = [
-    meaning.cell_in(program, inputs, area, left, top),
-    meaning.cell_in(program, inputs, area, left + 1, top),
-    meaning.cell_in(program, inputs, area, left, top + 1),
-    meaning.cell_in(program, inputs, area, left + 1, top + 1),
+    meaning.cell_in(program, inputs, window, left, top),
+    meaning.cell_in(program, inputs, window, left + 1, top),
+    meaning.cell_in(program, inputs, window, left, top + 1),
+    meaning.cell_in(program, inputs, window, left + 1, top + 1),
   ]
 
   weights = meaning.weights(sides, left, top, x, y)

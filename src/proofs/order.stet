@@ -50,10 +50,10 @@ proof fn same_value(move: Move, index: Int, formula: Expr, x: Int, y: Int) {
     :constant(_) => {}
     :read(position) => if move.arranged.stages[index].reads.get(position) is some(read) {
       original = move.written.stages[move.origins[index]].reads[position]
-      area = meaning.window(move.arranged, move.inputs, read, x, y)
+      window = meaning.window_of(move.arranged, move.inputs, read, x, y)
       prove read.source < index and original.source < move.origins[index]
-      prove meaning.window(move.written, move.inputs, original, x, y) == move.original(area)
-      same_rows(move, area, area.bottom)
+      prove meaning.window_of(move.written, move.inputs, original, x, y) == move.original(window)
+      same_rows(move, window, window.bottom)
     }
     :unary(_, operand) => same_value(move, index, operand, x, y)
     :binary(_, left, right) | :fill(left, right) => {
@@ -68,41 +68,41 @@ proof fn same_value(move: Move, index: Int, formula: Expr, x: Int, y: Int) {
   }
 }
 
-spec fn Move.original(self, area: Window) -> Window {
-  Window { ..area, source: @origins.get(area.source) else 0 }
+spec fn Move.original(self, window: Window) -> Window {
+  Window { ..window, source: @origins.get(window.source) else 0 }
 }
 
-proof fn same_rows(move: Move, area: Window, v: Int) {
-  require move.is_valid(), 0 <= area.source < move.origins.size
-  decreases (area.source + 1, 1, max(v - area.top, 0))
-  claim meaning.rows_above(move.arranged, move.inputs, area, v)
-    == meaning.rows_above(move.written, move.inputs, move.original(area), v)
+proof fn same_rows(move: Move, window: Window, v: Int) {
+  require move.is_valid(), 0 <= window.source < move.origins.size
+  decreases (window.source + 1, 1, max(v - window.top, 0))
+  claim meaning.rows_above(move.arranged, move.inputs, window, v)
+    == meaning.rows_above(move.written, move.inputs, move.original(window), v)
 
-  if v > area.top {
-    same_rows(move, area, v - 1)
+  if v > window.top {
+    same_rows(move, window, v - 1)
     same_row(
       move,
-      area,
-      meaning.rows_above(move.arranged, move.inputs, area, v - 1),
-      area.right,
+      window,
+      meaning.rows_above(move.arranged, move.inputs, window, v - 1),
+      window.right,
       v - 1,
     )
   }
 }
 
-proof fn same_row(move: Move, area: Window, start: [Cell], u: Int, v: Int) {
-  require move.is_valid(), 0 <= area.source < move.origins.size
-  decreases (area.source + 1, 0, max(u - area.left, 0))
-  claim meaning.row_before(move.arranged, move.inputs, area, start, u, v)
-    == meaning.row_before(move.written, move.inputs, move.original(area), start, u, v)
+proof fn same_row(move: Move, window: Window, start: [Cell], u: Int, v: Int) {
+  require move.is_valid(), 0 <= window.source < move.origins.size
+  decreases (window.source + 1, 0, max(u - window.left, 0))
+  claim meaning.row_before(move.arranged, move.inputs, window, start, u, v)
+    == meaning.row_before(move.written, move.inputs, move.original(window), start, u, v)
 
-  if u > area.left {
-    same_row(move, area, start, u - 1, v)
+  if u > window.left {
+    same_row(move, window, start, u - 1, v)
     same_cell(
       move,
-      area.source,
-      meaning.nearest(u - 1, area.width),
-      meaning.nearest(v, area.height),
+      window.source,
+      meaning.nearest(u - 1, window.width),
+      meaning.nearest(v, window.height),
     )
   }
 }

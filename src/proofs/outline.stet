@@ -6,10 +6,10 @@ proof fn windows_have_shape(layout: Layout, read: Read) {
   claim every inputs: Inputs {
     every y: Int {
       every x: Int {
-        area = meaning.window(layout.program, inputs, read, x, y)
+        window = meaning.window_of(layout.program, inputs, read, x, y)
         shape = layout.needs[read.source].shape
         if inputs.shape == layout.input_shape {
-          area.width == shape.width and area.height == shape.height
+          window.width == shape.width and window.height == shape.height
         }
       }
     }
@@ -39,9 +39,9 @@ proof fn one_cell_is_right(layout: Layout, read: Read, reader: Shape, columns: S
       }
     }
   } by {
-    area = meaning.window(layout.program, inputs, read, x, y)
+    window = meaning.window_of(layout.program, inputs, read, x, y)
     if read.combiner is :reduce(reducer) {
-      one_cell_is_its_own_reduction(layout.program, inputs, area, reducer)
+      one_cell_is_its_own_reduction(layout.program, inputs, window, reducer)
     }
   }
 }
@@ -50,18 +50,18 @@ proof fn one_cell_is_right(layout: Layout, read: Read, reader: Shape, columns: S
 proof fn one_cell_is_its_own_reduction(
   program: Program,
   inputs: Inputs,
-  area: meaning.Window,
+  window: meaning.Window,
   reducer: Reducer,
 ) {
-  require reducer is not :count, area.right <= area.left + 1, area.bottom <= area.top + 1
-  claim arithmetic.reduce(reducer, meaning.rows_above(program, inputs, area, area.bottom))
-    == if area.left < area.right and area.top < area.bottom {
+  require reducer is not :count, window.right <= window.left + 1, window.bottom <= window.top + 1
+  claim arithmetic.reduce(reducer, meaning.rows_above(program, inputs, window, window.bottom))
+    == if window.left < window.right and window.top < window.bottom {
       meaning.cell(
         program,
         inputs,
-        area.source,
-        meaning.nearest(area.left, area.width),
-        meaning.nearest(area.top, area.height),
+        window.source,
+        meaning.nearest(window.left, window.width),
+        meaning.nearest(window.top, window.height),
       )
     } else {
       :missing
@@ -70,12 +70,12 @@ proof fn one_cell_is_its_own_reduction(
   only = meaning.cell(
     program,
     inputs,
-    area.source,
-    meaning.nearest(area.left, area.width),
-    meaning.nearest(area.top, area.height),
+    window.source,
+    meaning.nearest(window.left, window.width),
+    meaning.nearest(window.top, window.height),
   )
-  prove meaning.rows_above(program, inputs, area, area.bottom)
-    == if area.left < area.right and area.top < area.bottom { [only] } else { [] }
+  prove meaning.rows_above(program, inputs, window, window.bottom)
+    == if window.left < window.right and window.top < window.bottom { [only] } else { [] }
 }
 
 // Each cell of a stage lies in some cell of a coarser one, even at a partial block.

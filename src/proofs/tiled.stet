@@ -159,19 +159,19 @@ spec fn Workspace.may_compute(self, index: Size, x: Int, y: Int) -> Bool {
 proof fn window_is_needed(workspace: Workspace, index: Size, read: Read, x: Int, y: Int) {
   require workspace.may_compute(index, x, y), workspace.layout.program.stages[index].reads.has(read)
   claim read.source < workspace.step <= workspace.layout.slots[read.source].last_use
-  claim workspace.needs_all(
+  claim workspace.needs_window(
     read.source,
-    meaning.window(workspace.layout.program, workspace.inputs, read, x, y),
+    meaning.window_of(workspace.layout.program, workspace.inputs, read, x, y),
   )
 
   Workspace { layout, inputs, tile, .. } = workspace
   (source, reader) = (layout.needs[read.source], layout.needs[index])
   scale = layout.program.stages[read.source].scale
   output_scale = layout.program.stages[layout.program.output_index()].scale
-  area = meaning.window(layout.program, inputs, read, x, y)
+  window = meaning.window_of(layout.program, inputs, read, x, y)
   prove source.covers(reader, read)
     and source.is_for(layout.program, inputs.shape, layout.grain, read.source)
-  prove area.width == source.shape.width and area.height == source.shape.height
+  prove window.width == source.shape.width and window.height == source.shape.height
   borders.starts_on_grid(
     tile.columns.start, source.columns.step, scale.width, layout.grain.width, output_scale.width,
     inputs.shape.width,
@@ -180,44 +180,49 @@ proof fn window_is_needed(workspace: Workspace, index: Size, read: Read, x: Int,
     tile.rows.start, source.rows.step, scale.height, layout.grain.height, output_scale.height,
     inputs.shape.height,
   )
-  prove every u in area.left..area.right {
-    source.columns.has(tile.columns, area.width, meaning.nearest(u, area.width))
+  prove every u in window.left..window.right {
+    source.columns.has(tile.columns, window.width, meaning.nearest(u, window.width))
   } by {
     borders.has_what_is_read(
-      source.columns, reader.columns, read.columns, read.edge, tile.columns, x, u, area.width,
+      source.columns, reader.columns, read.columns, read.edge, tile.columns, x, u, window.width,
     )
   }
 
-  prove every v in area.top..area.bottom {
-    source.rows.has(tile.rows, area.height, meaning.nearest(v, area.height))
+  prove every v in window.top..window.bottom {
+    source.rows.has(tile.rows, window.height, meaning.nearest(v, window.height))
   } by {
     borders.has_what_is_read(
-      source.rows, reader.rows, read.rows, read.edge, tile.rows, y, v, area.height,
+      source.rows, reader.rows, read.rows, read.edge, tile.rows, y, v, window.height,
     )
   }
 }
 
-spec fn Workspace.needs_all(self, index: Size, area: meaning.Window) -> Bool {
-  every v in area.top..area.bottom {
-    every u in area.left..area.right {
-      @needs(index, meaning.nearest(u, area.width), meaning.nearest(v, area.height))
+spec fn Workspace.needs_window(self, index: Size, window: meaning.Window) -> Bool {
+  every v in window.top..window.bottom {
+    every u in window.left..window.right {
+      @needs(index, meaning.nearest(u, window.width), meaning.nearest(v, window.height))
     }
   }
 }
 
 // A window that's clipped to the grid reads its own cells, and not the nearest ones.
-proof fn area_is_needed(workspace: Workspace, index: Size, window: meaning.Window, area: Region) {
-  require workspace.needs_all(index, window), window.is_area(area)
+proof fn region_is_needed(
+  workspace: Workspace,
+  index: Size,
+  window: meaning.Window,
+  region: Region,
+) {
+  require workspace.needs_window(index, window), window.is_region(region)
   require 0 <= window.left,
     window.right <= window.width,
     0 <= window.top,
     window.bottom <= window.height
-  claim workspace.needs_area(index, area)
+  claim workspace.needs_region(index, region)
 }
 
-spec fn Workspace.needs_area(self, index: Size, area: Region) -> Bool {
-  every v in area.rows.start..area.rows.end {
-    every u in area.columns.start..area.columns.end { @needs(index, u, v) }
+spec fn Workspace.needs_region(self, index: Size, region: Region) -> Bool {
+  every v in region.rows.start..region.rows.end {
+    every u in region.columns.start..region.columns.end { @needs(index, u, v) }
   }
 }
 
