@@ -101,8 +101,9 @@ spec fn is_exactly(cell: Cell, exact: Int) -> Bool {
   }
 }
 
-// The value of `if condition then yes else no`.
-pub fn choose(condition: Cell, yes: Cell, no: Cell) -> Cell {
+// The value of `if condition then yes else no` in a constant. A run can't use this, since it only
+// evaluates the branch that's taken.
+pub fn constant_if(condition: Cell, yes: Cell, no: Cell) -> Cell {
   claim result == arithmetic.choose(condition, yes, no)
 
   // A masked cell never decides between the branches, and nor does an overflow.
@@ -114,8 +115,8 @@ pub fn choose(condition: Cell, yes: Cell, no: Cell) -> Cell {
   }
 }
 
-// The value of `fill(cell, fallback)`.
-pub fn fill(cell: Cell, fallback: Cell) -> Cell {
+// The value of `fill(cell, fallback)` in a constant. A run only evaluates `fallback` at a gap.
+pub fn constant_fill(cell: Cell, fallback: Cell) -> Cell {
   claim result == arithmetic.fill(cell, fallback)
 
   // Only a gap is filled, and never a measurement or an overflow.

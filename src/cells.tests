@@ -30,16 +30,18 @@ test "any number but zero is true" {
   expect Binary.both.apply(of_int(a), of_int(b)) == of_bool(a * b != 0)
   expect Binary.either.apply(of_int(a), of_int(b)) == of_bool(a * a + b * b != 0)
   expect Unary.invert.apply(of_int(a)) == of_bool(a == 0)
-  expect choose(of_int(a), :number(5), :missing) == if a == 0 { Cell.missing } else { of_int(5) }
+  expect constant_if(of_int(a), :number(5), :missing)
+    == if a == 0 { Cell.missing } else { of_int(5) }
 }
 
 test "a missing cell stays missing, unless it's filled or asked about" {
   expect Binary.multiply.apply(:number(0), :missing) == :missing
   expect Unary.negate.apply(:missing) == :missing
-  expect choose(:missing, :number(1), :number(2)) == :missing
+  expect constant_if(:missing, :number(1), :number(2)) == :missing
   expect Unary.is_missing.apply(:missing) == :number(1)
   expect Unary.is_missing.apply(:number(0)) == :number(0)
-  expect fill(:missing, :number(4)) == :number(4) and fill(:number(0), :number(4)) == :number(0)
+  expect constant_fill(:missing, :number(4)) == :number(4)
+    and constant_fill(:number(0), :number(4)) == :number(0)
 }
 
 expect Binary.divide.apply(:number(1), :number(0)) == :missing
@@ -49,8 +51,8 @@ test "an overflow is never hidden" {
   expect Binary.add.apply(:number(max_value), :number(1)) == :overflow
   expect Binary.subtract.apply(:number(-max_value), :number(1)) == :overflow
   expect each(Unary.all).apply(:overflow) == :overflow
-  expect choose(:overflow, :number(1), :number(2)) == :overflow
-  expect fill(:overflow, :number(0)) == :overflow
+  expect constant_if(:overflow, :number(1), :number(2)) == :overflow
+  expect constant_fill(:overflow, :number(0)) == :overflow
   expect reduced(each(Reducer.all), [:number(1), :overflow, :number(1)]) == :overflow
 }
 

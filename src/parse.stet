@@ -100,8 +100,8 @@ fn fold(formula: Expr) -> Cell {
     :read(_) => panic("a constant has no reads")
     :unary(operator, operand) => operator.apply(fold(operand))
     :binary(operator, left, right) => operator.apply(fold(left), fold(right))
-    :fill(cell, fallback) => cells.fill(fold(cell), fold(fallback))
-    :choose(condition, yes, no) => cells.choose(fold(condition), fold(yes), fold(no))
+    :fill(cell, fallback) => cells.constant_fill(fold(cell), fold(fallback))
+    :choose(condition, yes, no) => cells.constant_if(fold(condition), fold(yes), fold(no))
   }
 }
 
