@@ -1,5 +1,6 @@
-// Works backward from a tile of the output to the region that it needs of each stage. A tile's
-// place and size are counted in grains here.
+// Works backward from a tile of the output to the region that it needs of each stage. Tiles are
+// counted in grains here. `tile_grains` says which grains a tile covers, and `grains_per_tile` how
+// many.
 part proofs/borders
 
 import ./geometry { Region, Shape, Side, Span }
@@ -38,31 +39,34 @@ fn Footprint.joined(self, other: Footprint) -> Footprint {
   Footprint { step: @step, low: min(@low, other.low), high: max(@high, other.high) }
 }
 
-fn Footprint.span(self, tile: Span, side: Side) -> Span {
-  require tile.size() > 0
+fn Footprint.span(self, tile_grains: Span, side: Side) -> Span {
+  require tile_grains.size() > 0
 
-  Span { start: tile.start * @step + @low, end: (tile.end - 1) * @step + @high + 1 }.clipped(side)
+  Span {
+    start: tile_grains.start * @step + @low,
+    end: (tile_grains.end - 1) * @step + @high + 1,
+  }.clipped(side)
 }
 
-fn Footprint.capacity(self, tile_side: Side, side: Side) -> Side {
-  min((tile_side - 1) * @step + @high - @low + 1, side)
+fn Footprint.capacity(self, grain_count: Side, side: Side) -> Side {
+  min((grain_count - 1) * @step + @high - @low + 1, side)
 }
 
 // What a tile needs of one stage, whose whole grid has this shape.
 pub data Need { shape: Shape, columns: Footprint, rows: Footprint }
 
-pub fn Need.region(self, tile: Region) -> Region {
+pub fn Need.region(self, tile_grains: Region) -> Region {
   Region {
-    columns: @columns.span(tile.columns, @shape.width),
-    rows: @rows.span(tile.rows, @shape.height),
+    columns: @columns.span(tile_grains.columns, @shape.width),
+    rows: @rows.span(tile_grains.rows, @shape.height),
   }
 }
 
-// A shape that can hold the region of any tile up to this size.
-pub fn Need.capacity(self, tile: Shape) -> Shape {
+// A shape that can hold the region of any tile of up to this many grains.
+pub fn Need.capacity(self, grains_per_tile: Shape) -> Shape {
   Shape {
-    width: @columns.capacity(tile.width, @shape.width),
-    height: @rows.capacity(tile.height, @shape.height),
+    width: @columns.capacity(grains_per_tile.width, @shape.width),
+    height: @rows.capacity(grains_per_tile.height, @shape.height),
   }
 }
 
@@ -84,40 +88,42 @@ fn Need.joined(self, other: Need) -> Need {
 }
 
 // Whether a tile needs the cells at this coordinate, of a stage with this footprint and side.
-pub spec fn Footprint.has(self, tile: Span, side: Int, at: Int) -> Bool {
-  0 <= at < side and tile.start * @step + @low <= at <= (tile.end - 1) * @step + @high
+pub spec fn Footprint.has(self, tile_grains: Span, side: Int, at: Int) -> Bool {
+  0 <= at < side and tile_grains.start * @step + @low <= at <= (tile_grains.end - 1) * @step + @high
 }
 
-pub spec fn Footprint.is_span(self, span: Span, tile: Span, side: Int) -> Bool {
-  span.start == max(0, min(tile.start * @step + @low, side))
-    and span.end == max(0, min((tile.end - 1) * @step + @high + 1, side))
+pub spec fn Footprint.is_span(self, span: Span, tile_grains: Span, side: Int) -> Bool {
+  span.start == max(0, min(tile_grains.start * @step + @low, side))
+    and span.end == max(0, min((tile_grains.end - 1) * @step + @high + 1, side))
 }
 
-pub spec fn Need.has(self, tile: Region, x: Int, y: Int) -> Bool {
-  @columns.has(tile.columns, @shape.width, x) and @rows.has(tile.rows, @shape.height, y)
+pub spec fn Need.has(self, tile_grains: Region, x: Int, y: Int) -> Bool {
+  @columns.has(tile_grains.columns, @shape.width, x)
+    and @rows.has(tile_grains.rows, @shape.height, y)
 }
 
-pub spec fn Need.is_region(self, region: Region, tile: Region) -> Bool {
-  @columns.is_span(region.columns, tile.columns, @shape.width)
-    and @rows.is_span(region.rows, tile.rows, @shape.height)
+pub spec fn Need.is_region(self, region: Region, tile_grains: Region) -> Bool {
+  @columns.is_span(region.columns, tile_grains.columns, @shape.width)
+    and @rows.is_span(region.rows, tile_grains.rows, @shape.height)
 }
 
 // Whether a tile needs nothing past an edge of the stage's grid.
-pub spec fn Need.is_clear_of_edges(self, tile: Region) -> Bool {
-  @columns.is_clear_of_edges(tile.columns, @shape.width)
-    and @rows.is_clear_of_edges(tile.rows, @shape.height)
+pub spec fn Need.is_clear_of_edges(self, tile_grains: Region) -> Bool {
+  @columns.is_clear_of_edges(tile_grains.columns, @shape.width)
+    and @rows.is_clear_of_edges(tile_grains.rows, @shape.height)
 }
 
-spec fn Footprint.is_clear_of_edges(self, tile: Span, side: Int) -> Bool {
-  0 <= tile.start * @step + @low and (tile.end - 1) * @step + @high < side
+spec fn Footprint.is_clear_of_edges(self, tile_grains: Span, side: Int) -> Bool {
+  0 <= tile_grains.start * @step + @low and (tile_grains.end - 1) * @step + @high < side
 }
 
-pub spec fn Footprint.most_cells(self, tile_side: Int, side: Int) -> Int {
-  min((tile_side - 1) * @step + @high - @low + 1, side)
+pub spec fn Footprint.most_cells(self, grain_count: Int, side: Int) -> Int {
+  min((grain_count - 1) * @step + @high - @low + 1, side)
 }
 
-pub spec fn Need.most_cells(self, tile: Shape) -> Int {
-  @columns.most_cells(tile.width, @shape.width) * @rows.most_cells(tile.height, @shape.height)
+pub spec fn Need.most_cells(self, grains_per_tile: Shape) -> Int {
+  @columns.most_cells(grains_per_tile.width, @shape.width)
+    * @rows.most_cells(grains_per_tile.height, @shape.height)
 }
 
 // Whether a source's footprint takes in all that's read of it, by a stage with footprint `reader`.

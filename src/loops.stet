@@ -21,9 +21,9 @@ pub fn print(plan: Plan) -> Text {
     text.add("# x0, x1, y0 and y1 count grains of {layout.grain}.\n")
   }
 
-  (output, tile) = (layout.in_grains(layout.output_shape()), layout.in_grains(plan.tile))
-  text.add("for y0, y1 in tiles({output.height}, {tile.height}):\n")
-  text.add("  for x0, x1 in tiles({output.width}, {tile.width}):\n")
+  (output, grains_per_tile) = (layout.in_grains(layout.output_shape()), layout.in_grains(plan.tile))
+  text.add("for y0, y1 in tiles({output.height}, {grains_per_tile.height}):\n")
+  text.add("  for x0, x1 in tiles({output.width}, {grains_per_tile.width}):\n")
   for fill in outline.loops(plan) { text.add(loop_code(layout, fill)) }
 
   name = name_of(layout, layout.program.output_index())

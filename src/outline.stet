@@ -35,8 +35,8 @@ spec fn Range.bound(self, unclipped: Int) -> Int {
   if @edge is :missing { max(0, min(unclipped, @side)) } else { unclipped }
 }
 
-spec fn Range.gives(self, span: Span, tile: Span) -> Bool {
-  span.start == @start_at(tile.start) and span.end == @end_at(tile.end)
+spec fn Range.gives(self, span: Span, tile_grains: Span) -> Bool {
+  span.start == @start_at(tile_grains.start) and span.end == @end_at(tile_grains.end)
 }
 
 // Makes a buffer for a stage and fills it, and then frees the buffers of some earlier stages.
@@ -49,10 +49,11 @@ spec fn Loop.fills_its_region(self, plan: Plan) -> Bool {
   full = plan.layout.in_grains(plan.tile)
   @capacity.width == need.columns.most_cells(full.width, need.shape.width)
     and @capacity.height == need.rows.most_cells(full.height, need.shape.height)
-    and every tile: Region {
+    and every tile_grains: Region {
       every region: Region {
-        need.is_region(region, tile)
-          == (@columns.gives(region.columns, tile.columns) and @rows.gives(region.rows, tile.rows))
+        need.is_region(region, tile_grains)
+          == (@columns.gives(region.columns, tile_grains.columns)
+            and @rows.gives(region.rows, tile_grains.rows))
       }
     }
 }

@@ -1,4 +1,5 @@
-// Estimates a tile's memory, and accepts or chooses a tile size for a budget.
+// Estimates a tile's memory, and accepts or chooses a tile size for a budget. A `tile` is always
+// counted in output cells, and `in_grains` converts it.
 part proofs/plan
 
 import ./borders { Need }

@@ -21,18 +21,18 @@ pub fn run(plan: Plan, inputs: Inputs) -> Grid {
 
   // Tiles are counted in grains, so none can cut through a coarse cell.
   Shape { width, height } = plan.layout.in_grains(plan.layout.output_shape())
-  tile = plan.layout.in_grains(plan.tile)
+  grains_per_tile = plan.layout.in_grains(plan.tile)
   spec grain = plan.layout.grain
   loops = outline.loops(plan)
   var output = Grid(plan.layout.output_shape().region())
   var top = 0
   while top < height {
-    invariant is_cut(top, tile.height, height)
+    invariant is_cut(top, grains_per_tile.height, height)
 
-    rows = Span { start: top, end: min(top + tile.height, height) }
+    rows = Span { start: top, end: min(top + grains_per_tile.height, height) }
     var left = 0
     while left < width {
-      invariant is_cut(left, tile.width, width)
+      invariant is_cut(left, grains_per_tile.width, width)
       invariant meaning.is_right_so_far(
         output,
         program,
@@ -43,7 +43,7 @@ pub fn run(plan: Plan, inputs: Inputs) -> Grid {
         rows.end * grain.height,
       )
 
-      columns = Span { start: left, end: min(left + tile.width, width) }
+      columns = Span { start: left, end: min(left + grains_per_tile.width, width) }
       computed = compute_tile(plan, loops, inputs, Region { columns, rows })
 
       // No chunk of the output is shared by two tiles.
@@ -69,30 +69,35 @@ pub fn matches_whole_grid(plan: Plan, inputs: Inputs, x: Int, y: Int) -> ProofOn
   proof_only(tiled.region == untiled.region and tiled.cell(x, y) == untiled.cell(x, y))
 }
 
-// All that one tile's loops can see. `tile` is in grains, and `step` is the stage whose buffer is
-// being filled.
+// All that one tile's loops can see. `step` is the stage whose buffer is being filled.
 type Workspace {
   layout: read Layout,
   inputs: read Inputs,
-  tile: Region,
+  tile_grains: Region,
   buffers: List<Grid?>,
   step: Size = 0,
 }
 
-fn compute_tile(plan: Plan, loops: [Loop], inputs: Inputs, tile: Region) -> Grid {
+fn compute_tile(plan: Plan, loops: [Loop], inputs: Inputs, tile_grains: Region) -> Grid {
   proved require outline.are_in_order(loops, plan.layout, plan.layout.slots.size)
   proved require every each in loops { each.frees_last_uses(plan.layout) }
-  proved require is_tile_of(plan.layout, inputs, tile)
+  proved require is_tile_of(plan.layout, inputs, tile_grains)
   spec full = plan.layout.in_grains(plan.tile)
-  proved require tile.columns.size() <= full.width and tile.rows.size() <= full.height
-  claim is_under(result.region, plan.layout, tile)
+  proved require tile_grains.columns.size() <= full.width and tile_grains.rows.size() <= full.height
+  claim is_under(result.region, plan.layout, tile_grains)
   claim meaning.is_right(result, plan.layout.program, inputs, plan.layout.program.output_index())
 
   layout = plan.layout
-  var workspace = Workspace { layout, inputs, tile, buffers: List.filled(layout.slots.size, none) }
+  var workspace = Workspace {
+    layout,
+    inputs,
+    tile_grains,
+    buffers: List.filled(layout.slots.size, none),
+  }
+
   proof each_is_used_later(layout)
   for at, each in loops {
-    invariant workspace.tile == tile
+    invariant workspace.tile_grains == tile_grains
       and identical(workspace.layout, layout)
       and identical(workspace.inputs, inputs)
     invariant workspace.is_done_before(if at == 0 { 0 } else { loops[at - 1].stage + 1 })
@@ -110,7 +115,9 @@ fn compute_tile(plan: Plan, loops: [Loop], inputs: Inputs, tile: Region) -> Grid
     // Away from the edges, a full tile takes all of this step's estimate.
     proof fills_estimate(workspace, plan)
     holds(
-      proof_only(if is_full(plan, tile) { workspace.bytes() == layout.estimate(step, plan.tile) })
+      proof_only(
+        if is_full(plan, tile_grains) { workspace.bytes() == layout.estimate(step, plan.tile) }
+      )
     )
 
     workspace.free(each.freed)
@@ -141,7 +148,7 @@ fn Workspace.fill_buffer(self) -> Grid {
     and @layout.slots[@step].placement.is_buffered
   claim @is_complete(@step, result)
 
-  region = @layout.needs[@step].region(@tile)
+  region = @layout.needs[@step].region(@tile_grains)
   var buffer = Grid(region)
   for y in region.rows.start..region.rows.end {
     for x in region.columns.start..region.columns.end {

@@ -2,10 +2,10 @@
 part of borders
 
 // Wherever a tile is, its region has no more cells than the estimate allows for.
-pub proof fn fits_capacity(need: Need, region: Region, tile: Region, limit: Shape) {
-  require need.is_region(region, tile)
-  require tile.columns.end - tile.columns.start <= limit.width
-  require tile.rows.end - tile.rows.start <= limit.height
+pub proof fn fits_capacity(need: Need, region: Region, tile_grains: Region, limit: Shape) {
+  require need.is_region(region, tile_grains)
+  require tile_grains.columns.end - tile_grains.columns.start <= limit.width
+  require tile_grains.rows.end - tile_grains.rows.start <= limit.height
   claim (region.columns.end - region.columns.start) * (region.rows.end - region.rows.start)
     <= need.most_cells(limit)
 
@@ -20,22 +20,24 @@ pub proof fn has_what_is_read(
   reader: Footprint,
   reach: Reach,
   edge: Edge,
-  tile: Span,
+  tile_grains: Span,
   at: Int,
   read_at: Int,
   side: Int,
 ) {
   require source.covers(reader, reach, edge)
-  require 0 <= tile.start < tile.end, tile.start * source.step < side
-  require tile.start * reader.step + reader.low <= at <= (tile.end - 1) * reader.step + reader.high
+  require 0 <= tile_grains.start < tile_grains.end, tile_grains.start * source.step < side
+  require tile_grains.start * reader.step + reader.low
+    <= at
+    <= (tile_grains.end - 1) * reader.step + reader.high
   require meaning.first_read(reach, at) <= read_at <= meaning.last_read(reach, at)
   require edge is :nearest or 0 <= read_at < side
-  claim source.has(tile, side, max(0, min(read_at, side - 1)))
+  claim source.has(tile_grains, side, max(0, min(read_at, side - 1)))
 
-  moves_by_grains(reach, reader.low, tile.start, reader.step, source.step)
-  moves_by_grains(reach, reader.high, tile.end - 1, reader.step, source.step)
-  reads_in_order(reach, tile.start * reader.step + reader.low, at)
-  reads_in_order(reach, at, (tile.end - 1) * reader.step + reader.high)
+  moves_by_grains(reach, reader.low, tile_grains.start, reader.step, source.step)
+  moves_by_grains(reach, reader.high, tile_grains.end - 1, reader.step, source.step)
+  reads_in_order(reach, tile_grains.start * reader.step + reader.low, at)
+  reads_in_order(reach, at, (tile_grains.end - 1) * reader.step + reader.high)
 }
 
 // A cell that's some grains further on reads cells that are as many grains further on.
@@ -152,15 +154,15 @@ spec fn is_inferred_from(
     }
 }
 
-pub proof fn capacity_grows(need: Need, tile: Shape, larger: Shape) {
-  require larger.width >= tile.width, larger.height >= tile.height
-  claim 0 < need.most_cells(tile) <= need.most_cells(larger)
+pub proof fn capacity_grows(need: Need, grains_per_tile: Shape, larger: Shape) {
+  require larger.width >= grains_per_tile.width, larger.height >= grains_per_tile.height
+  claim 0 < need.most_cells(grains_per_tile) <= need.most_cells(larger)
 
   prove 0
-    < need.columns.most_cells(tile.width, need.shape.width)
+    < need.columns.most_cells(grains_per_tile.width, need.shape.width)
     <= need.columns.most_cells(larger.width, need.shape.width)
   prove 0
-    < need.rows.most_cells(tile.height, need.shape.height)
+    < need.rows.most_cells(grains_per_tile.height, need.shape.height)
     <= need.rows.most_cells(larger.height, need.shape.height)
 }
 
@@ -197,10 +199,10 @@ spec fn are_read(needs: [Need?], program: Program) -> Bool {
 }
 
 // Away from the edges, a full tile's region has all the cells that the estimate allows for.
-pub proof fn fills_capacity(need: Need, region: Region, tile: Region, limit: Shape) {
-  require need.is_region(region, tile), need.is_clear_of_edges(tile)
-  require tile.columns.end - tile.columns.start == limit.width
-  require tile.rows.end - tile.rows.start == limit.height
+pub proof fn fills_capacity(need: Need, region: Region, tile_grains: Region, limit: Shape) {
+  require need.is_region(region, tile_grains), need.is_clear_of_edges(tile_grains)
+  require tile_grains.columns.end - tile_grains.columns.start == limit.width
+  require tile_grains.rows.end - tile_grains.rows.start == limit.height
   claim (region.columns.end - region.columns.start) * (region.rows.end - region.rows.start)
     == need.most_cells(limit)
 

@@ -1,20 +1,20 @@
 // The terms in which a Workspace's claims are stated, and their lemmas.
 part of tiled
 
-spec fn is_tile_of(layout: Layout, inputs: Inputs, tile: Region) -> Bool {
+spec fn is_tile_of(layout: Layout, inputs: Inputs, tile_grains: Region) -> Bool {
   output = layout.in_grains(layout.output_shape())
   inputs.shape == layout.input_shape
-    and 0 <= tile.columns.start < tile.columns.end <= output.width
-    and 0 <= tile.rows.start < tile.rows.end <= output.height
+    and 0 <= tile_grains.columns.start < tile_grains.columns.end <= output.width
+    and 0 <= tile_grains.rows.start < tile_grains.rows.end <= output.height
 }
 
 // Whether a region is the output cells of a tile's grains.
-spec fn is_under(region: Region, layout: Layout, tile: Region) -> Bool {
+spec fn is_under(region: Region, layout: Layout, tile_grains: Region) -> Bool {
   output = layout.output_shape()
-  region.columns.start == tile.columns.start * layout.grain.width
-    and region.columns.end == min(tile.columns.end * layout.grain.width, output.width)
-    and region.rows.start == tile.rows.start * layout.grain.height
-    and region.rows.end == min(tile.rows.end * layout.grain.height, output.height)
+  region.columns.start == tile_grains.columns.start * layout.grain.width
+    and region.columns.end == min(tile_grains.columns.end * layout.grain.width, output.width)
+    and region.rows.start == tile_grains.rows.start * layout.grain.height
+    and region.rows.end == min(tile_grains.rows.end * layout.grain.height, output.height)
 }
 
 // Whether a region that has one cell of a chunk of the output has all the others too.
@@ -35,27 +35,27 @@ spec fn has_whole_chunks(span: Span, chunk: Side, side: Side) -> Bool {
 // Whether a tile may start or end here, if tiles of this step cover this side. All are in grains.
 spec fn is_cut(at: Int, step: Side, side: Side) -> Bool { at % step == 0 or at == side }
 
-proof fn tile_splits_no_chunk(plan: Plan, tile: Region, region: Region) {
+proof fn tile_splits_no_chunk(plan: Plan, tile_grains: Region, region: Region) {
   spec layout = plan.layout
   spec (step, all) = (layout.in_grains(plan.tile), layout.in_grains(layout.output_shape()))
 
-  require is_under(region, layout, tile)
-  require 0 <= tile.columns.start, tile.columns.end <= all.width
-  require 0 <= tile.rows.start, tile.rows.end <= all.height
-  require is_cut(tile.columns.start, step.width, all.width),
-    is_cut(tile.columns.end, step.width, all.width)
-  require is_cut(tile.rows.start, step.height, all.height),
-    is_cut(tile.rows.end, step.height, all.height)
+  require is_under(region, layout, tile_grains)
+  require 0 <= tile_grains.columns.start, tile_grains.columns.end <= all.width
+  require 0 <= tile_grains.rows.start, tile_grains.rows.end <= all.height
+  require is_cut(tile_grains.columns.start, step.width, all.width),
+    is_cut(tile_grains.columns.end, step.width, all.width)
+  require is_cut(tile_grains.rows.start, step.height, all.height),
+    is_cut(tile_grains.rows.end, step.height, all.height)
 
   claim splits_no_chunk(region, layout)
 
   output = layout.output_shape()
   span_splits_no_chunk(
-    tile.columns, region.columns, plan.tile.width, layout.grain.width, layout.chunk.width,
+    tile_grains.columns, region.columns, plan.tile.width, layout.grain.width, layout.chunk.width,
     output.width,
   )
   span_splits_no_chunk(
-    tile.rows, region.rows, plan.tile.height, layout.grain.height, layout.chunk.height,
+    tile_grains.rows, region.rows, plan.tile.height, layout.grain.height, layout.chunk.height,
     output.height,
   )
 }
@@ -97,13 +97,13 @@ proof fn cut_is_between_chunks(at: Int, tile: Side, grain: Side, chunk: Side, si
 // Whether a grid holds all that the tile needs of a stage, fully computed.
 spec fn Workspace.is_complete(self, index: Size, buffer: Grid) -> Bool {
   @layout.needs.get(index) is some(need)
-    and need.is_region(buffer.region, @tile)
+    and need.is_region(buffer.region, @tile_grains)
     and meaning.is_right(buffer, @layout.program, @inputs, index)
 }
 
 // Whether the buffers before `step` are complete, if a loop from there on will read them.
 spec fn Workspace.is_ready_for(self, step: Int) -> Bool {
-  is_tile_of(@layout, @inputs, @tile)
+  is_tile_of(@layout, @inputs, @tile_grains)
     and @buffers.size == @layout.slots.size
     and every index, slot in @layout.slots {
       if index < step <= slot.last_use and slot.placement.is_buffered {
@@ -145,7 +145,7 @@ proof fn no_loop_is_skipped(workspace: Workspace, loops: [Loop], at: Size) {
 }
 
 spec fn Workspace.needs(self, index: Size, x: Int, y: Int) -> Bool {
-  @layout.needs.get(index) is some(need) and need.has(@tile, x, y)
+  @layout.needs.get(index) is some(need) and need.has(@tile_grains, x, y)
 }
 
 // Whether the current loop may evaluate a stage's formula at this cell.
@@ -164,7 +164,7 @@ proof fn window_is_needed(workspace: Workspace, index: Size, read: Read, x: Int,
     meaning.window_of(workspace.layout.program, workspace.inputs, read, x, y),
   )
 
-  Workspace { layout, inputs, tile, .. } = workspace
+  Workspace { layout, inputs, tile_grains, .. } = workspace
   (source, reader) = (layout.needs[read.source], layout.needs[index])
   scale = layout.program.stages[read.source].scale
   output_scale = layout.program.stages[layout.program.output_index()].scale
@@ -173,26 +173,27 @@ proof fn window_is_needed(workspace: Workspace, index: Size, read: Read, x: Int,
     and source.is_for(layout.program, inputs.shape, layout.grain, read.source)
   prove window.width == source.shape.width and window.height == source.shape.height
   borders.starts_on_grid(
-    tile.columns.start, source.columns.step, scale.width, layout.grain.width, output_scale.width,
-    inputs.shape.width,
+    tile_grains.columns.start, source.columns.step, scale.width, layout.grain.width,
+    output_scale.width, inputs.shape.width,
   )
   borders.starts_on_grid(
-    tile.rows.start, source.rows.step, scale.height, layout.grain.height, output_scale.height,
-    inputs.shape.height,
+    tile_grains.rows.start, source.rows.step, scale.height, layout.grain.height,
+    output_scale.height, inputs.shape.height,
   )
   prove every u in window.left..window.right {
-    source.columns.has(tile.columns, window.width, meaning.nearest(u, window.width))
+    source.columns.has(tile_grains.columns, window.width, meaning.nearest(u, window.width))
   } by {
     borders.has_what_is_read(
-      source.columns, reader.columns, read.columns, read.edge, tile.columns, x, u, window.width,
+      source.columns, reader.columns, read.columns, read.edge, tile_grains.columns, x, u,
+      window.width,
     )
   }
 
   prove every v in window.top..window.bottom {
-    source.rows.has(tile.rows, window.height, meaning.nearest(v, window.height))
+    source.rows.has(tile_grains.rows, window.height, meaning.nearest(v, window.height))
   } by {
     borders.has_what_is_read(
-      source.rows, reader.rows, read.rows, read.edge, tile.rows, y, v, window.height,
+      source.rows, reader.rows, read.rows, read.edge, tile_grains.rows, y, v, window.height,
     )
   }
 }
@@ -240,8 +241,8 @@ proof fn fits_estimate(workspace: Workspace, plan: Plan) {
 
   spec full = plan.layout.in_grains(plan.tile)
 
-  require workspace.tile.columns.end - workspace.tile.columns.start <= full.width
-  require workspace.tile.rows.end - workspace.tile.rows.start <= full.height
+  require workspace.tile_grains.columns.end - workspace.tile_grains.columns.start <= full.width
+  require workspace.tile_grains.rows.end - workspace.tile_grains.rows.start <= full.height
   require every index, buffer in workspace.buffers {
     if buffer is some(grid) {
       plan.layout.is_held(index, workspace.step) and workspace.is_complete(index, grid)
@@ -254,7 +255,7 @@ proof fn fits_estimate(workspace: Workspace, plan: Plan) {
     bytes_of(workspace.buffers[index]) <= plan.layout.share(index, workspace.step, plan.tile)
   } by {
     if workspace.buffers[index] is some(grid) {
-      borders.fits_capacity(plan.layout.needs[index], grid.region, workspace.tile, full)
+      borders.fits_capacity(plan.layout.needs[index], grid.region, workspace.tile_grains, full)
     }
   }
 
@@ -262,11 +263,11 @@ proof fn fits_estimate(workspace: Workspace, plan: Plan) {
 }
 
 // Whether a tile has the plan's size, and none of its regions is cut off by an edge.
-spec fn is_full(plan: Plan, tile: Region) -> Bool {
+spec fn is_full(plan: Plan, tile_grains: Region) -> Bool {
   full = plan.layout.in_grains(plan.tile)
-  tile.columns.end - tile.columns.start == full.width
-    and tile.rows.end - tile.rows.start == full.height
-    and every need in plan.layout.needs { need.is_clear_of_edges(tile) }
+  tile_grains.columns.end - tile_grains.columns.start == full.width
+    and tile_grains.rows.end - tile_grains.rows.start == full.height
+    and every need in plan.layout.needs { need.is_clear_of_edges(tile_grains) }
 }
 
 proof fn fills_estimate(workspace: Workspace, plan: Plan) {
@@ -276,11 +277,11 @@ proof fn fills_estimate(workspace: Workspace, plan: Plan) {
       and if buffer is some(grid) { workspace.is_complete(index, grid) }
   }
 
-  claim if is_full(plan, workspace.tile) {
+  claim if is_full(plan, workspace.tile_grains) {
     workspace.bytes() == plan.layout.estimate(workspace.step, plan.tile)
   }
 
-  if is_full(plan, workspace.tile) {
+  if is_full(plan, workspace.tile_grains) {
     prove every index in 0..workspace.buffers.size {
       bytes_of(workspace.buffers[index]) == plan.layout.share(index, workspace.step, plan.tile)
     } by {
@@ -288,7 +289,7 @@ proof fn fills_estimate(workspace: Workspace, plan: Plan) {
         borders.fills_capacity(
           plan.layout.needs[index],
           grid.region,
-          workspace.tile,
+          workspace.tile_grains,
           plan.layout.in_grains(plan.tile),
         )
       }
