@@ -1,16 +1,14 @@
-import ./geometry { Shape }
-import ./parse
-import ./schedule { Overrides }
+import ./layouts { layout_of, shape }
 
-fn layout_of(formulas: Str) -> Layout {
-  Layout(parse.parse("input a\n{formulas}"), Shape { width: 100, height: 40 }, Overrides {})
+const input_shape = shape(100, 40)
+
+fn code_of(formula: Str) -> Text {
+  stage_code(layout_of("k = -2\nb = {formula}", input_shape), 1)
 }
 
-fn code_of(formula: Str) -> Text { stage_code(layout_of("k = -2\nb = {formula}"), 1) }
-
 test "each buffer is filled over its region, and freed after its last reader" {
-  layout = layout_of("b = a * 2\nc = sum(b by 2)\nd = c[-1, 0] - c")
-  expect print(Plan(layout, Shape { width: 10, height: 8 }, 3000)) == """
+  layout = layout_of("b = a * 2\nc = sum(b by 2)\nd = c[-1, 0] - c", input_shape)
+  expect print(Plan(layout, shape(10, 8), 3000)) == """
     def b(x, y): return a[x, y] * 2  # inlined
 
     for y0, y1 in tiles(20, 8):
@@ -36,8 +34,8 @@ test "each buffer is filled over its region, and freed after its last reader" {
 }
 
 test "with a grain, the loops over tiles count grains" {
-  layout = layout_of("b = sum(a by 3x1)\nc = spread(b by 3x1)\nd = c[-1, 0]")
-  expect print(Plan(layout, Shape { width: 10, height: 8 }, 3000)) == """
+  layout = layout_of("b = sum(a by 3x1)\nc = spread(b by 3x1)\nd = c[-1, 0]", input_shape)
+  expect print(Plan(layout, shape(10, 8), 3000)) == """
     def c(x, y): return b[x // 3, y]  # inlined
 
     # x0, x1, y0 and y1 count grains of 3x1.
@@ -72,7 +70,7 @@ test "a read says what it does at the edge" {
 
 test "a blend shows the coarse cells that it reads" {
   (vs, us) = ("clip(y, y + 1, 40)", "clip((x - 2) // 4, (x + 2) // 4 + 1, 25)")
-  expect stage_code(layout_of("blend = sum(a by 4x1)\nc = blend(blend by 4x1)"), 2)
+  expect stage_code(layout_of("blend = sum(a by 4x1)\nc = blend(blend by 4x1)", input_shape), 2)
     == "blend(x, y, 4, 1, \{(u, v): blend_[u, v] for v in {vs} for u in {us}})"
 }
 
@@ -85,11 +83,13 @@ test "parentheses are kept where they matter" {
 }
 
 test "a stage's name can't be mistaken for a coordinate or for another stage" {
-  expect stage_code(layout_of("x = a + 1\nx_ = a + 2\nb = x - x_"), 3) == "x_(x, y) - x__(x, y)"
+  expect stage_code(layout_of("x = a + 1\nx_ = a + 2\nb = x - x_", input_shape), 3)
+    == "x_(x, y) - x__(x, y)"
 }
 
 test "a stage's name can't be one of Python's keywords" {
-  layout = layout_of("lambda = a + 1\nclass = a + 2\nNone = a + 3\nb = lambda - class * None")
+  layout =
+    layout_of("lambda = a + 1\nclass = a + 2\nNone = a + 3\nb = lambda - class * None", input_shape)
   expect stage_code(layout, 4) == "lambda_(x, y) - class_(x, y) * None_(x, y)"
 }
 

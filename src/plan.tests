@@ -1,29 +1,21 @@
-import ./parse
+import ./layouts { layout_of, shape }
 
-fn shape(width: Int, height: Int) -> Shape { Shape { width, height } }
-
-fn layout_of(
-  formulas: Str,
-  input_shape: Shape = shape(100, 60),
-  chunk: Shape = one_cell,
-) -> Layout {
-  Layout(parse.parse("input a\n{formulas}"), input_shape, Overrides {}, chunk)
-}
+const input_shape = shape(100, 60)
 
 // A 10x10 tile has 14x14 cells of a, 12x12 of b and 10x10 of c, but never all three at once.
 const two_blurs = "b = sum(a[-1..1, -1..1])\nc = sum(b[-1..1, -1..1])"
 
 test "the estimate counts the buffers that are held together" {
-  layout = layout_of(two_blurs)
+  layout = layout_of(two_blurs, input_shape)
   expect [0, 1, 2].map(step => layout.held_bytes(step, shape(10, 10))) == [784, 1360, 976]
   expect layout.peak_bytes(shape(10, 10)) == 1360
 }
 
-expect layout_of("b = a + 1\nc = b * 2").peak_bytes(shape(10, 10)) == 800
+expect layout_of("b = a + 1\nc = b * 2", input_shape).peak_bytes(shape(10, 10)) == 800
 
 test "a tile is accepted with exactly enough memory, and refused with a byte less" {
-  expect Plan(layout_of(two_blurs), shape(10, 10), 1360).tile == shape(10, 10)
-  expect Plan(layout_of(two_blurs), shape(10, 10), 1359) fails OverBudget {
+  expect Plan(layout_of(two_blurs, input_shape), shape(10, 10), 1360).tile == shape(10, 10)
+  expect Plan(layout_of(two_blurs, input_shape), shape(10, 10), 1359) fails OverBudget {
     tile: Shape { width: 10, height: 10 },
     bytes: 1360,
     largest_tile: some(Shape { width: 9, height: 9 }),
@@ -31,12 +23,12 @@ test "a tile is accepted with exactly enough memory, and refused with a byte les
 }
 
 test "a tile is no larger than the output" {
-  expect Plan(layout_of(two_blurs), shape(500, 7), 1 << 30).tile == shape(100, 7)
-  expect Plan(layout_of(two_blurs), none, 1 << 30).tile == shape(100, 60)
+  expect Plan(layout_of(two_blurs, input_shape), shape(500, 7), 1 << 30).tile == shape(100, 7)
+  expect Plan(layout_of(two_blurs, input_shape), none, 1 << 30).tile == shape(100, 60)
 }
 
 test "the chosen tile is the largest square that fits" (budget: u16) {
-  layout = layout_of(two_blurs)
+  layout = layout_of(two_blurs, input_shape)
   var expected: Shape? = none
   for side in 1..=100 {
     tile = shape(side, min(side, 60))
@@ -68,13 +60,13 @@ test "a tile is rounded up to whole grains, and then cut down to the output" {
     (shape(geometry.max_side, geometry.max_side), shape(100, 60)),
   )
 
-  expect Plan(layout_of(two_blocks), asked, 1 << 30).tile == given
+  expect Plan(layout_of(two_blocks, input_shape), asked, 1 << 30).tile == given
 }
 
 test "with a grain, the chosen tile is the largest square that fits once it's rounded" (
   budget: u16,
 ) {
-  layout = layout_of(two_blocks)
+  layout = layout_of(two_blocks, input_shape)
   var expected: Shape? = none
   for side in 1..=100 {
     tile = shape(min((side + 11) / 12 * 12, 100), min((side + 5) / 6 * 6, 60))
@@ -97,7 +89,7 @@ test "a tile is rounded up to whole chunks, and then cut down to the output" {
     (shape(256, 256), shape(1, 1), shape(100, 60)),
   )
 
-  expect Plan(layout_of(two_blurs, chunk: chunk), asked, 1 << 30).tile == given
+  expect Plan(layout_of(two_blurs, input_shape, chunk), asked, 1 << 30).tile == given
 }
 
 test "an aligned tile is still whole grains" {
@@ -110,7 +102,7 @@ test "an aligned tile is still whole grains" {
     (shape(999_999_937, 1), shape(1, 1), shape(100, 6)),
   )
 
-  expect Plan(layout_of(two_blocks, chunk: chunk), asked, 1 << 30).tile == given
+  expect Plan(layout_of(two_blocks, input_shape, chunk), asked, 1 << 30).tile == given
 }
 
 fn next_clean_cut(side: Int, grain: Int, chunk: Int, edge: Int) -> Int {
@@ -129,7 +121,7 @@ test "with chunks, the chosen tile is the largest square that fits once it's rou
   height: ChunkSide,
 ) {
   (formulas, grain) = each((two_blurs, shape(1, 1)), (two_blocks, shape(12, 6)))
-  layout = layout_of(formulas, chunk: shape(width, height))
+  layout = layout_of(formulas, input_shape, shape(width, height))
   var expected: Shape? = none
   for side in 1..=100 {
     tile = shape(

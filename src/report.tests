@@ -1,12 +1,9 @@
 import ./geometry { Shape }
-import ./parse
-import ./plan { Layout }
-import ./schedule { Overrides }
+import ./layouts { layout_of, shape }
 
 test "a report has each stage's border and buffer, and the peak" {
-  program = parse.parse("input a\nb = a[-3, 0] + 1\nc = sum(b by 2)\nd = max(c[-1..2, 0..1])")
-  layout = Layout(program, Shape { width: 101, height: 40 }, Overrides {})
-  expect describe(Plan(layout, Shape { width: 10, height: 8 }, 3000)) == """
+  layout = layout_of("b = a[-3, 0] + 1\nc = sum(b by 2)\nd = max(c[-1..2, 0..1])", shape(101, 40))
+  expect describe(Plan(layout, shape(10, 8), 3000)) == """
     Inputs of 101x40 give an output of 51x20, in 18 tiles of 10x8.
 
     Stage  Grid    Left  Right  Top  Bottom  Buffer   Bytes  Because
@@ -23,8 +20,7 @@ test "a report has each stage's border and buffer, and the peak" {
 
 // The stage and the ratio that a warning gives.
 fn warned(formulas: Str, input_shape: Str, tile: Str) -> Text {
-  shape = Shape.read(input_shape) else panic("the test gives a size")
-  layout = Layout(parse.parse("input a\n{formulas}"), shape, Overrides {})
+  layout = layout_of(formulas, Shape.read(input_shape) else panic("the test gives a size"))
   message = border_warning(Plan(layout, Shape.read(tile), Int.max_value())) else return "none"
   message.trim_prefix("borders make the buffer of ").cut_text(" times").0
 }
