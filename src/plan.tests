@@ -27,21 +27,6 @@ test "a tile is no larger than the output" {
   expect Plan(layout_of(two_blurs, input_shape), none, 1 << 30).tile == shape(100, 60)
 }
 
-test "the chosen tile is the largest square that fits" (budget: u16) {
-  layout = layout_of(two_blurs, input_shape)
-  var expected: Shape? = none
-  for side in 1..=100 {
-    tile = shape(side, min(side, 60))
-    if layout.peak_bytes(tile) <= budget { expected = tile }
-  }
-
-  if expected is some(tile) {
-    expect Plan(layout, none, budget).tile == tile
-  } else {
-    expect Plan(layout, none, budget) fails OverBudget { bytes: 136, largest_tile: none, .. }
-  }
-}
-
 test "an estimate that's too large for an Int is still exact" {
   largest = shape(geometry.max_side, geometry.max_side)
   layout = layout_of("b = a * a\nc = b * b + a", largest)
@@ -61,23 +46,6 @@ test "a tile is rounded up to whole grains, and then cut down to the output" {
   )
 
   expect Plan(layout_of(two_blocks, input_shape), asked, 1 << 30).tile == given
-}
-
-test "with a grain, the chosen tile is the largest square that fits once it's rounded" (
-  budget: u16,
-) {
-  layout = layout_of(two_blocks, input_shape)
-  var expected: Shape? = none
-  for side in 1..=100 {
-    tile = shape(min((side + 11) / 12 * 12, 100), min((side + 5) / 6 * 6, 60))
-    if layout.peak_bytes(tile) <= budget { expected = tile }
-  }
-
-  if expected is some(tile) {
-    expect Plan(layout, none, budget).tile == tile
-  } else {
-    expect Plan(layout, none, budget) fails OverBudget { bytes: 340, largest_tile: none, .. }
-  }
 }
 
 test "a tile is rounded up to whole chunks, and then cut down to the output" {
@@ -113,20 +81,15 @@ fn next_clean_cut(side: Int, grain: Int, chunk: Int, edge: Int) -> Int {
   edge
 }
 
-type ChunkSide = Int where 1 <= it <= 20
-
-test "with chunks, the chosen tile is the largest square that fits once it's rounded" (
-  budget: u16,
-  width: ChunkSide,
-  height: ChunkSide,
-) {
-  (formulas, grain) = each((two_blurs, shape(1, 1)), (two_blocks, shape(12, 6)))
-  layout = layout_of(formulas, input_shape, shape(width, height))
+// Tries every square, rounded without the planner's help, and expects the planner to choose the
+// largest that fits.
+fn expect_largest_square(formulas: Str, grain: Shape, chunk: Shape, budget: Int) {
+  layout = layout_of(formulas, input_shape, chunk)
   var expected: Shape? = none
-  for side in 1..=100 {
+  for side in 1..=input_shape.width {
     tile = shape(
-      next_clean_cut(side, grain.width, width, 100),
-      next_clean_cut(side, grain.height, height, 60),
+      next_clean_cut(side, grain.width, chunk.width, input_shape.width),
+      next_clean_cut(side, grain.height, chunk.height, input_shape.height),
     )
 
     if layout.peak_bytes(tile) <= budget { expected = tile }
@@ -136,5 +99,37 @@ test "with chunks, the chosen tile is the largest square that fits once it's rou
     expect Plan(layout, none, budget).tile == tile
   } else {
     expect Plan(layout, none, budget) fails OverBudget { largest_tile: none, .. }
+  }
+}
+
+test "the chosen tile is the largest square that fits" (budget: u16) {
+  expect_largest_square(two_blurs, one_cell, one_cell, budget)
+}
+
+test "with a grain, the chosen tile is the largest square that fits once it's rounded" (
+  budget: u16,
+) {
+  expect_largest_square(two_blocks, shape(12, 6), one_cell, budget)
+}
+
+type ChunkSide = Int where 1 <= it <= 20
+
+test "with chunks, the chosen tile is the largest square that fits once it's rounded" (
+  budget: u16,
+  width: ChunkSide,
+  height: ChunkSide,
+) {
+  (formulas, grain) = each((two_blurs, shape(1, 1)), (two_blocks, shape(12, 6)))
+  expect_largest_square(formulas, grain, shape(width, height), budget)
+}
+
+test "if no tile fits, the refusal has the smallest one's estimate" {
+  (blurs, blocks) = (layout_of(two_blurs, input_shape), layout_of(two_blocks, input_shape))
+  for budget in 0..136 {
+    expect Plan(blurs, none, budget) fails OverBudget { bytes: 136, largest_tile: none, .. }
+  }
+
+  for budget in 0..340 {
+    expect Plan(blocks, none, budget) fails OverBudget { bytes: 340, largest_tile: none, .. }
   }
 }
