@@ -2,9 +2,10 @@
 # Runs the built program, $PROGRAM, on a million cells, the largest grid size and the most terms.
 set -eu
 
+# Takes a formula file, a grid and the options of `run`.
 same_both_ways() {
-  "$PROGRAM" whole "$@" > whole
-  "$PROGRAM" run "$@" --budget 100KB > tiled
+  "$PROGRAM" whole "$1" "$2" > whole
+  "$PROGRAM" run "$@" > tiled
   test -s whole
   cmp whole tiled
 }
@@ -20,7 +21,7 @@ c = mean(b[-2..2, -2..2])
 d = mean(c by 4)
 e = d[1, 0] - d[-1, 0]
 END
-same_both_ways formulas million
+same_both_ways formulas million --budget 100KB
 
 # Only these 100 gaps need a window. One for every cell would take minutes of processor time.
 awk 'BEGIN { for (y = 0; y < 1000; y++) {
@@ -47,12 +48,8 @@ regional = mean(a by 25x20)
 broad = max(regional by 2)
 local = a - blend(regional by 25x20) + spread(broad by 50x40)
 END
-"$PROGRAM" whole trend million > whole
-"$PROGRAM" run trend million --budget 200KB > tiled
-test -s whole
-cmp whole tiled
-"$PROGRAM" run trend million --budget 1MB --align 16 > tiled
-cmp whole tiled
+same_both_ways trend million --budget 200KB
+same_both_ways trend million --budget 1MB --align 16
 
 # This has the largest grain, and borders far larger than the grid.
 cat > widest <<'END'
@@ -79,13 +76,13 @@ awk 'BEGIN { print "input s0"; for (i = 0; i < 10000; i++) print "s" i + 1 " = s
 awk 'BEGIN { print "input a\nb = a"; for (i = 1; i < 10000; i++) print "+ a" }' > terms
 awk 'BEGIN { print "input s0"; for (i = 0; i < 10000; i++) print "s" i + 1 " = blend(s" i " by 1)" }' > copies
 for file in stages terms copies; do
-  same_both_ways "$file" small
+  same_both_ways "$file" small --budget 100KB
   "$PROGRAM" plan "$file" 1000000000 --budget 1GB > plan
 done
 
 # This goes down and up 5,000 times, and each blend adds 2 cells to the input's border.
 awk 'BEGIN { print "input s0"
   for (i = 0; i < 10000; i++) print "s" i + 1 " = " (i % 2 ? "blend" : "max") "(s" i " by 2)" }' > scales
-same_both_ways scales small
+same_both_ways scales small --budget 100KB
 "$PROGRAM" plan scales 1000000000 --budget 3GB > plan
 grep -Eq '^s0 +1000000000x1000000000( +10000){4} ' plan

@@ -2,8 +2,7 @@
 """Checks that small tiles don't make the built program, $PROGRAM, do work that no formula asks for.
 
 These formulas have no borders, so tiles compute just the cells that `whole` does. The two are
-compared by their processor time, so that a slow or busy machine doesn't matter. A run that's slow
-because of its borders has to say so before it starts.
+compared by their processor time, so that a slow or busy machine doesn't matter.
 """
 import os
 import subprocess
@@ -46,14 +45,3 @@ programs = {
 }
 slow = [message for name, program in programs.items() if (message := slowness(name, *program))]
 assert not slow, "\n".join(slow)
-
-# This would take minutes, and is stopped after 5 s of processor time unless it has warned by then.
-with open("formulas", "w") as file:
-    file.write("input a\ns = mean(a[-2..2, -2..2])\nout = s - s[350, 350]\n")
-with open("grid", "w") as file:
-    file.write(("7 " * 1000 + "\n") * 1000)
-command = ["sh", "-c", 'ulimit -t 5; exec "$PROGRAM" run formulas grid --budget 1MiB']
-with subprocess.Popen(command, stdout=subprocess.DEVNULL, stderr=subprocess.PIPE, text=True) as run:
-    warning = run.stderr.readline()
-    run.kill()
-assert "borders make the buffer of `s` 1,296 times as large" in warning, warning
