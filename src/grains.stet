@@ -45,32 +45,30 @@ pub fn find(program: Program) -> Shape {
   for index, stage in program.stages {
     invariant is_least_so_far(common, program, index)
 
+    width = least_common_multiple(common.width, stage.scale.width)
+    height = least_common_multiple(common.height, stage.scale.height)
     common = Shape {
-      width: least_multiple(common.width, stage.scale.width) else fail TooLarge {},
-      height: least_multiple(common.height, stage.scale.height) else fail TooLarge {},
+      width: Side.of(width) else fail TooLarge {},
+      height: Side.of(height) else fail TooLarge {},
     }
   }
 
   common.reduced_by(program.stages[program.output_index()].scale)
 }
 
-fn least_multiple(a: Side, b: Side) -> Side? {
-  claim if result is some(least) {
-    divides(b, least) and every factor: Side {
-      if divides(factor, a) { divides(factor, least) }
-    }
+// The result may be longer than any grid's side.
+pub fn least_common_multiple(a: Side, b: Side) -> Int {
+  // The claims about rounding a tile use this too, so it has its own.
+  claim result >= 1, divides(a, result), divides(b, result)
+  claim every factor: Side {
+    if divides(factor, a) { divides(factor, result) }
   }
 
   claim every other: Side {
-    if divides(a, other) and divides(b, other) { result is some(least) and divides(least, other) }
-  }
-
-  multiple = a / a.gcd(b) * b
-  prove every other: Side {
-    if divides(a, other) and divides(b, other) { divides(multiple, other) }
+    if divides(a, other) and divides(b, other) { divides(result, other) }
   } by {
     is_least_multiple(a, b, other)
   }
 
-  Side.of(multiple)
+  a / a.gcd(b) * b
 }

@@ -141,26 +141,11 @@ pub spec fn Layout.is_reached(self, bytes: Int, tile: Shape) -> Bool {
   }
 }
 
-// The shortest side that's both whole grains and whole chunks. It may be longer than any grid's.
-fn common_side(grain: Side, chunk: Side) -> Int {
-  // The claims about rounding use this too, so it has its own.
-  claim result >= 1, grains.divides(grain, result), grains.divides(chunk, result)
-  claim every other: Side {
-    if grains.divides(grain, other) and grains.divides(chunk, other) {
-      grains.divides(result, other)
-    }
-  } by {
-    grains.is_least_multiple(grain, chunk, other)
-  }
-
-  grain / grain.gcd(chunk) * chunk
-}
-
 // A tile that's rounded up to whole grains and chunks, and then cut down to the output's shape.
 pub spec fn Layout.rounded(self, tile: Shape) -> Shape {
   output = @output_shape()
-  across = common_side(@grain.width, @chunk.width)
-  down = common_side(@grain.height, @chunk.height)
+  across = grains.least_common_multiple(@grain.width, @chunk.width)
+  down = grains.least_common_multiple(@grain.height, @chunk.height)
   Shape {
     width: min(tile.width.ceil_div(across) * across, output.width),
     height: min(tile.height.ceil_div(down) * down, output.height),
@@ -172,9 +157,11 @@ fn Layout.round(self, tile: Shape) -> Shape {
   claim @is_made_of(result, @grain), @is_made_of(result, @chunk)
 
   output = @output_shape()
+  across = grains.least_common_multiple(@grain.width, @chunk.width)
+  down = grains.least_common_multiple(@grain.height, @chunk.height)
   Shape {
-    width: min(tile.width.round_up(common_side(@grain.width, @chunk.width)), output.width),
-    height: min(tile.height.round_up(common_side(@grain.height, @chunk.height)), output.height),
+    width: min(tile.width.round_up(across), output.width),
+    height: min(tile.height.round_up(down), output.height),
   }
 }
 

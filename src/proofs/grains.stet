@@ -22,7 +22,7 @@ proof fn multiple_is_no_less(a: Int, b: Int) {
 
 // `least` is `times` its greatest common divisor with `other`, which is a common multiple too. Then
 // `times * greatest` divides both `a` and `b`, so `times` is 1.
-pub proof fn is_least_multiple(a: Side, b: Side, other: Side) {
+proof fn is_least_multiple(a: Side, b: Side, other: Side) {
   require divides(a, other), divides(b, other)
 
   spec least = a / a.gcd(b) * b
