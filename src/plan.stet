@@ -172,11 +172,18 @@ pub spec fn Layout.is_made_of(self, tile: Shape, block: Shape) -> Bool {
     and (tile.height % block.height == 0 or tile.height == output.height)
 }
 
-// Whether no tile of any shape fits once it's rounded, nor as it is if there's no alignment.
+// Whether no tile of any shape fits once it's rounded.
 pub spec fn Layout.fits_nothing(self, budget: Int) -> Bool {
-  every tile: Shape {
-    not @fits(@rounded(tile), budget) and (@has_alignment() or not @fits(tile, budget))
-  }
+  every tile: Shape { not @fits(@rounded(tile), budget) }
+}
+
+// Rounding to grains is never why a job is refused, since a tile's estimate counts whole grains
+// anyway. Rounding to chunks may be, as a tile that's smaller than a chunk might have fitted.
+pub proof fn unrounded_tiles_fit_no_better(layout: Layout, tile: Shape, budget: Int) {
+  require not layout.has_alignment(), layout.fits_nothing(budget)
+  claim not layout.fits(tile, budget)
+
+  larger_tiles_are_over(layout, layout.rounded(one_cell), budget)
 }
 
 pub spec fn Layout.square(self, side: Side) -> Shape {
