@@ -176,24 +176,11 @@ fn make_plan(take program: Program, input_shape: Shape, tiling: Tiling) -> Plan 
   }
 
   plan = Plan(layout, tiling.tile, tiling.budget.bytes) catch e {
-    fail Failure { problem: :over_budget, message: over_budget_message(e, tiling) }
+    fail Failure { problem: :over_budget, message: report.over_budget_message(e) }
   }
 
   if report.border_warning(plan) is some(message) { warn(message) }
   plan
-}
-
-fn over_budget_message(refusal: OverBudget, tiling: Tiling) -> Text {
-  advice = match refusal.largest_tile {
-    some(tile) => "a tile of {tile} would fit"
-    none if tiling.chunk != one_cell =>
-      "no tile fits with this alignment and choice of inlined stages; "
-        + "--align, --inline or --buffer may change that"
-    none => "no tile fits with this choice of inlined stages; --inline or --buffer may change that"
-  }
-
-  (needed, allowed) = ("{refusal.bytes}".with_commas(), tiling.budget.bytes.with_commas())
-  "a tile of {refusal.tile} needs {needed} bytes, but the budget is {allowed}; {advice}"
 }
 
 fn output_text(output: Grid) -> Text {

@@ -240,7 +240,13 @@ pub type Plan {
   claim @layout.is_made_of(@tile, @layout.grain)
   claim @layout.is_made_of(@tile, @layout.chunk)
 
-pub data OverBudget { tile: Shape, bytes: i128, largest_tile: Shape? }
+pub data OverBudget {
+  tile: Shape,
+  bytes: i128,
+  budget: Int,
+  is_aligned: Bool,
+  largest_tile: Shape?,
+}
 
 // If no tile size is requested, this chooses the largest that fits.
 pub fn Plan.new(take layout: Layout, requested: Shape?, budget: Int) -> Plan {
@@ -264,7 +270,7 @@ pub fn Plan.new(take layout: Layout, requested: Shape?, budget: Int) -> Plan {
   }
 
   // A refusal has the tile's true estimate, and the tile that it suggests does fit.
-  claim if fails OverBudget { tile, bytes, largest_tile } {
+  claim if fails OverBudget { tile, bytes, largest_tile, .. } {
     (old layout).is_peak(bytes, tile)
       and bytes > budget
       and (old layout).is_largest(largest_tile, budget)
@@ -275,7 +281,13 @@ pub fn Plan.new(take layout: Layout, requested: Shape?, budget: Int) -> Plan {
   tile = layout.round(wanted)
   bytes = layout.peak_bytes(tile)
   if bytes > budget {
-    fail OverBudget { tile, bytes, largest_tile: layout.largest_tile(budget) }
+    fail OverBudget {
+      tile,
+      bytes,
+      budget,
+      is_aligned: layout.has_alignment(),
+      largest_tile: layout.largest_tile(budget),
+    }
   }
 
   proof peak_is_reached(layout, tile, bytes)

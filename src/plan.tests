@@ -18,6 +18,8 @@ test "a tile is accepted with exactly enough memory, and refused with a byte les
   expect Plan(layout_of(two_blurs, input_shape), shape(10, 10), 1359) fails OverBudget {
     tile: Shape { width: 10, height: 10 },
     bytes: 1360,
+    budget: 1359,
+    is_aligned: false,
     largest_tile: some(Shape { width: 9, height: 9 }),
   }
 }

@@ -1,6 +1,7 @@
-// Describes a plan: each stage's border and placement, and the memory that a tile takes.
+// Describes a plan: each stage's border and placement, and the memory that a tile takes. It also
+// words a plan's warning, and the refusal of a tile.
 import unicode
-import ./plan { Plan }
+import ./plan { OverBudget, Plan }
 
 // Borders may make a buffer this many times as large without a warning.
 const max_border_ratio = 10
@@ -81,4 +82,16 @@ pub fn border_warning(plan: Plan) -> Text? {
   }
 
   none
+}
+
+pub fn over_budget_message(refusal: OverBudget) -> Text {
+  advice = match refusal.largest_tile {
+    some(tile) => "a tile of {tile} would fit"
+    none if refusal.is_aligned => "no tile fits with this alignment and choice of inlined stages; "
+      + "--align, --inline or --buffer may change that"
+    none => "no tile fits with this choice of inlined stages; --inline or --buffer may change that"
+  }
+
+  (needed, allowed) = ("{refusal.bytes}".with_commas(), refusal.budget.with_commas())
+  "a tile of {refusal.tile} needs {needed} bytes, but the budget is {allowed}; {advice}"
 }
