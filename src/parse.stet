@@ -186,23 +186,7 @@ fn Parser.expression_before(edit self, closer: Str) -> Expr {
 }
 
 fn Parser.call(edit self, function: Str, start: Size) -> Expr {
-  if Reducer.from_name(function) is some(reducer) {
-    source_start = @next_offset()
-    name = @name("the name of a grid")
-    source = @source(name, source_start)
-
-    // As a window of one cell, `mean(a)` would pass for the mean of the whole grid.
-    if @eat(")") {
-      window = "a window, such as {function}({name}[-1..1, -1..1])"
-      block = "a block, such as {function}({name} by 4)"
-      fail @scanner.error_at(start, "`{function}` needs {window}, or {block}")
-    }
-
-    read = if @eat("by") { @block(source) } else { @window(source) }
-    @require_token(")")
-    return @add_read(Read { ..read, combiner: :reduce(reducer) }, source_start)
-  }
-
+  if Reducer.from_name(function) is some(reducer) { return @reduction(reducer, start) }
   match function {
     "spread" | "blend" => @refinement(function, start)
     "abs" => :unary(:abs, @expression_before(")"))
@@ -214,11 +198,35 @@ fn Parser.call(edit self, function: Str, start: Size) -> Expr {
   }
 }
 
+// The grid that a function reads.
+data GridArgument { name: Text, source: Size, name_start: Size }
+
+fn Parser.grid_argument(edit self) -> GridArgument {
+  name_start = @next_offset()
+  name = @name("the name of a grid")
+  source = @source(name, name_start)
+  GridArgument { name, source, name_start }
+}
+
+// Parses the rest of `mean(a[-1..1, -1..1])` or `max(a by 4x2)`.
+fn Parser.reduction(edit self, reducer: Reducer, start: Size) -> Expr {
+  GridArgument { name, source, name_start } = @grid_argument()
+
+  // As a window of one cell, `mean(a)` would pass for the mean of the whole grid.
+  if @eat(")") {
+    window = "a window, such as {reducer}({name}[-1..1, -1..1])"
+    block = "a block, such as {reducer}({name} by 4)"
+    fail @scanner.error_at(start, "`{reducer}` needs {window}, or {block}")
+  }
+
+  read = if @eat("by") { @block(source) } else { @window(source) }
+  @require_token(")")
+  @add_read(Read { ..read, combiner: :reduce(reducer) }, name_start)
+}
+
 // Parses the rest of `spread(c by 4)` or `blend(c by 4x2)`.
 fn Parser.refinement(edit self, function: Str, start: Size) -> Expr {
-  source_start = @next_offset()
-  name = @name("the name of a grid")
-  source = @source(name, source_start)
+  GridArgument { name, source, name_start } = @grid_argument()
   if not @eat("by") {
     fail @scanner.error_at(start, "`{function}` needs `by`, as in {function}({name} by 4)")
   }
@@ -233,7 +241,7 @@ fn Parser.refinement(edit self, function: Str, start: Size) -> Expr {
     Read { source, columns: Reach.of_blend(width), rows: Reach.of_blend(height), combiner: :blend }
   }
 
-  @add_read(read, source_start)
+  @add_read(read, name_start)
 }
 
 fn Parser.source(self, name: Str, start: Size) -> Size {
