@@ -31,6 +31,8 @@ pub BadGrid is Shown {
   }
 }
 
+// The order of the checks decides which complaint a file with several mistakes gets, whatever their
+// lines: a # that starts no comment, then an empty field, then the grid's shape, and then a cell.
 pub fn parse(text: Str) -> Grid {
   // Each cell is what its word says, so a dot is never read as a number, nor a number as another.
   claim if succeeds and rows_in(text) returns rows {
@@ -40,15 +42,9 @@ pub fn parse(text: Str) -> Grid {
   }
 
   // No tab ends an empty field, which would move the cells after it, or have its row skipped.
-  claim if succeeds and text.lines() returns lines {
-    every line in lines { fills_its_fields(line.bytes.cut('#').0) }
-  }
+  claim if succeeds and text.lines() returns lines { have_no_empty_field(lines) }
 
   rows = rows_in(text)
-  if text.lines().find_where(line => has_empty_field(line.cut('#').0)) is some(index) {
-    fail BadGrid.empty_field(index + 1)
-  }
-
   var grid = Grid(shape_of(rows).region())
   for y, (line, row) in rows {
     for x, word in row.words().list() {
@@ -75,6 +71,10 @@ fn has_empty_field(row: Str) -> Bool {
   fields[..fields.size - 1].any(field => field.is_blank())
 }
 
+spec fn have_no_empty_field(lines: [Str]) -> Bool {
+  every line in lines { fills_its_fields(line.bytes.cut('#').0) }
+}
+
 // Whether there's something to see in each field that a tab ends.
 spec fn fills_its_fields(row: [u8]) -> Bool {
   fields = row.parts('\t')
@@ -87,20 +87,25 @@ spec fn fills_its_fields(row: [u8]) -> Bool {
 fn rows_in(text: Str) -> List<(Int, Str)> {
   // No row or cell is lost.
   claim if succeeds and text.lines() returns lines { are_rows_of(result, lines) }
+  claim if succeeds and text.lines() returns lines { have_no_empty_field(lines) }
 
   lines = text.lines()
-  var rows = List<(Int, Str)>()
+  var rows = List<(Int, Str)>(), first_empty_field: Int? = none
   for index, line in lines {
     invariant are_rows_of(rows, lines[..index])
+    invariant if first_empty_field is none { have_no_empty_field(lines[..index]) }
 
     (row, after_mark) = line.cut('#')
     if after_mark?.bytes.first() is some(next) and next != ' ' and next != '\t' {
       fail BadGrid.bad_comment(index + 1)
     }
 
+    // This complaint has to wait, since one about a # on a later line comes first.
+    if first_empty_field is none and has_empty_field(row) { first_empty_field = index + 1 }
     if not row.is_blank() { rows.push((index + 1, row)) }
   }
 
+  if first_empty_field is some(line) { fail BadGrid.empty_field(line) }
   rows
 }
 
