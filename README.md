@@ -1,11 +1,19 @@
 # tiles
 
-Compiles neighborhood formulas over large grids into tiled loops. It works backward from a tile of the output to the region that each stage needs, decides which stages to inline or buffer, and accepts a tile size only if its buffers fit your memory budget. It prints the loops and the estimate for grids of any size up to a billion cells a side, and runs them on small integer grids.
+`tiles` is a command for people who compute on grids that are too large to hold several copies of in memory, such as satellite measurements of ground movement. You write a formula for each *stage* of the work, and it compiles them into loops that make the output one *tile*, or rectangle, at a time, within your memory budget.
 
-Build it with `stet build -o tmp/tiles`.
+It prints those loops and their memory estimate for grids of up to a billion cells a side, and runs them on small integer grids. It's proved that tiling never changes the answer, and that a tile's buffers stay within the budget. Parsing your formulas and writing out a plan's text are only tested. [The last section](#whats-proved-and-whats-tested) has the full list.
 
-## An example
-examples/movement.tiles subtracts two dates, masks bad cells, smooths, and reduces the resolution.
+## A first run
+From the project's folder, build the program, and run it on the three sample grids. It prints the output grid, where a dot is a missing cell.
+
+    $ stet build -o tmp/tiles
+    $ tmp/tiles run examples/movement.tiles examples/before.grid examples/after.grid examples/quality.grid --budget 1KB
+    -11 -24 -17   .   .
+    -24 -50 -32  -5  -1
+    -15 -32 -20  -4   1
+
+The formulas are in examples/movement.tiles. They subtract two dates, mask bad cells, smooth, and reduce the resolution.
 
     input before, after, quality
 
@@ -16,7 +24,10 @@ examples/movement.tiles subtracts two dates, masks bad cells, smooths, and reduc
     smooth = mean(good[-1..1, -1..1])
     coarse = mean(smooth by 4)
 
-`plan` needs only the size of the inputs.
+`run` takes a grid file for each input, **in the order that they're declared**. To compare its answer with one that's computed without tiles, use `whole`, which takes the same files and no options.
+
+## Planning a large job
+`plan` needs only the size of the inputs. It works backward from a tile of the output to the region that each stage needs, which has an extra *border* if neighboring cells are read. Then it either gives the stage a *buffer*, which holds that region, or *inlines* it, so that its cells are computed where they're read. It chooses the largest square tile whose buffers fit the budget.
 
     $ tmp/tiles plan examples/movement.tiles 40000x30000 --budget 64MiB
     Inputs of 40000x30000 give an output of 10000x7500, in 300 tiles of 511x511.
@@ -45,28 +56,10 @@ examples/movement.tiles subtracts two dates, masks bad cells, smooths, and reduc
         del after, before, quality
         ...
 
+You can also ask for a tile size, which is only accepted if it fits.
+
     $ tmp/tiles plan examples/movement.tiles 40000x30000 --budget 64MiB --tile 512
     tiles: a tile of 512x512 needs 67,240,000 bytes, but the budget is 67,108,864; a tile of 511x511 would fit
-
-`run` takes a grid for each input, **in the order that they're declared**. `whole` takes the same files and no options, and computes without tiles. Both warn of a file whose name, less its folders and its last extension, is that of an input other than its own, as after.grid is if `*.grid` puts it first.
-
-    $ tmp/tiles run examples/movement.tiles examples/before.grid examples/after.grid examples/quality.grid --budget 1KB
-    -11 -24 -17   .   .
-    -24 -50 -32  -5  -1
-    -15 -32 -20  -4   1
-
-| Option of `plan` and `run` | Meaning |
-|-|-|
-| `--budget BYTES` | Required. It covers one tile's buffers, at 4 bytes a cell, and doesn't steer what's inlined. `run` also holds the whole input and output grids and their text, outside the budget. |
-| `--tile WxH` | In output cells, or one number for a square. Each side is rounded up to whole grains and chunks (see below), and then cut down to the output. The default is the largest square that fits when treated so. |
-| `--align WxH` | The size of the stored output's chunks, in output cells, or one number for a square. No chunk is shared by two tiles. It doesn't steer what's inlined, and `--align 1` is the same as leaving it out. |
-| `--inline STAGE`, `--buffer STAGE` | Overrides the choice for a stage. Inlining one that a window reads saves its buffer, and repeats its work. |
-
-By default, a stage is inlined if it only copies a cell, or if no tile could read one of its cells twice, unless it reduces resolution. That goes by what a tile of any size could read twice, and not by the tile that's chosen. So `s` has a buffer in `out = s - s[350, 350]`, even with tiles of 10x10, each of which then fills 360x360 cells of it. If an accepted tile gives a buffer more than 10 times the cells that it would have with no borders, `plan` and `run` warn before computing anything, of the last such stage in the plan's table.
-
-    tiles: warning: borders make the buffer of `s` 1,296 times as large; a larger tile or --inline may be faster
-
-It exits with 1 for a mistake in a file, an overflow or a grain that's too large, 2 for a wrong command line or a file that can't be read, and 3 if the tile doesn't fit.
 
 ## Formulas
 A file has `input` lines and `name = formula` lines. A formula may use the names above it and go on over several lines, and the last one is the output. One that reads no grid is a constant. `#` starts a comment.
@@ -90,13 +83,18 @@ From the loosest to the tightest, operators bind in this order: `if`, `or`, `and
 
 Arithmetic, comparisons and logic on a missing cell are missing. Windows and blocks skip missing cells, so smoothing gives a masked cell its neighbors' mean. If no cell is present they're missing, and `count` is 0. `mean` rounds halves away from zero.
 
+Even `or` is missing if either side is. So `if is_missing(a) or a < 0 then 0 else a` leaves the gaps missing, and turns `5 . -1` into `5 . 0`. To fill them too, write `if fill(a < 0, 1) then 0 else a`, which gives `5 0 0`.
+
 A cell spends no time on a branch that it doesn't take, or on a `fill`'s second part unless the first is missing. But a stage that has a buffer is computed in full, as is every used stage in `whole`. So a large window that few cells need is best written inside the branch.
 
 Cells go from -2,147,483,646 to 2,147,483,646. If an output cell depends on a number outside that range, the run fails and names the cell.
 
-A grid file has a line for each row, with spaces between the cells and `.` for a missing one. All inputs have the same size. Blank lines are skipped. The first `#` on a line starts a comment if a space, a tab or the end of the line follows it. Otherwise, as in a spreadsheet's `#N/A`, the file is refused.
+## Grid files
+A grid file has a line for each row, with spaces between the cells and `.` for a missing one. All inputs have the same size. Blank lines are skipped in every grid. The first `#` on a line starts a comment if a space, a tab or the end of the line follows it. Otherwise, as in a spreadsheet's `#N/A`, the file is refused.
 
-Tabs may separate cells too, but an empty field isn't a missing cell. Outside comments, a tab with nothing but spaces between it and the previous tab, or its line's start, refuses the file. One tab may follow a row's last cell. A spreadsheet of one column has no tabs, so its empty fields are blank lines, and are skipped.
+Tabs may separate cells too, but an empty field isn't a missing cell. Outside comments, a tab with nothing but spaces between it and the previous tab, or its line's start, refuses the file. One tab may follow a row's last cell. This only protects fields that tabs separate. A spreadsheet of one column has no tabs, so an empty field there is a blank line. It's skipped, and the cells below it move up.
+
+`run` and `whole` warn of a file whose name, less its folders and its last extension, is that of an input other than its own. That happens to after.grid if `*.grid` puts it first.
 
 ## From coarse cells back to fine ones
 examples/local.tiles subtracts a broad trend from every cell.
@@ -126,6 +124,29 @@ Large outputs are often stored in compressed chunks, counted from the top left, 
     ...
 
 A tile is still whole grains, so its side is a multiple of both the grain's and the chunk's. That can be far larger than either: examples/local.tiles has a grain of 100x100, so its smallest tile with `--align 256` is 6400x6400.
+
+## Choosing which stages are inlined
+By default, a stage is inlined if it only copies a cell, or if no tile could read one of its cells twice, unless it reduces resolution. `--inline` and `--buffer` override that choice. Inlining a stage that a window reads saves its buffer, and repeats its work.
+
+Neither the budget nor `--align` steers what's inlined, so a tile may be refused where other choices would fit. At 40000x30000, examples/movement.tiles needs 67 MB for a tile of 512, but 50 MB with `--buffer change`.
+
+The default goes by what a tile of any size could read twice, so a plan's "its cells are read more than once" may not be true of the tile that's chosen. For example, `s` has a buffer in `out = s - s[350, 350]`, even with tiles of 10x10, each of which then fills 360x360 cells of it.
+
+If an accepted tile gives a buffer more than 10 times the cells that it would have with no borders, `plan` and `run` warn before computing anything. The warning names the last such stage in the plan's table.
+
+    tiles: warning: borders make the buffer of `s` 1,296 times as large; a larger tile or --inline may be faster
+
+## Options and exit codes
+`plan` and `run` take these options.
+
+| Option | Meaning |
+|-|-|
+| `--budget BYTES` | This is required. It covers one tile's buffers, at 4 bytes a cell. `run` also holds the whole input and output grids and their text, outside the budget. |
+| `--tile WxH` | This is the tile's size in output cells, or one number for a square. Each side is rounded up to whole grains and chunks, and then cut down to the output, before it's checked against the budget. The default is the largest square that fits when treated so. |
+| `--align WxH` | This is the size of the stored output's chunks, in output cells, or one number for a square. No chunk is shared by two tiles. `--align 1` is the same as leaving it out. |
+| `--inline STAGE`, `--buffer STAGE` | These inline a stage, or give it a buffer. |
+
+The program exits with 1 for a mistake in a file, an overflow or a grain that's too large. It exits with 2 for a wrong command line or a file that can't be read, and with 3 if the tile doesn't fit.
 
 ## Reading a plan
 Left, Right, Top and Bottom are the extra border that a stage needs around the tile, in its own cells. The loops are pseudocode in Python's syntax, whose operators treat cells as formulas do.

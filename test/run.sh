@@ -39,6 +39,12 @@ expect_exit 0 "$PROGRAM" run "$examples/movement.tiles" \
   "$examples/before.grid" "$examples/after.grid" "$examples/quality.grid" --budget 1KB
 diff expected out
 
+expect_exit 0 "$PROGRAM" plan "$examples/movement.tiles" 40000x30000 --budget 64MiB
+expect_text out 'in 300 tiles of 511x511'
+
+expect_exit 3 "$PROGRAM" plan "$examples/movement.tiles" 40000x30000 --budget 64MiB --tile 512
+expect_text err 'a tile of 512x512 needs 67,240,000 bytes'
+
 expect_exit 0 "$PROGRAM" run "$examples/movement.tiles" "$examples"/*.grid --budget 1KB
 expect_text err 'after.grid is read as `before`'
 
