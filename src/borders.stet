@@ -211,8 +211,10 @@ pub fn infer(program: Program, input_shape: Shape, grain: Shape) -> List<Need> {
 
   // All of a stage's readers come after it, so its need is complete by the time that it's reached.
   for index, stage in reverse program.stages {
-    // The needs so far take in all that the later stages read, and no more.
+    // The needs so far take in all that the later stages read.
     invariant is_inferred_from(index, needs, program, input_shape, grain)
+
+    // They take in no more than that.
     invariant are_narrowest_so_far(needs, program, input_shape, grain)
     invariant are_read(needs, program)
     invariant every later in index..output { program.is_read(later) }
@@ -227,7 +229,6 @@ pub fn infer(program: Program, input_shape: Shape, grain: Shape) -> List<Need> {
 
       need = reader.through(read, program.shape_of(read.source, input_shape))
       proof through_is_enough(reader, need, read, program, input_shape, grain, index)
-      prove need.is_for(program, input_shape, grain, read.source) and need.covers(reader, read)
       prove every others: List<Need> {
         if are_enough(others, program, input_shape, grain) { need.is_within(others[read.source]) }
       } by {
